@@ -1,0 +1,14 @@
+# Notes
+
+## Open questions
+- **Should a missing translation fall back on another language?** The spec leaves it to us. The lookup returns none, so that a machine never shows the wrong language unless its author asked for that.
+- **Are prompts always UTF-8?** We assume so, which lets a lookup return text without checking its bytes. A display that wants another encoding has to convert it.
+
+## Rules that must always hold
+1. Every prompt comes back byte for byte, under its own language and number, even if it's empty or has multibyte characters.
+2. A prompt that was never added comes back as missing, and never as an empty or somebody else's prompt.
+3. A string that repeats another, or is the tail of another, takes no room in the block.
+4. The same strings give the same block, whatever order they were added in.
+5. A lookup takes constant time, copies nothing, and can't crash the machine, whatever it's asked for.
+6. The bytes that the report calls saved really were saved.
+7. Half a million strings are packed in seconds, however alike they are.

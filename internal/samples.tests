@@ -26,3 +26,11 @@ pub fn crowd(seed: Int, count: Size) -> List<Text> {
     Sample { pieces }.text()
   })
 }
+
+// The block's size by the spec's words: each different text counts once, unless it ends another.
+pub fn room_needed(texts: [Text]) -> Int {
+  different = Set.of(texts).keys()
+  different
+    .filter(text => not different.any(other => other != text and other.ends_with(text)))
+    .sum(text => text.size)
+}

@@ -1,0 +1,47 @@
+import random
+import ./samples { Sample, crowd, room_needed }
+
+fn merged(texts: [Text]) -> Merged { merge(texts.map(text => text[..])) }
+
+fn expect_every_text_in_the_least_room(texts: [Text]) {
+  packed = merged(texts)
+  for position, text in texts {
+    start = packed.starts[position]
+    expect packed.block.slice(start, start + text.size) == text[..]
+  }
+
+  expect packed.block.size == room_needed(texts)
+}
+
+test "duplicates and a chain of tails are stored once" {
+  expect merged(["tea", "iced tea", "a", "tea", ""])
+    == Merged { block: "iced tea", starts: [5, 0, 7, 5, 8] }
+}
+
+test "a text that only begins another, or is in its middle, has its own room" {
+  expect merged(["iced", "iced tea", "d t"]).block == "d ticediced tea"
+}
+
+test "characters that only share their last byte aren't merged" {
+  expect merged(["é", "ĩ", "thé"]).block == "ĩthé"
+}
+
+test "empty texts need no block" {
+  expect merged([]).block == ""
+  expect merged(["", ""]) == Merged { block: "", starts: [0, 0] }
+}
+
+test "every text is there, and no tail takes room" (samples: List<Sample>) {
+  expect_every_text_in_the_least_room(samples.map(sample => sample.text()))
+}
+
+test "the same holds for a crowd of texts" {
+  expect_every_text_in_the_least_room(crowd(each(1, 2, 3), 600))
+}
+
+test "neither order nor repetition changes the block" (samples: List<Sample>, seed: Int) {
+  texts = samples.map(sample => sample.text())
+  var shuffled = texts + texts[..texts.size / 2], rng = random.new(seed)
+  rng.shuffle(edit shuffled)
+  expect merged(shuffled).block == merged(texts).block
+}

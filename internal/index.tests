@@ -1,0 +1,27 @@
+fn expect_read_back(slots: [Span?]) {
+  index = Index.new(slots)
+  for position, slot in slots { expect index.get(position) == slot }
+}
+
+test "every slot reads back as it was written" (slots: List<Span?>) { expect_read_back(slots) }
+
+test "fields of every width read back, and leave their neighbors alone" {
+  start = (1 << each(0..=56)) - 1
+  size = each(0, 1, 254, 255, (1 << 32) - 1, 1 << 56)
+  full = Span { start, size }
+  empty = Span { start: 0, size: 0 }
+
+  // Eight full entries in a row begin at every bit of a byte, if their width is odd.
+  expect_read_back(List<Span?>.filled(8, full) + [none, full, empty, full, none])
+}
+
+test "an entry takes only the bits that the largest start and size need" {
+  // 10 bits for the start, and 5 for the size.
+  slots = List<Span?>.filled(1000, Span { start: 1023, size: 30 })
+  expect Index.new(slots).byte_count() == 1875
+}
+
+test "an index with only vacant slots takes no room" {
+  index = Index.new(List<Span?>.filled(100, none))
+  expect index.byte_count() == 0 and index.get(99) is none
+}

@@ -2,3 +2,95 @@
 // takes no room of its own.
 
 pub module
+
+import ./internal/index { Index, Span }
+import ./internal/merge { merge }
+
+// Says which prompt `Builder.add` refused, and why.
+pub data Refused { language: Int, number: Int, reason: Reason }
+pub type Reason = unknown_language | unknown_number | has_other_text
+
+Refused is Shown {
+  fn text(self) -> Text {
+    why = match @reason {
+      :unknown_language => "the table has no such language"
+      :unknown_number => "the table has no such number"
+      :has_other_text => "it already has a different text"
+    }
+
+    "can't add prompt {@number} in language {@language}: {why}"
+  }
+}
+
+// Each language has a slot for each number. Both count from zero.
+type Grid { language_count: Size, prompt_count: Size }
+  where language_count * prompt_count <= 1 << 48, "no list can have a slot for every prompt"
+
+fn Grid.slot(self, language: Int, number: Int) -> Size? {
+  if not (0 <= language < @language_count and 0 <= number < @prompt_count) { return none }
+  language * @prompt_count + number
+}
+
+// Collects prompts. Their texts are kept end to end, so that adding one seldom allocates.
+pub type Builder { grid: Grid, texts: Text, slots: List<Span?> }
+
+// Makes a builder for prompts numbered 0..prompt_count, in languages numbered 0..language_count.
+pub fn Builder.new(prompt_count: Size, language_count: Size = 12) -> Builder {
+  Builder {
+    grid: Grid { language_count, prompt_count },
+    texts: "",
+    slots: List<Span?>.filled(language_count * prompt_count, none),
+  }
+}
+
+// Adds a prompt, or fails and changes nothing. Adding the same one again does no harm. A different
+// text for it is refused, since keeping either would make the table depend on their order.
+pub fn Builder.add(edit self, language: Int, number: Int, text: Str) fails Refused {
+  slot = @grid.slot(language, number) else {
+    is_known = 0 <= language < @grid.language_count
+    reason: Reason = if is_known { :unknown_number } else { :unknown_language }
+    fail Refused { language, number, reason }
+  }
+
+  if @slots[slot] is some(span) {
+    if text_at(@texts, span) != text { fail Refused { language, number, reason: :has_other_text } }
+    return
+  }
+
+  @slots[slot] = Span { start: @texts.size, size: text.size }
+  @texts.add(text)
+}
+
+// Packs the prompts that have been added so far. The table doesn't depend on the builder afterward.
+pub fn Builder.build(self) -> Table {
+  var texts = List<Str>()
+  for slot in @slots {
+    if slot is some(span) { texts.push(text_at(@texts, span)) }
+  }
+
+  var merged = merge(texts)
+  merged.block.shrink_to_fit()
+
+  // The starts are in the order of the filled slots.
+  var slots = copy @slots, position = 0
+  for edit slot in slots {
+    if edit slot is some(span) {
+      span.start = merged.starts[position]
+      position += 1
+    }
+  }
+
+  Table { block: take merged.block, grid: @grid, index: Index.new(slots) }
+}
+
+// Packed prompts, which nothing can change. The block has no separators or terminators.
+pub type Table { pub readonly block: Text, grid: Grid, index: Index }
+
+// Returns a prompt as a slice of the block, in constant time. Returns none if it was never added,
+// which includes any language or number that the table doesn't have.
+pub fn Table.get(self, language: Int, number: Int) -> Str? {
+  slot = try @grid.slot(language, number)
+  text_at(@block, try @index.get(slot))
+}
+
+fn text_at(texts: Str, span: Span) -> Str { texts[span.start..span.start + span.size] }

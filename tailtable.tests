@@ -1,0 +1,113 @@
+import random
+import ./internal/samples { Sample, crowd, room_needed }
+
+data Prompt { language: Int, number: Int, text: Text }
+
+fn table_of(prompts: [Prompt], prompt_count: Size) -> Table {
+  var builder = Builder(prompt_count)
+  for prompt in prompts { builder.add(prompt.language, prompt.number, prompt.text) }
+  builder.build()
+}
+
+// Deals the texts out to the twelve languages in turn.
+fn dealt(texts: [Text]) -> List<Prompt> {
+  List.filled_by(texts.size, i => Prompt { language: i % 12, number: i / 12, text: texts[i] })
+}
+
+test "a tail is stored inside the prompt that ends with it, even in another language" {
+  var builder = Builder(2)
+  builder.add(0, 0, "café")
+  builder.add(11, 1, "Choisissez un café")
+  prompts = builder.build()
+  expect prompts.block == "Choisissez un café"
+  expect prompts.get(0, 0) == "café" and prompts.get(11, 1) == "Choisissez un café"
+}
+
+test "an empty prompt isn't a missing one" {
+  prompts = table_of([Prompt { language: 3, number: 1, text: "" }], 2)
+  expect prompts.get(3, 1) == ""
+  expect prompts.get(3, 0) is none and prompts.get(0, 1) is none
+}
+
+test "a table may have no prompts, or no languages" {
+  prompts = Builder(each(0, 5), each(0, 12)).build()
+  expect prompts.block == "" and prompts.get(0, 0) is none
+}
+
+test "a language or number that's out of range never finds a neighbor's prompt" {
+  prompts = table_of(dealt(List<Text>.filled(144, "tea")), 12)
+  outside = each(Int.min_value(), -1, 12, Int.max_value())
+  expect prompts.get(outside, 1) is none and prompts.get(1, outside) is none
+}
+
+test "a refusal names the prompt and the reason" {
+  var builder = Builder(3)
+  builder.add(1, 2, "tea")
+  expect builder.add(12, 0, "x") fails Refused {
+    language: 12,
+    number: 0,
+    reason: :unknown_language,
+  }
+
+  expect builder.add(0, 3, "x") fails Refused { language: 0, number: 3, reason: :unknown_number }
+  expect builder.add(1, 2, "x") fails Refused { language: 1, number: 2, reason: :has_other_text }
+  expect "{Refused { language: 1, number: 2, reason: :has_other_text }}"
+    == "can't add prompt 2 in language 1: it already has a different text"
+}
+
+test "a table isn't changed by what's added after it was built" {
+  var builder = Builder(2)
+  builder.add(0, 0, "tea")
+  first = builder.build()
+  builder.add(0, 1, "iced tea")
+  expect first.block == "tea" and first.get(0, 1) is none
+  expect builder.build().block == "iced tea"
+}
+
+// With so few values, steps often name the same prompt, or one just outside the table.
+type Near = Int where -1 <= it <= 3
+data Step { language: Near, number: Near, sample: Sample }
+
+test "it behaves like a Map that keeps the first text for each prompt" (steps: List<Step>) {
+  var builder = Builder(3, 2), model = Map<(Int, Int), Text>()
+  for step in steps {
+    key: (Int, Int) = (step.language, step.number)
+    text = step.sample.text()
+    is_inside = 0 <= step.language < 2 and 0 <= step.number < 3
+    if is_inside and not model.has(key) { model[key] = text }
+    if model.get(key) == text {
+      builder.add(step.language, step.number, text)
+    } else {
+      expect builder.add(step.language, step.number, text) fails Refused { .. }
+    }
+  }
+
+  prompts = builder.build()
+  expect prompts.block.size == room_needed(model.values())
+  for language in -1..=3 {
+    for number in -1..=3 {
+      expect prompts.get(language, number) == model.get((language, number))
+    }
+  }
+}
+
+test "every prompt of a full table comes back byte for byte" {
+  added = dealt(crowd(each(1, 2, 3), 12 * 200))
+  prompts = table_of(added, 200)
+  for prompt in added {
+    expect prompts.get(prompt.language, prompt.number) == prompt.text[..]
+  }
+}
+
+test "the order of adding changes neither block nor index" (samples: List<Sample>, seed: Int) {
+  added = dealt(samples.map(sample => sample.text()))
+  var shuffled = copy added, rng = random.new(seed)
+  rng.shuffle(edit shuffled)
+  expect table_of(shuffled, added.size) == table_of(added, added.size)
+}
+
+const built_early = table_of(dealt(["tea", "iced tea"]), 1) catch _ { panic("both are in range") }
+
+test "a table can be a constant, which is packed when the program is built" {
+  expect built_early.block == "iced tea" and built_early.get(0, 0) == "tea"
+}

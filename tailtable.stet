@@ -80,17 +80,52 @@ pub fn Builder.build(self) -> Table {
     }
   }
 
-  Table { block: take merged.block, grid: @grid, index: Index.new(slots) }
+  Table {
+    block: take merged.block,
+    grid: @grid,
+    index: Index.new(slots),
+    added: texts.size,
+    text_bytes: @texts.size,
+  }
 }
 
 // Packed prompts, which nothing can change. The block has no separators or terminators.
-pub type Table { pub readonly block: Text, grid: Grid, index: Index }
+pub type Table { pub readonly block: Text, grid: Grid, index: Index, added: Size, text_bytes: Size }
 
 // Returns a prompt as a slice of the block, in constant time. Returns none if it was never added,
 // which includes any language or number that the table doesn't have.
 pub fn Table.get(self, language: Int, number: Int) -> Str? {
   slot = try @grid.slot(language, number)
   text_at(@block, try @index.get(slot))
+}
+
+// What a table holds, and the memory that it takes.
+pub data Report {
+  added: Size,       // The prompts that have a text, counting each language.
+  missing: Size,     // Those that have none.
+  text_bytes: Size,  // What the texts would take if each were stored separately.
+  block_bytes: Size,
+  saved_bytes: Size,  // The difference of those two. It leaves out the index.
+  index_bytes: Size,
+}
+
+Report is Shown {
+  fn text(self) -> Text {
+    "{@added.with_commas()} added, {@missing.with_commas()} missing; "
+      + "bytes: {@text_bytes.with_commas()} of text, {@block_bytes.with_commas()} in the block, "
+      + "{@saved_bytes.with_commas()} saved, {@index_bytes.with_commas()} in the index"
+  }
+}
+
+pub fn Table.report(self) -> Report {
+  Report {
+    added: @added,
+    missing: @grid.language_count * @grid.prompt_count - @added,
+    text_bytes: @text_bytes,
+    block_bytes: @block.size,
+    saved_bytes: @text_bytes - @block.size,
+    index_bytes: @index.byte_count(),
+  }
 }
 
 fn text_at(texts: Str, span: Span) -> Str { texts[span.start..span.start + span.size] }

@@ -64,6 +64,14 @@ test "a table isn't changed by what's added after it was built" {
   expect builder.build().block == "iced tea"
 }
 
+test "the report counts duplicates and tails as saved, but not a prompt that was added twice" {
+  added = dealt(["iced tea", "tea", "tea", "", "thé"])
+
+  // Starts go up to 12 and sizes up to 8, so each of the 24 entries takes 4 + 4 bits.
+  expect "{table_of(added + added, 2).report()}"
+    == "5 added, 19 missing; bytes: 18 of text, 12 in the block, 6 saved, 24 in the index"
+}
+
 // With so few values, steps often name the same prompt, or one just outside the table.
 type Near = Int where -1 <= it <= 3
 data Step { language: Near, number: Near, sample: Sample }
@@ -83,7 +91,10 @@ test "it behaves like a Map that keeps the first text for each prompt" (steps: L
   }
 
   prompts = builder.build()
+  report = prompts.report()
   expect prompts.block.size == room_needed(model.values())
+  expect report.added == model.size and report.missing == 6 - model.size
+  expect report.saved_bytes == model.values().sum(text => text.size) - prompts.block.size
   for language in -1..=3 {
     for number in -1..=3 {
       expect prompts.get(language, number) == model.get((language, number))

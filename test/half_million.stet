@@ -1,0 +1,80 @@
+// Builds tables of half a million made-up strings, checks them, and prints their times and savings.
+import random
+import tailtable { Builder, Table }
+
+const string_count = 500_000
+const language_count = 12
+
+// The spec asks for "seconds". This leaves room for a slow machine and an unoptimized build, and
+// anything quadratic would still miss it by far.
+const time_limit = 20s
+
+table Workload | title: Str {
+  phrases      | "phrases"
+  unrelated    | "nothing in common"
+  identical    | "all the same"
+  long_tail    | "one 200-byte tail"
+  nested       | "each a tail of the next"
+}
+
+const words: List<Text> = [
+  "insert", "coin", "card", "change", "sold out", "tea", "please", "wait", "café", "monnaie",
+  "Münze", "wählen", "año", "obrigado", "reszta", "içecek", "монета", "спасибо", "硬貨", "ください",
+  "谢谢", "동전", "شكرا", "🥤",
+]
+
+fn made_up(workload: Workload, position: Int, edit rng: random.Rng) -> Text {
+  match workload {
+    :phrases => List.filled_by(rng.below(9), _ => words[rng.below(words.size)]).join(" ")
+    :unrelated => "{rng.next().hex(16)}{rng.next().hex(16)}"
+    :identical => "Please insert a coin, or hold your card to the reader."
+    :long_tail => "{position}:{"0123456789".repeat(20)}"
+    :nested => "a".repeat(position % 500)
+  }
+}
+
+fn table_of(texts: [Text], order: [Int]) -> Table {
+  var builder = Builder(texts.size.ceil_div(language_count))
+  for i in order {
+    builder.add(i % language_count, i / language_count, texts[i])
+  }
+
+  builder.build()
+}
+
+// Finds the block's right size by another route, with std's sort on reversed copies.
+fn room_needed(texts: [Text]) -> Int {
+  reversed = texts.map(text => text.bytes.reversed()).sorted()
+  var room = 0
+  for i, text in reversed {
+    if i + 1 == reversed.size or not reversed[i + 1].starts_with(text) { room += text.size }
+  }
+
+  room
+}
+
+fn run(workload: Workload) {
+  var rng = random.new(1)
+  texts = List.filled_by(string_count, position => made_up(workload, position, edit rng))
+  var order = List.filled_by(string_count, i => i)
+
+  started = Clock.monotonic()
+  prompts = table_of(texts, order)
+  built = Clock.monotonic()
+  for i, text in texts {
+    if prompts.get(i % language_count, i / language_count) != text { panic("string {i} changed") }
+  }
+
+  read_back = Clock.monotonic()
+  Console.print("{workload.title}: built in {built - started}, read back in {read_back - built}")
+  Console.print("  {prompts.report()}")
+
+  if built - started > time_limit { panic("the build was too slow") }
+  if prompts.block.size != room_needed(texts) { panic("the block has the wrong size") }
+  rng.shuffle(edit order)
+  if table_of(texts, order).block != prompts.block { panic("the order changed the block") }
+}
+
+fn main() {
+  for workload in Workload.all { run(workload) }
+}

@@ -27,15 +27,33 @@ type Grid { language_count: Size, prompt_count: Size }
   where language_count * prompt_count <= 1 << 48, "no list can have a slot for every prompt"
 
 fn Grid.slot(self, language: Int, number: Int) -> Size? {
+  claim (result is not none) == (0 <= language < @language_count and 0 <= number < @prompt_count)
+  claim if result is some(slot) { slot < @language_count * @prompt_count }
+
   if not (0 <= language < @language_count and 0 <= number < @prompt_count) { return none }
   language * @prompt_count + number
 }
 
 // Collects prompts. Their texts are kept end to end, so that adding one seldom allocates.
 pub type Builder { grid: Grid, texts: Text, slots: List<Span?> }
+  claim @slots.size == @grid.language_count * @grid.prompt_count
+  claim every slot in @slots {
+    if slot is some(span) { span.start + span.size <= @texts.size }
+  }
+
+// The bytes that have been added for a prompt, which is what the claims are stated in.
+spec fn Builder.bytes_of(self, language: Int, number: Int) -> [u8]? {
+  span = try @slots[try @grid.slot(language, number)]
+  @texts.bytes[span.start..span.start + span.size]
+}
 
 // Makes a builder for prompts numbered 0..prompt_count, in languages numbered 0..language_count.
 pub fn Builder.new(prompt_count: Size, language_count: Size = 12) -> Builder {
+  claim result.grid.language_count == language_count and result.grid.prompt_count == prompt_count
+  claim every language: Int {
+    every number: Int { result.bytes_of(language, number) is none }
+  }
+
   Builder {
     grid: Grid { language_count, prompt_count },
     texts: "",
@@ -46,6 +64,21 @@ pub fn Builder.new(prompt_count: Size, language_count: Size = 12) -> Builder {
 // Adds a prompt, or fails and changes nothing. Adding the same one again does no harm. A different
 // text for it is refused, since keeping either would make the table depend on their order.
 pub fn Builder.add(edit self, language: Int, number: Int, text: Str) fails Refused {
+  spec grid = old @grid
+  spec is_inside = 0 <= language < grid.language_count and 0 <= number < grid.prompt_count
+  spec earlier = (old self).bytes_of(language, number)
+
+  claim @grid == grid
+  claim succeeds == (is_inside and (earlier is none or earlier == text.bytes))
+  claim if succeeds { @bytes_of(language, number) == text.bytes } else { identical(self, old self) }
+  claim every other_language: Int {
+    every other_number: Int {
+      (other_language == language and other_number == number)
+        or @bytes_of(other_language, other_number)
+          == (old self).bytes_of(other_language, other_number)
+    }
+  }
+
   slot = @grid.slot(language, number) else {
     is_known = 0 <= language < @grid.language_count
     reason: Reason = if is_known { :unknown_number } else { :unknown_language }
@@ -95,6 +128,12 @@ pub type Table { pub readonly block: Text, grid: Grid, index: Index, added: Size
 // Returns a prompt as a slice of the block, in constant time. Returns none if it was never added,
 // which includes any language or number that the table doesn't have.
 pub fn Table.get(self, language: Int, number: Int) -> Str? {
+  claim never allocates
+  claim terminates
+  claim if result is not none {
+    0 <= language < @grid.language_count and 0 <= number < @grid.prompt_count
+  }
+
   slot = try @grid.slot(language, number)
   text_at(@block, try @index.get(slot))
 }

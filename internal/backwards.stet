@@ -20,6 +20,11 @@ type Run { from: Size, to: Size, depth: Size }
 // Returns the positions of the texts, in ascending order of their reversed bytes. If a text is the
 // tail of any other, it's the tail of the one right after it.
 pub fn sorted_positions(texts: [Str]) -> List<Size> {
+  tested claim result.size == texts.size and Set.of(result).size == texts.size
+  tested claim every i in 1..result.size {
+    texts[result[i - 1]].bytes.reversed() <= texts[result[i]].bytes.reversed()
+  }
+
   var items = List.filled_by(texts.size, position => Item { key: 0, position })
 
   // A list takes the place of recursion, which a long shared tail would make too deep.

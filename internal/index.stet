@@ -13,6 +13,8 @@ type Width = Int where 0 <= it <= 57
 pub type Index { bytes: List<u8>, slot_count: Size, start_width: Width, size_width: Width }
 
 pub fn Index.new(slots: [Span?]) -> Index {
+  tested claim every position, slot in slots { result.get(position) == slot }
+
   var last_start = 0, largest_size_field = 0
   for slot in slots {
     span = slot else continue

@@ -5,6 +5,10 @@ import ./backwards
 pub data Merged { block: Text, starts: List<Size> }
 
 pub fn merge(texts: [Str]) -> Merged {
+  tested claim every position, text in texts {
+    result.block.slice(result.starts[position], result.starts[position] + text.size) == text
+  }
+
   var block = "", starts = List<Size>.filled(texts.size, 0)
 
   // In descending order, a text that ends any other comes right after one that it ends, and so it's

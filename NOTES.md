@@ -12,3 +12,10 @@
 5. A lookup takes constant time, copies nothing, and can't crash the machine, whatever it's asked for.
 6. The bytes that the report calls saved really were saved.
 7. Half a million strings are packed in seconds, however alike they are.
+
+## Other rules
+- Adding a prompt again with the same text does nothing, and the report counts it once.
+- Strings are compared as bytes. Case isn't folded and Unicode isn't normalized, and a prompt may hold zero bytes.
+- Only whole strings are shared. Two that merely end alike, such as "hot tea" and "iced tea", each take their full size.
+- The bytes saved are the texts' total size less the block's. The index is reported separately, and isn't subtracted.
+- A builder can be added to and built again, which doesn't change the tables that it has already built.

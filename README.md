@@ -1,3 +1,66 @@
 # tailtable
+Packs a vending machine's prompts, in twelve languages, into one read-only block. A string that repeats another, or is the tail of another, takes no room of its own: "coffee" is stored inside "iced coffee".
 
-Packs a vending machine's prompts into one read-only block, storing a string inside any other that ends with it.
+Add it to your project with `stet add PATH_TO_THIS_FOLDER vending/tailtable`, and then:
+
+```stet
+import vending/tailtable { Builder, Table }
+
+const english = 0
+const french = 1
+
+fn pack() -> Table {
+  var builder = Builder(2)  // Prompts 0 and 1, in languages 0 to 11.
+  builder.add(english, 0, "coffee")
+  builder.add(english, 1, "iced coffee")
+  builder.add(french, 0, "café")
+  builder.build()
+}
+
+// As a constant, the table is packed when your program is built. You can also call pack as it runs.
+const prompts = pack() catch refused { panic("{refused}") }
+
+fn main() {
+  Console.print(prompts.get(french, 0) else "?")
+  Console.print(prompts.get(french, 1) else prompts.get(english, 1) else "?")
+  Console.print("{prompts.report()}")
+}
+```
+```text
+café
+iced coffee
+3 added, 21 missing; bytes: 22 of text, 16 in the block, 6 saved, 24 in the index
+```
+
+| Call | What it does |
+|-|-|
+| `Builder(prompt_count, language_count = 12)` | Makes a builder. Languages and prompts are numbered from zero. |
+| `builder.add(language, number, text)` | Adds a prompt. It fails with `Refused` if the language or number is out of range, or the prompt already has a different text. |
+| `builder.build()` | Returns the `Table`. The same strings give the same block, in whatever order they were added. |
+| `table.get(language, number)` | Returns a slice of the block, in constant time. It's none if the prompt was never added, so any fallback is your choice. An empty prompt is `""`. |
+| `table.block` | The block. It has no terminators. |
+| `table.report()` | Counts the prompts that were added and are missing, and the bytes of text, of the block, saved, and of the index. |
+
+The index has an entry for every language and number, filled or not, so number your prompts without large gaps. An entry takes just the bits that the largest start and size need, such as 14 in the demo.
+
+demo/main.stet is a machine in twelve languages, which `stet run demo/main.stet` builds and runs.
+
+## Speed
+`stet build test/half_million.stet -o tmp/half_million && tmp/half_million` makes these tables of 500,000 strings each. The times are from one core of a server, and include adding the strings.
+
+| The strings | Text | Saved | Index | Time to build |
+|-|-:|-:|-:|-:|
+| Made-up phrases | 14.8 MB | 3.3 MB | 1.9 MB | 0.19 s |
+| Nothing in common | 16.0 MB | 0 | 1.9 MB | 0.10 s |
+| All the same | 27.0 MB | all but 54 bytes | 0.4 MB | 0.14 s |
+| All ending in the same 200 bytes | 103.4 MB | 20.6 MB | 2.2 MB | 0.55 s |
+| Each a tail of the next, up to 499 bytes | 124.8 MB | all but 499 bytes | 1.1 MB | 1.6 s |
+
+## What's proved, and what's tested
+**Proved,** for calls that return:
+- A new builder is empty. `add` refuses a prompt exactly when it's out of range or already has a different text, and then changes nothing. Otherwise the builder holds exactly its bytes, and every other prompt is as it was.
+- `get` never allocates, has no endless loop, and returns none for a language or number that's out of range.
+
+**Only tested:** all that `build` does, which is the sort, the merge and the index. So it's tested, against plain versions and at half a million strings, that every prompt comes back byte for byte, that tails take no room, and that order doesn't matter. That a missing prompt stays missing, that `get` doesn't panic and that the report is right are tested on smaller tables. `get` takes constant time by its design, which is two reads of the index and no search.
+
+**Checked at run time:** indexes, sums and character boundaries that aren't proved safe keep a check, which panics rather than return the wrong bytes. `Builder` panics if its two counts multiply to more than 2^48, which no list can hold.

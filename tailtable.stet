@@ -124,6 +124,10 @@ pub fn Builder.build(self) -> Table {
 
 // Packed prompts, which nothing can change. The block has no separators or terminators.
 pub type Table { pub readonly block: Text, grid: Grid, index: Index, added: Size, text_bytes: Size }
+  where index.slot_count == grid.language_count * grid.prompt_count,
+    every slot in 0..index.slot_count {
+      if index.get(slot) is some(span) { span.fits(block) }
+    }
 
 // Returns a prompt as a slice of the block, in constant time. Returns none if it was never added,
 // which includes any language or number that the table doesn't have.
@@ -135,7 +139,17 @@ pub fn Table.get(self, language: Int, number: Int) -> Str? {
   }
 
   slot = try @grid.slot(language, number)
-  text_at(@block, try @index.get(slot))
+  span = try @span_at(slot)
+  @block[span.start..span.start + span.size]
+}
+
+// Every span was checked when the table was made. This claim passes that on to `get`, which then
+// has no need to read the block, and so saves a cache miss or two.
+fn Table.span_at(self, slot: Size) -> Span? {
+  require slot < @index.slot_count
+  claim if result is some(span) { span.fits(@block) }
+
+  @index.get(slot)
 }
 
 // What a table holds, and the memory that it takes.

@@ -4,13 +4,38 @@
 // the slot is vacant. Entries all have one width and no padding, so finding one is a
 // multiplication.
 
-pub data Span { start: Size, size: Size }
-
 // A field may begin at any bit of a byte, so this is the widest that one 64-bit load always covers.
 // It's also enough for any Size.
-type Width = Int where 0 <= it <= 57
+const widest = 57
 
-pub type Index { bytes: List<u8>, slot_count: Size, start_width: Width, size_width: Width }
+type Width = Int where 0 <= it <= widest
+type Mask = u64 where it < 1 << widest
+
+// These ranges are all that the widest fields can hold, so that reading an entry needs no guard.
+pub data Span {
+  start: Int where 0 <= it < 1 << widest,
+  size: Int where 0 <= it < (1 << widest) - 1,
+}
+
+// Says whether the span is inside the text, and cuts none of its characters in two.
+pub fn Span.fits(self, text: Str) -> Bool {
+  text.is_boundary(@start) and text.is_boundary(@start + @size)
+}
+
+// The spare bytes let the last fields be read and written as whole words, like the others.
+const spare_bytes = 8
+
+pub type Index {
+  bytes: List<u8>,
+  pub readonly slot_count: Size,
+  start_width: Width,
+  entry_width: Int where 0 <= it <= 2 * widest,
+  start_mask: Mask,
+  size_mask: Mask,
+}
+  where slot_count <= 1 << 48,
+    start_width <= entry_width,
+    slot_count * entry_width <= (bytes.size - spare_bytes) * 8
 
 pub fn Index.new(slots: [Span?]) -> Index {
   tested claim every position, slot in slots { result.get(position) == slot }
@@ -27,36 +52,50 @@ pub fn Index.new(slots: [Span?]) -> Index {
   entry_width = start_width + size_width
   byte_count = (slots.size * entry_width).ceil_div(8)
 
-  // The spare bytes let the last fields be written with whole words, like the others.
-  var bytes = List.filled(byte_count + 8, u8(0))
+  var bytes = List.filled(byte_count + spare_bytes, u8(0))
   for position, slot in slots {
     span = slot else continue
     write_field(edit bytes, position * entry_width, span.start)
     write_field(edit bytes, position * entry_width + start_width, span.size + 1)
   }
 
-  bytes.truncate(byte_count)
-  Index { bytes, slot_count: slots.size, start_width, size_width }
+  Index {
+    bytes,
+    slot_count: slots.size,
+    start_width,
+    entry_width,
+    start_mask: (u64(1) << start_width) - 1,
+    size_mask: (u64(1) << size_width) - 1,
+  }
 }
 
 // Returns none if the slot is vacant.
 pub fn Index.get(self, slot: Size) -> Span? {
   require slot < @slot_count
 
-  at = slot * (@start_width + @size_width)
-  size_field = read_field(@bytes, at + @start_width, @size_width)
+  at = slot * @entry_width
+  entry = bits_from(@bytes, at)
+  rest = if @entry_width <= widest {
+    entry >> @start_width
+  } else {
+    bits_from(@bytes, at + @start_width)
+  }
+
+  size_field = Int(rest & @size_mask)
   if size_field == 0 { return none }
-  Span { start: read_field(@bytes, at, @start_width), size: size_field - 1 }
+  Span { start: Int(entry & @start_mask), size: size_field - 1 }
 }
 
-pub fn Index.byte_count(self) -> Size { @bytes.size }
+pub fn Index.byte_count(self) -> Size { @bytes.size - spare_bytes }
 
 // The field's bits have to be zero beforehand.
 fn write_field(edit bytes: [u8], bit: Size, value: Int) {
   bytes.store_le64(bit / 8, bytes.load_le64(bit / 8) | (u64(value) << (bit % 8)))
 }
 
-fn read_field(bytes: [u8], bit: Size, width: Width) -> Int {
-  word = bytes[bit / 8..].load_le64_padded()
-  Int((word >> (bit % 8)) & ((u64(1) << width) - 1))
+// Returns at least `widest` bits, with the given one lowest.
+fn bits_from(bytes: [u8], bit: Size) -> u64 {
+  require bit / 8 + 8 <= bytes.size
+
+  bytes.load_le64(bit / 8) >> (bit % 8)
 }

@@ -5,6 +5,7 @@ pub module
 
 import ./internal/index { Index, Span }
 import ./internal/merge { merge }
+import ./internal/strings { Strings }
 
 // Says which prompt `Builder.add` refused, and why.
 pub data Refused { language: Int, number: Int, reason: Reason }
@@ -34,17 +35,14 @@ fn Grid.slot(self, language: Int, number: Int) -> Size? {
   language * @prompt_count + number
 }
 
-// Collects prompts. Their texts are kept end to end, so that adding one seldom allocates.
-pub type Builder { grid: Grid, texts: Text, slots: List<Span?> }
-  claim @slots.size == @grid.language_count * @grid.prompt_count
-  claim every slot in @slots {
-    if slot is some(span) { span.start + span.size <= @texts.size }
-  }
+// Collects prompts.
+pub type Builder { grid: Grid, strings: Strings }
+  where strings.slot_count() == grid.language_count * grid.prompt_count
 
 // The bytes that have been added for a prompt, which is what the claims are stated in.
 spec fn Builder.bytes_of(self, language: Int, number: Int) -> [u8]? {
-  span = try @slots[try @grid.slot(language, number)]
-  @texts.bytes[span.start..span.start + span.size]
+  span = try @strings.span(try @grid.slot(language, number))
+  @strings.text.bytes[span.start..span.start + span.size]
 }
 
 // Makes a builder for prompts numbered 0..prompt_count, in languages numbered 0..language_count.
@@ -56,8 +54,7 @@ pub fn Builder.new(prompt_count: Size, language_count: Size = 12) -> Builder {
 
   Builder {
     grid: Grid { language_count, prompt_count },
-    texts: "",
-    slots: List<Span?>.filled(language_count * prompt_count, none),
+    strings: Strings.new(language_count * prompt_count),
   }
 }
 
@@ -68,9 +65,14 @@ pub fn Builder.add(edit self, language: Int, number: Int, text: Str) fails Refus
   spec is_inside = 0 <= language < grid.language_count and 0 <= number < grid.prompt_count
   spec earlier = (old self).bytes_of(language, number)
 
-  claim @grid == grid
-  claim succeeds == (is_inside and (earlier is none or earlier == text.bytes))
-  claim if succeeds { @bytes_of(language, number) == text.bytes } else { identical(self, old self) }
+  tested claim @grid == grid
+  tested claim succeeds == (is_inside and (earlier is none or earlier == text.bytes))
+  tested claim if succeeds {
+    @bytes_of(language, number) == text.bytes
+  } else {
+    identical(self, old self)
+  }
+
   claim every other_language: Int {
     every other_number: Int {
       (other_language == language and other_number == number)
@@ -85,27 +87,26 @@ pub fn Builder.add(edit self, language: Int, number: Int, text: Str) fails Refus
     fail Refused { language, number, reason }
   }
 
-  if @slots[slot] is some(span) {
-    if text_at(@texts, span) != text { fail Refused { language, number, reason: :has_other_text } }
+  if @strings.get(slot) is some(other) {
+    if other != text { fail Refused { language, number, reason: :has_other_text } }
     return
   }
 
-  @slots[slot] = Span { start: @texts.size, size: text.size }
-  @texts.add(text)
+  @strings.put(slot, text)
 }
 
 // Packs the prompts that have been added so far. The table doesn't depend on the builder afterward.
 pub fn Builder.build(self) -> Table {
   var texts = List<Str>()
-  for slot in @slots {
-    if slot is some(span) { texts.push(text_at(@texts, span)) }
+  for slot in 0..@strings.slot_count() {
+    if @strings.get(slot) is some(text) { texts.push(text) }
   }
 
   var merged = merge(texts)
   merged.block.shrink_to_fit()
 
   // The starts are in the order of the filled slots.
-  var slots = copy @slots, position = 0
+  var slots = List.filled_by(@strings.slot_count(), slot => @strings.span(slot)), position = 0
   for edit slot in slots {
     if edit slot is some(span) {
       span.start = merged.starts[position]
@@ -118,7 +119,7 @@ pub fn Builder.build(self) -> Table {
     grid: @grid,
     index: Index.new(slots),
     added: texts.size,
-    text_bytes: @texts.size,
+    text_bytes: @strings.text.size,
   }
 }
 
@@ -180,5 +181,3 @@ pub fn Table.report(self) -> Report {
     index_bytes: @index.byte_count(),
   }
 }
-
-fn text_at(texts: Str, span: Span) -> Str { texts[span.start..span.start + span.size] }

@@ -1,0 +1,13 @@
+test "an empty string at the very start isn't a vacant slot" {
+  var strings = Strings.new(2)
+  strings.put(1, "")
+  expect strings.get(0) is none and strings.get(1) == ""
+}
+
+test "strings come back whether or not their size fits in a place" {
+  size = size_limit + each(-2..=1)
+  texts: List<Text> = ["tea", "a".repeat(size), "thé", "b".repeat(size), ""]
+  var strings = Strings.new(texts.size)
+  for slot, text in reverse texts { strings.put(slot, text) }
+  for slot, text in texts { expect strings.get(slot) == text[..] }
+}

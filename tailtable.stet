@@ -97,12 +97,12 @@ pub fn Builder.add(edit self, language: Int, number: Int, text: Str) fails Refus
 
 // Packs the prompts that have been added so far. The table doesn't depend on the builder afterward.
 pub fn Builder.build(self) -> Table {
-  var texts = List<Str>()
+  var spans = List<Span>()
   for slot in 0..@strings.slot_count() {
-    if @strings.get(slot) is some(text) { texts.push(text) }
+    if @strings.span(slot) is some(span) { spans.push(span) }
   }
 
-  var merged = merge(texts)
+  var merged = merge(@strings.text, spans)
   merged.block.shrink_to_fit()
 
   // The starts are in the order of the filled slots.
@@ -118,7 +118,7 @@ pub fn Builder.build(self) -> Table {
     block: take merged.block,
     grid: @grid,
     index: Index.new(slots),
-    added: texts.size,
+    added: spans.size,
     text_bytes: @strings.text.size,
   }
 }

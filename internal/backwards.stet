@@ -1,84 +1,123 @@
 // Sorts strings by their bytes read backwards.
 //
-// This is a radix sort that starts at the strings' ends. Each string's last seven bytes become an
-// integer key, and strings whose keys tie are sorted again by the seven bytes before those. So a
-// tail that many strings share is read once for each of them, and not once for each comparison.
+// This is a radix sort that starts at the strings' ends. Each string's last few bytes become an
+// integer key, and strings whose keys tie are sorted again by the bytes before those. So a tail
+// that many strings share is read once for each of them, and not once for each comparison.
+import arrays
+import sorted/numbers
+import ./index { Span }
 
-const key_bytes = 7
+// An item is a single u64, which lets vector instructions sort it. From the top, it has a key of
+// `key_bytes` bytes, a count, and the string's position. The count says how many of the key's bytes
+// the string had, which keeps one that has run out apart from one that goes on with zero bytes. It
+// is `key_bytes + 1` if more come before them.
+type Layout { key_bytes: Int where 1 <= it <= 6, position_bits: Int where 0 <= it <= 53 }
 
-// A key's low four bits count the bytes that it holds, or have this value if more come before them.
-const continues = key_bytes + 1
+const count_bits = 3
 
-// Runs up to this size are sorted by insertion, which needs no scratch memory.
-const short_run = 24
+fn Layout.new(item_count: Size) -> Layout {
+  key_bytes = min(6, (64 - count_bits - max(item_count - 1, 0).bit_width()) / 8)
+  Layout { key_bytes, position_bits: 64 - count_bits - 8 * key_bytes }
+}
 
-type Item { key: Int, position: Size }
+fn Layout.position(self, item: u64) -> Size { Int(item & ((u64(1) << @position_bits) - 1)) }
+
+fn Layout.continues(self, item: u64) -> Bool {
+  Int((item >> @position_bits) % (1 << count_bits)) > @key_bytes
+}
+
+fn Layout.ties(self, item: u64, other: u64) -> Bool { (item ^ other) >> @position_bits == 0 }
 
 // The items in from..to, whose strings all have the same last `depth` bytes.
 type Run { from: Size, to: Size, depth: Size }
 
-// Returns the positions of the texts, in ascending order of their reversed bytes. If a text is the
-// tail of any other, it's the tail of the one right after it.
-pub fn sorted_positions(texts: [Str]) -> List<Size> {
-  tested claim result.size == texts.size and Set.of(result).size == texts.size
+// Returns the positions of the spans, in ascending order of their reversed bytes. If a string is
+// the tail of any other, it's the tail of the one right after it.
+pub fn sorted_positions(bytes: [u8], spans: [Span]) -> List<u64> {
+  require spans.all(span => span.start + span.size <= bytes.size)
+  tested claim result.size == spans.size and Set.of(result).size == spans.size
   tested claim every i in 1..result.size {
-    texts[result[i - 1]].bytes.reversed() <= texts[result[i]].bytes.reversed()
+    spans[Int(result[i - 1])].of(bytes).reversed() <= spans[Int(result[i])].of(bytes).reversed()
   }
 
-  var items = List.filled_by(texts.size, position => Item { key: 0, position })
+  layout = Layout.new(spans.size)
+  var items = List.filled_by(spans.size, position => u64(position))
 
   // A list takes the place of recursion, which a long shared tail would make too deep.
   var pending: List<Run> = [Run { from: 0, to: items.size, depth: 0 }]
   while pending.pop() is some(run) {
     edit part = items[run.from..run.to]
-    for edit item in part { item.key = key_at(texts[item.position].bytes, run.depth) }
-    sort_by_key(edit part)
-    push_ties(edit pending, items, run)
-  }
-
-  items.map(item => item.position)
-}
-
-// Returns a key for up to seven bytes, which end `depth` bytes before the text does. A
-// little-endian load makes the last byte the most significant, so nothing has to be reversed. The
-// count keeps a text that has run out apart from one that goes on with zero bytes.
-fn key_at(text: [u8], depth: Size) -> Int {
-  require depth <= text.size
-
-  left = text.size - depth
-  if left > key_bytes { return Int(text.load_le64(left - 8) >> 8) * 16 + continues }
-  Int(text[..left].load_le64_padded() << (8 * (key_bytes - left))) * 16 + left
-}
-
-fn sort_by_key(edit items: [Item]) {
-  if items.size > short_run {
-    items.sort_by_int(item => item.key)
-    return
-  }
-
-  for next in 1..items.size {
-    item = items[next]
-    var at = next
-    while at > 0 and items[at - 1].key > item.key {
-      items[at] = items[at - 1]
-      at -= 1
+    if part.size == 2 {
+      (first, second) = (spans[layout.position(part[0])], spans[layout.position(part[1])])
+      if is_before(bytes, second, first, run.depth) { part.swap(0, 1) }
+      continue
     }
 
-    items[at] = item
+    if set_keys(edit part, layout, bytes, spans, run.depth) { numbers.sort_u64s(edit part) }
+    push_ties(edit pending, part, layout, run)
   }
+
+  for edit item in items { item = u64(layout.position(item)) }
+  items
+}
+
+// Returns the `count` bytes before `end` as the top of a number, whose other bytes are zero. A
+// little-endian load makes the last byte the most significant, so nothing has to be reversed.
+pub inline fn key_before(bytes: [u8], end: Int, count: Int) -> u64 {
+  word = if end >= 8 { bytes.load_le64(end - 8) } else { first_word(bytes[..end]) }
+  word & top_bytes[count]
+}
+
+const top_bytes: [u64; 9] =
+  arrays.map([0, 1, 2, 3, 4, 5, 6, 7, 8], count => ~(u64.max_value() >> (4 * count) >> (4 * count)))
+
+fn first_word(bytes: [u8]) -> u64 { bytes.load_le64_padded().rotate_right(8 * bytes.size) }
+
+// Gives each item the key that ends `depth` bytes before its string does. Returns false if they
+// all tie.
+fn set_keys(edit items: [u64], layout: Layout, bytes: [u8], spans: [Span], depth: Size) -> Bool {
+  var in_any: u64 = 0, in_all = u64.max_value()
+  for edit item in items {
+    position = layout.position(item)
+    span = spans[position]
+    left = span.size - depth
+    key = key_before(bytes, span.start + left, min(left, layout.key_bytes))
+    count = u64(min(left, layout.key_bytes + 1))
+    item = key | (count << layout.position_bits) | u64(position)
+    in_any |= item
+    in_all &= item
+  }
+
+  not layout.ties(in_any, in_all)
 }
 
 // Adds each stretch of a sorted run whose order depends on bytes that its keys don't hold.
-fn push_ties(edit pending: List<Run>, items: [Item], run: Run) {
-  var from = run.from
-  while from < run.to {
-    key = items[from].key
-    var to = from + 1
-    while to < run.to and items[to].key == key { to += 1 }
-    if to - from > 1 and key % 16 == continues {
-      pending.push(Run { from, to, depth: run.depth + key_bytes })
+fn push_ties(edit pending: List<Run>, items: [u64], layout: Layout, run: Run) {
+  var next = 1
+  while next < items.size {
+    from = next - 1
+    while next < items.size and layout.ties(items[from], items[next]) { next += 1 }
+    if next - from > 1 and layout.continues(items[from]) {
+      pending.push(Run {
+        from: run.from + from,
+        to: run.from + next,
+        depth: run.depth + layout.key_bytes,
+      })
     }
 
-    from = to
+    next += 1
   }
+}
+
+// Compares two strings that have the same last `depth` bytes.
+fn is_before(bytes: [u8], a: Span, b: Span, depth: Size) -> Bool {
+  shorter = min(a.size, b.size)
+  for at in depth..shorter by 8 {
+    count = min(shorter - at, 8)
+    a_key = key_before(bytes, a.start + a.size - at, count)
+    b_key = key_before(bytes, b.start + b.size - at, count)
+    if a_key != b_key { return a_key < b_key }
+  }
+
+  a.size < b.size
 }

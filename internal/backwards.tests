@@ -1,8 +1,11 @@
-import ./samples { Sample, crowd }
+import ./samples { Sample, crowd, end_to_end }
 
-fn sorted_texts(texts: [Text]) -> List<Text> {
-  sorted_positions(texts.map(text => text[..])).map(position => texts[position])
+fn positions(texts: [Text]) -> List<Int> {
+  (joined, spans) = end_to_end(texts)
+  sorted_positions(joined, spans).map(position => Int(position))
 }
+
+fn sorted_texts(texts: [Text]) -> List<Text> { positions(texts).map(position => texts[position]) }
 
 // The plain version, which really does reverse each text.
 fn plainly_sorted(texts: [Text]) -> List<Text> { texts.sorted_by(text => text.bytes.reversed()) }
@@ -12,7 +15,7 @@ test "a tail comes right before a text that ends with it" {
     == ["", "tea", "iced tea", "change", "no change", "exact change"]
 }
 
-test "no texts need no sorting" { expect sorted_positions([]).is_empty() }
+test "no texts need no sorting" { expect positions([]).is_empty() }
 
 test "a zero byte isn't mistaken for the start of a text" {
   tail = "x".repeat(each(0..17))
@@ -27,7 +30,7 @@ test "a byte decides the order wherever it falls in a key" {
 
 test "a very long shared tail doesn't use up the stack" {
   tail = "x".repeat(500_000)
-  expect sorted_positions(["b{tail}", tail, "a{tail}"]) == [1, 2, 0]
+  expect positions(["b{tail}", tail, "a{tail}"]) == [1, 2, 0]
 }
 
 test "it agrees with the plain version" (samples: List<Sample>) {
@@ -35,7 +38,14 @@ test "it agrees with the plain version" (samples: List<Sample>) {
   expect sorted_texts(texts) == plainly_sorted(texts)
 }
 
-test "it agrees with the plain version on runs that are too long for insertion" {
-  texts = crowd(each(1, 2, 3), each(short_run, short_run + 1, 3000))
+test "it agrees with the plain version on long runs, and with keys of fewer bytes" {
+  texts = crowd(each(1, 2, 3), each(24, 25, 3000, 8192, 8193))
   expect sorted_texts(texts) == plainly_sorted(texts)
+}
+
+test "two texts that tie are ordered by whichever byte differs, or else by size" {
+  tail = "x".repeat(each(0..33))
+  (low, high) = each(("", "\0"), ("za", "ab"), ("a-long-way-back", "b-long-way-back"))
+  texts: List<Text> = ["{low}{tail}", "{high}{tail}"]
+  expect sorted_texts(texts) == texts and sorted_texts(texts.reversed()) == texts
 }

@@ -17,6 +17,8 @@ pub data Span {
   size: Int where 0 <= it < (1 << widest) - 1,
 }
 
+pub fn Span.of(self, bytes: [u8]) -> [u8] { bytes[@start..@start + @size] }
+
 // Says whether the span is inside the text, and cuts none of its characters in two.
 pub fn Span.fits(self, text: Str) -> Bool {
   text.is_boundary(@start) and text.is_boundary(@start + @size)

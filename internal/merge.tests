@@ -1,7 +1,10 @@
 import random
-import ./samples { Sample, crowd, room_needed }
+import ./samples { Sample, crowd, end_to_end, plainly_merged, room_needed }
 
-fn merged(texts: [Text]) -> Merged { merge(texts.map(text => text[..])) }
+fn merged(texts: [Text]) -> Merged {
+  (joined, spans) = end_to_end(texts)
+  merge(joined, spans)
+}
 
 fn expect_every_text_in_the_least_room(texts: [Text]) {
   packed = merged(texts)
@@ -11,6 +14,7 @@ fn expect_every_text_in_the_least_room(texts: [Text]) {
   }
 
   expect packed.block.size == room_needed(texts)
+  expect (packed.block, packed.starts) == plainly_merged(texts)
 }
 
 test "duplicates and a chain of tails are stored once" {

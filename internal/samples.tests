@@ -1,6 +1,7 @@
 // Texts for the tests. Random ones would seldom share a tail, so these are made of just a few
 // pieces.
 import random
+import ./index { Span }
 
 // "é" and "ĩ" have the same last byte, and the long pieces carry a tail past the end of a sort key.
 pub table Piece | text: Str {
@@ -33,4 +34,27 @@ pub fn room_needed(texts: [Text]) -> Int {
   different
     .filter(text => not different.any(other => other != text and other.ends_with(text)))
     .sum(text => text.size)
+}
+
+// The plain version of the sort and the merge. Returns the block, and where each text starts in it.
+pub fn plainly_merged(texts: [Text]) -> (Text, List<Size>) {
+  order = List.filled_by(texts.size, i => i).sorted_by(i => texts[i].bytes.reversed())
+  var block = "", starts = List<Size>.filled(texts.size, 0)
+  for i in reverse order {
+    if not block.ends_with(texts[i]) { block.add(texts[i]) }
+    starts[i] = block.size - texts[i].size
+  }
+
+  (block, starts)
+}
+
+// Joins the texts, and says where each one is.
+pub fn end_to_end(texts: [Text]) -> (Text, List<Span>) {
+  var joined = "", spans = List<Span>()
+  for text in texts {
+    spans.push(Span { start: joined.size, size: text.size })
+    joined.add(text)
+  }
+
+  (joined, spans)
 }

@@ -3,8 +3,9 @@
 
 pub module
 
+import ./internal/buckets
 import ./internal/index { Index, Span }
-import ./internal/merge { merge }
+import ./internal/packing { Packed, pack }
 import ./internal/strings { Strings }
 
 // Says which prompt `Builder.add` refused, and why.
@@ -97,30 +98,8 @@ pub fn Builder.add(edit self, language: Int, number: Int, text: Str) fails Refus
 
 // Packs the prompts that have been added so far. The table doesn't depend on the builder afterward.
 pub fn Builder.build(self) -> Table {
-  var spans = List<Span>()
-  for slot in 0..@strings.slot_count() {
-    if @strings.span(slot) is some(span) { spans.push(span) }
-  }
-
-  var merged = merge(@strings.text, spans)
-  merged.block.shrink_to_fit()
-
-  // The starts are in the order of the filled slots.
-  var slots = List.filled_by(@strings.slot_count(), slot => @strings.span(slot)), position = 0
-  for edit slot in slots {
-    if edit slot is some(span) {
-      span.start = merged.starts[position]
-      position += 1
-    }
-  }
-
-  Table {
-    block: take merged.block,
-    grid: @grid,
-    index: Index.new(slots),
-    added: spans.size,
-    text_bytes: @strings.text.size,
-  }
+  Packed { block, index, string_count } = pack(@strings, buckets.levels_for(@strings.slot_count()))
+  Table { block, grid: @grid, index, added: string_count, text_bytes: @strings.text.size }
 }
 
 // Packed prompts, which nothing can change. The block has no separators or terminators.

@@ -3,6 +3,7 @@
 // Each slot has an entry of two fields: the prompt's start, and then its size plus one, or zero if
 // the slot is vacant. Entries all have one width and no padding, so finding one is a
 // multiplication.
+import parallel
 
 // A field may begin at any bit of a byte, so this is the widest that one 64-bit load always covers.
 // It's also enough for any Size.
@@ -39,31 +40,34 @@ pub type Index {
     start_width <= entry_width,
     slot_count * entry_width <= (bytes.size - spare_bytes) * 8
 
-pub fn Index.new(slots: [Span?]) -> Index {
-  tested claim every position, slot in slots { result.get(position) == slot }
+// An index is written a page at a time, on several cores. A page's entries fill whole words.
+pub const slots_per_page = 1 << 14
 
-  var last_start = 0, largest_size_field = 0
-  for slot in slots {
-    span = slot else continue
-    last_start = max(last_start, span.start)
-    largest_size_field = max(largest_size_field, span.size + 1)
+// `largest_size` is none if every slot is vacant. `spans_in` returns the slots of a page.
+pub fn Index.new(
+  slot_count: Size,
+  last_start: Int,
+  largest_size: Int?,
+  spans_in: pure fn(Size) -> List<Span?>,
+) -> Index {
+  tested claim every page in 0..slot_count.ceil_div(slots_per_page) {
+    every offset, span in spans_in(page) { result.get(page * slots_per_page + offset) == span }
   }
 
-  start_width = last_start.bit_width()
-  size_width = largest_size_field.bit_width()
+  start_width: Width = last_start.bit_width()
+  size_width: Width = if largest_size is some(size) { (size + 1).bit_width() } else { 0 }
   entry_width = start_width + size_width
-  byte_count = (slots.size * entry_width).ceil_div(8)
-
-  var bytes = List.filled(byte_count + spare_bytes, u8(0))
-  for position, slot in slots {
-    span = slot else continue
-    write_field(edit bytes, position * entry_width, span.start)
-    write_field(edit bytes, position * entry_width + start_width, span.size + 1)
+  var bytes = List.filled((slot_count * entry_width).ceil_div(8) + spare_bytes, u8(0))
+  page_bytes = slots_per_page / 8 * entry_width
+  if entry_width > 0 {
+    parallel.each_index(slot_count.ceil_div(slots_per_page), page => {
+      write_page(edit bytes.chunk_up_to(page, page_bytes), spans_in(page), start_width, size_width)
+    })
   }
 
   Index {
     bytes,
-    slot_count: slots.size,
+    slot_count,
     start_width,
     entry_width,
     start_mask: (u64(1) << start_width) - 1,
@@ -90,9 +94,39 @@ pub fn Index.get(self, slot: Size) -> Span? {
 
 pub fn Index.byte_count(self) -> Size { @bytes.size - spare_bytes }
 
-// The field's bits have to be zero beforehand.
-fn write_field(edit bytes: [u8], bit: Size, value: Int) {
-  bytes.store_le64(bit / 8, bytes.load_le64(bit / 8) | (u64(value) << (bit % 8)))
+fn write_page(edit bytes: [u8], spans: [Span?], start_width: Width, size_width: Width) {
+  var writer = BitWriter {}
+  for slot in spans {
+    (start, size_field) = if slot is some(span) {
+      (u64(span.start), u64(span.size + 1))
+    } else {
+      (0, 0)
+    }
+
+    if start_width + size_width <= widest {
+      writer.write(edit bytes, start | (size_field << start_width), start_width + size_width)
+    } else {
+      writer.write(edit bytes, start, start_width)
+      writer.write(edit bytes, size_field, size_width)
+    }
+  }
+
+  if writer.used > 0 { bytes.store_le64(writer.at, writer.word) }
+}
+
+// Holds the `used` bits of the word that belongs at byte `at`, until it's full.
+type BitWriter { at: Size = 0, word: u64 = 0, used: Int where 0 <= it < 64 = 0 }
+
+inline fn BitWriter.write(edit self, edit bytes: [u8], value: u64, width: Width) {
+  // Any bits that are shifted out here begin the next word.
+  @word |= value <<% @used
+  if @used + width >= 64 {
+    bytes.store_le64(@at, @word)
+    @at += 8
+    @word = value >> (64 - @used)
+  }
+
+  @used = (@used + width) % 64
 }
 
 // Returns at least `widest` bits, with the given one lowest.

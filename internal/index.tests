@@ -1,5 +1,16 @@
+fn index_of(slots: [Span?]) -> Index {
+  last_start = slots.filter_map(slot => slot?.start).max() else 0
+  largest_size = slots.filter_map(slot => slot?.size).max()
+  Index.new(
+    slots.size,
+    last_start,
+    largest_size,
+    page => slots.chunk_up_to(page, slots_per_page).list(),
+  )
+}
+
 fn expect_read_back(slots: [Span?]) {
-  index = Index.new(slots)
+  index = index_of(slots)
   for position, slot in slots { expect index.get(position) == slot }
 }
 
@@ -18,10 +29,17 @@ test "fields of every width read back, and leave their neighbors alone" {
 test "an entry takes only the bits that the largest start and size need" {
   // 10 bits for the start, and 5 for the size.
   slots = List<Span?>.filled(1000, Span { start: 1023, size: 30 })
-  expect Index.new(slots).byte_count() == 1875
+  expect index_of(slots).byte_count() == 1875
 }
 
 test "an index with only vacant slots takes no room" {
-  index = Index.new(List<Span?>.filled(100, none))
+  index = index_of(List<Span?>.filled(100, none))
   expect index.byte_count() == 0 and index.get(99) is none
+}
+
+test "entries read back on both sides of the end of a page" {
+  last_start = each(0, 6, 1 << 55)
+  expect_read_back(List<Span?>.filled_by(slots_per_page + each(-1, 0, 1), slot => {
+    if slot % 5 == 0 { none } else { Span { start: last_start / (1 + slot % 2), size: slot % 7 } }
+  }))
 }

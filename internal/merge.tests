@@ -18,8 +18,13 @@ fn expect_every_text_in_the_least_room(texts: [Text]) {
 }
 
 test "duplicates and a chain of tails are stored once" {
-  expect merged(["tea", "iced tea", "a", "tea", ""])
-    == Merged { block: "iced tea", starts: [5, 0, 7, 5, 8] }
+  expect merged(["tea", "iced tea", "a", "tea", ""]) == Merged {
+    block: "iced tea",
+    starts: [5, 0, 7, 5, 8],
+    first_size: 8,
+    last_start: 8,
+    largest_size: 8,
+  }
 }
 
 test "a text that only begins another, or is in its middle, has its own room" {
@@ -32,7 +37,8 @@ test "characters that only share their last byte aren't merged" {
 
 test "empty texts need no block" {
   expect merged([]).block == ""
-  expect merged(["", ""]) == Merged { block: "", starts: [0, 0] }
+  expect merged(["", ""])
+    == Merged { block: "", starts: [0, 0], first_size: 0, last_start: 0, largest_size: 0 }
 }
 
 test "every text is there, and no tail takes room" (samples: List<Sample>) {

@@ -42,6 +42,14 @@ pub fn Strings.get(self, slot: Size) -> Str? {
   @text[span.start..span.start + span.size]
 }
 
+// These two only ask for memory that will soon be read, so the slot may be out of range.
+pub fn Strings.prefetch_span(self, slot: Int) { @places.prefetch(slot) }
+
+pub fn Strings.prefetch_end(self, slot: Int) {
+  place = @places.get(slot) else return
+  @text.bytes.prefetch((place >> 16) + (place & 0xffff) - 5)
+}
+
 pub fn Strings.put(edit self, slot: Size, string: Str) {
   require slot < @slot_count()
 

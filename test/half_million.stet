@@ -53,6 +53,16 @@ fn room_needed(texts: [Text]) -> Int {
   room
 }
 
+// The plain version of the merge, which gives the block's exact bytes.
+fn plain_block(texts: [Text]) -> Text {
+  var block = ""
+  for text in reverse texts.sorted_by(text => text.bytes.reversed()) {
+    if not block.ends_with(text) { block.add(text) }
+  }
+
+  block
+}
+
 fn run(workload: Workload) {
   var rng = random.new(1)
   texts = List.filled_by(string_count, position => made_up(workload, position, edit rng))
@@ -71,6 +81,7 @@ fn run(workload: Workload) {
 
   if built - started > time_limit { panic("the build was too slow") }
   if prompts.block.size != room_needed(texts) { panic("the block has the wrong size") }
+  if prompts.block != plain_block(texts) { panic("the block isn't the plain version's") }
   rng.shuffle(edit order)
   if table_of(texts, order).block != prompts.block { panic("the order changed the block") }
 }

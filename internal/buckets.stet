@@ -16,6 +16,11 @@ const most_levels = 10
 // How many strings ahead a loop asks for the memory that it will need.
 pub const lookahead = 24
 
+const batch_size = 8
+
+// No text has this key, since UTF-8 never uses the byte 0xff.
+const vacant_key = u64.max_value()
+
 // There are `1 << levels` buckets.
 pub type Levels = Int where 0 <= it <= most_levels
 
@@ -32,17 +37,18 @@ pub fn Page.offsets_in(self, bucket: Size) -> [u16] {
 }
 
 pub fn deal(strings: Strings, levels: Levels) -> List<Page> {
-  least_keys = sampled_keys(strings, levels)
+  tree = search_tree(strings, levels)
   page_count = strings.slot_count().ceil_div(slots_per_page)
-  parallel.filled_by(page_count, page => deal_page(strings, page, least_keys, levels))
+  parallel.filled_by(page_count, page => deal_page(strings, page, tree, levels))
 }
 
 inline fn key_of(strings: Strings, span: Span) -> u64 {
   key_before(strings.text, span.start + span.size, min(span.size, 8))
 }
 
-// Chooses the key that each bucket starts at, from a sample. A poor choice only costs time.
-fn sampled_keys(strings: Strings, levels: Levels) -> List<u64> {
+// Chooses the keys that divide the buckets, from a sample. A poor choice only costs time. They form
+// a binary tree whose root is at 1, and in which n's children are at 2n and 2n + 1.
+fn search_tree(strings: Strings, levels: Levels) -> List<u64> {
   var keys: List<u64> = [0]
   if levels > 0 and strings.slot_count() > 0 {
     for i in 0..samples_per_bucket << levels {
@@ -53,25 +59,34 @@ fn sampled_keys(strings: Strings, levels: Levels) -> List<u64> {
   }
 
   keys.sort()
-  List.filled_by(1 << levels, bucket => keys[(bucket * keys.size) >> levels])
+  var tree: List<u64> = [0]
+  for level in 0..levels {
+    for i in 0..1 << level { tree.push(keys[((2 * i + 1) * keys.size) >> (level + 1)]) }
+  }
+
+  tree
 }
 
-fn deal_page(strings: Strings, page: Size, least_keys: [u64], levels: Levels) -> Page {
+fn deal_page(strings: Strings, page: Size, tree: [u64], levels: Levels) -> Page {
   first_slot = page * slots_per_page
   slot_count = min(slots_per_page, strings.slot_count() - first_slot)
 
   // Vacant slots go in one more bucket, which is never read.
-  vacant = least_keys.size
-  var buckets = List.filled(slot_count, u16(vacant))
-  for offset, edit bucket in buckets {
-    strings.prefetch_end(first_slot + offset + lookahead)
-    span = strings.span(first_slot + offset) else continue
-    bucket = u16(bucket_of(key_of(strings, span), least_keys, levels))
+  vacant = tree.size
+  var buckets = List.filled(slot_count.round_up(batch_size), u16(0))
+  for from in 0..slot_count by batch_size {
+    var keys = [vacant_key; batch_size]
+    for k in 0..min(batch_size, slot_count - from) {
+      strings.prefetch_end(first_slot + from + k + lookahead)
+      if strings.span(first_slot + from + k) is some(span) { keys[k] = key_of(strings, span) }
+    }
+
+    buckets[from..from + batch_size].copy_from(buckets_of(keys, tree, levels))
   }
 
   // This is a counting sort. Each bound starts at its bucket's end, and is counted down to its
   // start.
-  var bounds = List.filled(vacant + 1, u16(0)), offsets = List.filled(slot_count, u16(0))
+  var bounds = List.filled(vacant + 1, u16(0)), offsets = List.filled(buckets.size, u16(0))
   for bucket in buckets { bounds[bucket] += 1 }
   for bucket in 1..bounds.size { bounds[bucket] += bounds[bucket - 1] }
   for offset, bucket in reverse buckets {
@@ -82,12 +97,17 @@ fn deal_page(strings: Strings, page: Size, least_keys: [u64], levels: Levels) ->
   Page { offsets, bounds }
 }
 
-// A binary search without branches, which would be mispredicted half the time.
-inline fn bucket_of(key: u64, least_keys: [u64], levels: Levels) -> Int {
-  var bucket = 0
-  for level in reverse 0..levels {
-    bucket |= Int(least_keys[bucket | (1 << level)] <= key) << level
+// Runs several searches side by side, and without branches, so that none waits for its last step.
+inline fn buckets_of(keys: [u64; batch_size], tree: [u64], levels: Levels) -> [u16; batch_size] {
+  var nodes = [1; batch_size]
+  for _ in 0..levels {
+    for k in 0..batch_size { nodes[k] = 2 * nodes[k] + Int(tree[nodes[k]] < keys[k]) }
   }
 
-  bucket
+  var buckets = [u16(0); batch_size]
+  for k in 0..batch_size {
+    buckets[k] = u16(nodes[k] - tree.size + Int(keys[k] == vacant_key))
+  }
+
+  buckets
 }

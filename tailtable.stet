@@ -4,6 +4,7 @@
 pub module
 
 import ./internal/buckets
+import ./internal/checked { Checked }
 import ./internal/index { Index, Span }
 import ./internal/packing { Packed, pack }
 import ./internal/strings { Strings }
@@ -99,6 +100,18 @@ pub fn Builder.add(edit self, language: Int, number: Int, text: Str) fails Refus
 // Packs the prompts that have been added so far. The table doesn't depend on the builder afterward.
 pub fn Builder.build(self) -> Table {
   Packed { block, index, string_count } = pack(@strings, buckets.levels_for(@strings.slot_count()))
+
+  // This test lets the compiler drop Table's own check of every span, which would use only one
+  // core.
+  evidence = Checked.new(block, index)
+  slot_count = @grid.language_count * @grid.prompt_count
+  if not (evidence.is_of(block, index)
+      and evidence.from == 0
+      and evidence.to == slot_count
+      and index.slot_count == slot_count) {
+    panic("every slot has been checked")
+  }
+
   Table { block, grid: @grid, index, added: string_count, text_bytes: @strings.text.size }
 }
 

@@ -1,0 +1,38 @@
+// Checks on all cores that an index fits its block.
+//
+// The compiler carries no facts out of a parallel loop, except in the types of its results. So each
+// job makes a `Checked`, whose `where` is the check itself, and those are then joined.
+import parallel
+import ./index { Index, slots_per_page }
+
+const most_jobs = 16
+
+// Shows that the spans in slots from..to name whole characters of the block.
+pub data Checked { block: Str, index: read Index, from: Size, to: Size }
+  where to <= index.slot_count,
+    every slot in from..to {
+      if index.get(slot) is some(span) { span.fits(block) }
+    }
+
+// Panics if any span doesn't fit.
+pub fn Checked.new(block: Str, index: Index) -> Checked {
+  count = index.slot_count
+  jobs = min(count / slots_per_page + 1, most_jobs)
+  parts = parallel.filled_by(jobs, job => {
+    Checked { block, index, from: count * job / jobs, to: count * (job + 1) / jobs }
+  })
+
+  var whole = Checked { block, index, from: 0, to: 0 }
+  for part in parts { whole = whole.joined(part) }
+  whole
+}
+
+// Both sides are always the same memory, so native code doesn't have to read them.
+pub inline fn Checked.is_of(self, block: Str, index: Index) -> Bool {
+  @block == block and @index == index
+}
+
+fn Checked.joined(self, next: Checked) -> Checked {
+  if not (next.is_of(@block, @index) and next.from == @to) { panic("the parts are in order") }
+  Checked { block: @block, index: @index, from: @from, to: next.to }
+}

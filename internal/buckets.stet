@@ -1,10 +1,10 @@
-// Deals strings into buckets by their last eight bytes. In the order of reversed bytes, each bucket
-// comes wholly before the next, so they can be sorted separately: on several cores, and with one
-// bucket's strings small enough to stay in a core's cache.
+// Deals strings into buckets by their last eight bytes. In descending order of reversed bytes, each
+// bucket comes wholly before the next. So they can be sorted separately: on several cores, and with
+// few enough strings at a time that they stay in a core's cache.
 import parallel
 import ./backwards { key_before }
 import ./index { Span, slots_per_page }
-import ./strings { Strings }
+import ./strings { Strings, lookahead }
 
 const slots_per_bucket = 4096
 const samples_per_bucket = 8
@@ -12,9 +12,6 @@ const samples_per_bucket = 8
 // Every page has a bound for each bucket, so in a huge table the buckets grow instead of
 // multiplying.
 const most_levels = 10
-
-// How many strings ahead a loop asks for the memory that it will need.
-pub const lookahead = 24
 
 const batch_size = 8
 
@@ -106,7 +103,7 @@ inline fn buckets_of(keys: [u64; batch_size], tree: [u64], levels: Levels) -> [u
 
   var buckets = [u16(0); batch_size]
   for k in 0..batch_size {
-    buckets[k] = u16(nodes[k] - tree.size + Int(keys[k] == vacant_key))
+    buckets[k] = u16(if keys[k] == vacant_key { tree.size } else { 2 * tree.size - 1 - nodes[k] })
   }
 
   buckets

@@ -1,9 +1,12 @@
 import random
 import ./samples { Sample, crowd, end_to_end, plainly_merged, room_needed }
 
-fn merged(texts: [Text]) -> Merged {
+data Outcome { block: Text, starts: List<Size> }
+
+fn merged(texts: [Text]) -> Outcome {
   (joined, spans) = end_to_end(texts)
-  merge(joined, spans)
+  plan = merge(joined, spans)
+  Outcome { block: plan.kept.map(position => texts[position]).join(""), starts: plan.starts }
 }
 
 fn expect_every_text_in_the_least_room(texts: [Text]) {
@@ -18,13 +21,8 @@ fn expect_every_text_in_the_least_room(texts: [Text]) {
 }
 
 test "duplicates and a chain of tails are stored once" {
-  expect merged(["tea", "iced tea", "a", "tea", ""]) == Merged {
-    block: "iced tea",
-    starts: [5, 0, 7, 5, 8],
-    first_size: 8,
-    last_start: 8,
-    largest_size: 8,
-  }
+  expect merged(["tea", "iced tea", "a", "tea", ""])
+    == Outcome { block: "iced tea", starts: [5, 0, 7, 5, 8] }
 }
 
 test "a text that only begins another, or is in its middle, has its own room" {
@@ -37,8 +35,7 @@ test "characters that only share their last byte aren't merged" {
 
 test "empty texts need no block" {
   expect merged([]).block == ""
-  expect merged(["", ""])
-    == Merged { block: "", starts: [0, 0], first_size: 0, last_start: 0, largest_size: 0 }
+  expect merged(["", ""]) == Outcome { block: "", starts: [0, 0] }
 }
 
 test "every text is there, and no tail takes room" (samples: List<Sample>) {

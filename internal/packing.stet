@@ -1,83 +1,121 @@
-// Packs strings into a block and its index. Each bucket is sorted and merged into a piece of the
-// block, on whichever core is free, and then the pieces are joined.
+// Packs strings into a block and its index. Each bucket is sorted and merged into a plan for one
+// piece of the block. Once every piece's size is known, the strings are copied straight to where
+// they belong. All of that is shared among the cores.
 import parallel
-import ./buckets { Levels, Page, lookahead }
+import ./buckets { Levels, Page }
 import ./index { Index, Span, slots_per_page }
-import ./merge { Merged, merge }
-import ./strings { Strings }
+import ./merge { Merged, ends_with, merge }
+import ./strings { Place, Strings, lookahead }
 
 pub data Packed { block: Text, index: Index, string_count: Size }
+
+// One bucket's part of the block.
+type Piece {
+  kept: List<Place>,   // The strings that it's made of, in order.
+  starts: List<Size>,  // Where each of the bucket's strings starts in it, in order of slot.
+  size: Size,
+  last_start: Size?,
+  largest_size: Int?,
+}
+
+// A piece starts at `base` in the block. If it overlaps, its first string is a tail of the piece
+// before it, and so is already there.
+type Position { base: Size, overlaps: Bool, end: Size }
 
 // The result doesn't depend on `levels`, or on the number of cores.
 pub fn pack(strings: Strings, levels: Levels) -> Packed {
   pages = buckets.deal(strings, levels)
-  pieces =
-    parallel.filled_by(1 << levels, bucket => merge(strings.text, spans_in(strings, pages, bucket)))
-
-  var bases = List<Size>.filled(pieces.size, 0), block_size = 0, last_start = 0
-  var largest_size: Int? = none, previous: Str = ""
-  for bucket, piece in reverse pieces {
-    if piece.starts.is_empty() { continue }
-    first = piece.block[..piece.first_size]
-    bases[bucket] = block_size - (if previous.ends_with(first) { first.size } else { 0 })
-    block_size = bases[bucket] + piece.block.size
-    last_start = max(last_start, bases[bucket] + piece.last_start)
-    largest_size = max(largest_size else 0, piece.largest_size)
-    previous = piece.block
-  }
-
+  pieces = parallel.filled_by(1 << levels, bucket => piece_of(strings, pages, bucket))
+  positions = positions_of(strings, pieces)
   (block, index) = parallel.both_complete(
-    () => joined(pieces, bases, block_size),
-    () => {
-      var passed = List<Size>.filled(pieces.size, 0)
-      for page in pages {
-        for bucket in 0..pieces.size {
-          passed.push(passed[passed.size - pieces.size] + page.offsets_in(bucket).size)
-        }
-      }
-
-      Index.new(strings.slot_count(), last_start, largest_size, page => {
-        first_slot = page * slots_per_page
-        slot_count = min(slots_per_page, strings.slot_count() - first_slot)
-        var spans = List.filled_by(slot_count, offset => strings.span(first_slot + offset))
-        for bucket, piece in pieces {
-          starts = piece.starts[passed[page * pieces.size + bucket]..]
-          base = bases[bucket]
-          for i, offset in pages[page].offsets_in(bucket) {
-            if edit spans[offset] is some(span) { span.start = base + starts[i] }
-          }
-        }
-
-        spans
-      })
-    },
+    () => block_of(strings, pieces, positions),
+    () => index_of(strings, pages, pieces, positions),
   )
 
   Packed { block, index, string_count: pieces.sum(piece => piece.starts.size) }
 }
 
-fn joined(pieces: [Merged], bases: [Size], size: Size) -> Text {
-  var block = ""
-  block.reserve(size)
-  for bucket, piece in reverse pieces {
-    if not piece.starts.is_empty() { block.add(piece.block[block.size - bases[bucket]..]) }
-  }
-
-  block
-}
-
-fn spans_in(strings: Strings, pages: [Page], bucket: Size) -> List<Span> {
+fn piece_of(strings: Strings, pages: [Page], bucket: Size) -> Piece {
   var slots = List<Size>()
   slots.reserve(pages.sum(page => page.offsets_in(bucket).size))
   for number, page in pages {
     for offset in page.offsets_in(bucket) { slots.push(number * slots_per_page + offset) }
   }
 
-  List.filled_by(slots.size, i => {
-    if i + lookahead < slots.size { strings.prefetch_span(slots[i + lookahead]) }
-    span = strings.span(slots[i]) else panic("only filled slots are in a bucket")
-    strings.text.bytes.prefetch(span.start)
-    strings.text.bytes.prefetch(span.start + span.size)
-    span
+  places = slots.map(slot => strings.place(slot))
+  spans = places.map(place => {
+    strings.prefetch(place)
+    strings.span_at(place)
+  })
+
+  Merged { kept, starts, size } = merge(strings.text, spans)
+  Piece {
+    kept: kept.map(position => places[position]),
+    last_start: starts.max(),
+    starts,
+    size,
+    largest_size: spans.max_by(span => span.size)?.size,
+  }
+}
+
+// Finishes the merge, for the neighbors that are in different buckets.
+fn positions_of(strings: Strings, pieces: [Piece]) -> List<Position> {
+  var end = 0, previous = Span { start: 0, size: 0 }
+  pieces.map(piece => {
+    var base = end
+    if not piece.kept.is_empty() {
+      first = strings.span_at(piece.kept[0])
+      if ends_with(strings.text, previous, first) { base -= first.size }
+      previous = strings.span_at(piece.kept[piece.kept.size - 1])
+    }
+
+    overlaps = base < end
+    end = base + piece.size
+    Position { base, overlaps, end }
+  })
+}
+
+fn block_of(strings: Strings, pieces: [Piece], positions: [Position]) -> Text {
+  var bounds: List<Int> = [0]
+  for position in positions { bounds.push(position.end) }
+
+  var block = List.filled(bounds[positions.size], u8(0))
+  parallel.parts(edit block, bounds, (bucket, edit part) => {
+    strings.copy_to(edit part, pieces[bucket].kept[Int(positions[bucket].overlaps)..])
+  })
+
+  block.into_text() else panic("the block is made of whole strings")
+}
+
+fn index_of(strings: Strings, pages: [Page], pieces: [Piece], positions: [Position]) -> Index {
+  var last_start = 0
+  for bucket, piece in pieces {
+    if piece.last_start is some(start) {
+      last_start = max(last_start, positions[bucket].base + start)
+    }
+  }
+
+  // For each page and bucket, this counts the bucket's strings in the earlier pages.
+  var earlier = List<Size>.filled(pieces.size, 0)
+  for page in pages {
+    for bucket in 0..pieces.size {
+      earlier.push(earlier[earlier.size - pieces.size] + page.offsets_in(bucket).size)
+    }
+  }
+
+  largest_size = pieces.filter_map(piece => piece.largest_size).max()
+  Index.new(strings.slot_count(), last_start, largest_size, page => {
+    first_slot = page * slots_per_page
+    slot_count = min(slots_per_page, strings.slot_count() - first_slot)
+    var spans = List.filled_by(slot_count, offset => strings.span(first_slot + offset))
+    for bucket, piece in pieces {
+      starts = piece.starts[earlier[page * pieces.size + bucket]..]
+      base = positions[bucket].base
+      for i, offset in pages[page].offsets_in(bucket) {
+        if edit spans[offset] is some(span) { span.start = base + starts[i] }
+      }
+    }
+
+    spans
   })
 }

@@ -11,3 +11,13 @@ test "strings come back whether or not their size fits in a place" {
   for slot, text in reverse texts { strings.put(slot, text) }
   for slot, text in texts { expect strings.get(slot) == text[..] }
 }
+
+test "strings of every size are copied exactly, even near the end of the text or the output" {
+  size = each(0..=2 * stride + 1)
+  texts =
+    List<Text>.filled_by(5, i => "0123456789abcdefghijklmnopqrstuvwxyz".repeat(2)[i..i + size])
+  var strings = Strings.new(texts.size), out = List.filled(texts.size * size, u8(0))
+  for slot, text in reverse texts { strings.put(slot, text) }
+  strings.copy_to(edit out, strings.places)
+  expect out == texts.join("").bytes
+}

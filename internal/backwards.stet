@@ -31,13 +31,23 @@ fn Layout.ties(self, item: u64, other: u64) -> Bool { (item ^ other) >> @positio
 // The items in from..to, whose strings all have the same last `depth` bytes.
 type Run { from: Size, to: Size, depth: Size }
 
+// `may_be_tail` is false if the sort saw enough of the string to tell it from all the others.
+pub data Sorted { position: Size, may_be_tail: Bool }
+
 // Returns the positions of the spans, in ascending order of their reversed bytes. If a string is
 // the tail of any other, it's the tail of the one right after it.
-pub fn sorted_positions(bytes: [u8], spans: [Span]) -> List<u64> {
+pub fn sort(bytes: [u8], spans: [Span]) -> List<Sorted> {
   require spans.all(span => span.start + span.size <= bytes.size)
-  tested claim result.size == spans.size and Set.of(result).size == spans.size
+  tested claim result.size == spans.size
+    and Set.of(result.map(item => item.position)).size == spans.size
   tested claim every i in 1..result.size {
-    spans[Int(result[i - 1])].of(bytes).reversed() <= spans[Int(result[i])].of(bytes).reversed()
+    spans[result[i - 1].position].of(bytes).reversed()
+      <= spans[result[i].position].of(bytes).reversed()
+  }
+
+  tested claim every i in 1..result.size {
+    result[i - 1].may_be_tail
+      or not spans[result[i].position].of(bytes).ends_with(spans[result[i - 1].position].of(bytes))
   }
 
   layout = Layout.new(spans.size)
@@ -48,8 +58,7 @@ pub fn sorted_positions(bytes: [u8], spans: [Span]) -> List<u64> {
   while pending.pop() is some(run) {
     edit part = items[run.from..run.to]
     if part.size == 2 {
-      (first, second) = (spans[layout.position(part[0])], spans[layout.position(part[1])])
-      if is_before(bytes, second, first, run.depth) { part.swap(0, 1) }
+      sort_pair(edit part, layout, bytes, spans, run.depth)
       continue
     }
 
@@ -57,8 +66,10 @@ pub fn sorted_positions(bytes: [u8], spans: [Span]) -> List<u64> {
     push_ties(edit pending, part, layout, run)
   }
 
-  for edit item in items { item = u64(layout.position(item)) }
-  items
+  items.map(item => Sorted {
+    position: layout.position(item),
+    may_be_tail: not layout.continues(item),
+  })
 }
 
 // Returns the `count` bytes before `end` as the top of a number, whose other bytes are zero. A
@@ -109,15 +120,23 @@ fn push_ties(edit pending: List<Run>, items: [u64], layout: Layout, run: Run) {
   }
 }
 
-// Compares two strings that have the same last `depth` bytes.
-fn is_before(bytes: [u8], a: Span, b: Span, depth: Size) -> Bool {
+// Two strings are quicker to compare directly. If one of them runs out, both lose their keys, which
+// leaves them marked as possible tails.
+fn sort_pair(edit items: [u64], layout: Layout, bytes: [u8], spans: [Span], depth: Size) {
+  require items.size == 2
+
+  (a, b) = (spans[layout.position(items[0])], spans[layout.position(items[1])])
   shorter = min(a.size, b.size)
   for at in depth..shorter by 8 {
     count = min(shorter - at, 8)
     a_key = key_before(bytes, a.start + a.size - at, count)
     b_key = key_before(bytes, b.start + b.size - at, count)
-    if a_key != b_key { return a_key < b_key }
+    if a_key != b_key {
+      items.swap(0, Int(a_key > b_key))
+      return
+    }
   }
 
-  a.size < b.size
+  items.swap(0, Int(a.size > b.size))
+  for edit item in items { item = u64(layout.position(item)) }
 }

@@ -1,8 +1,8 @@
 import ./samples { Sample, crowd, end_to_end }
 
-fn positions(texts: [Text]) -> List<Int> {
+fn positions(texts: [Text]) -> List<Size> {
   (joined, spans) = end_to_end(texts)
-  sorted_positions(joined, spans).map(position => Int(position))
+  sort(joined, spans).map(item => item.position)
 }
 
 fn sorted_texts(texts: [Text]) -> List<Text> { positions(texts).map(position => texts[position]) }

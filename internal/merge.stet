@@ -1,5 +1,5 @@
 // Merges duplicates and shared tails. This only plans a block, and leaves the bytes where they are.
-import ./backwards { key_before }
+import ./backwards
 import ./index { Span }
 
 pub data Merged {
@@ -18,10 +18,10 @@ pub fn merge(bytes: [u8], spans: [Span]) -> Merged {
   // In descending order, a string that ends any other comes right after one that it ends, and so
   // it's already at the end of the block.
   var size = 0, previous = Span { start: 0, size: 0 }
-  for item in reverse backwards.sorted_positions(bytes, spans) {
-    position = Int(item)
+  for item in reverse backwards.sort(bytes, spans) {
+    position = item.position
     span = spans[position]
-    if not ends_with(bytes, previous, span) {
+    if not (item.may_be_tail and previous.of(bytes).ends_with(span.of(bytes))) {
       kept.push(position)
       size += span.size
     }
@@ -38,14 +38,4 @@ spec fn Merged.holds(self, bytes: [u8], spans: [Span]) -> Bool {
   block.size == @size and every position, span in spans {
     block.slice(@starts[position], @starts[position] + span.size) == span.of(bytes)
   }
-}
-
-// Neighbors in the order nearly always end alike, so this looks first at where the tail would
-// start. That settles most pairs with a single branch.
-pub inline fn ends_with(bytes: [u8], whole: Span, tail: Span) -> Bool {
-  at = whole.start + max(whole.size - tail.size, 0)
-  count = min(min(tail.size, whole.size), 8)
-  starts_alike =
-    key_before(bytes, at + count, count) == key_before(bytes, tail.start + count, count)
-  (starts_alike & (tail.size <= whole.size)) and bytes[at..at + tail.size] == tail.of(bytes)
 }

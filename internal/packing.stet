@@ -4,7 +4,7 @@
 import parallel
 import ./buckets { Levels, Page }
 import ./index { Index, Span, slots_per_page }
-import ./merge { Merged, ends_with, merge }
+import ./merge { Merged, merge }
 import ./strings { Place, Strings, lookahead }
 
 pub data Packed { block: Text, index: Index, string_count: Size }
@@ -65,7 +65,7 @@ fn positions_of(strings: Strings, pieces: [Piece]) -> List<Position> {
     var base = end
     if not piece.kept.is_empty() {
       first = strings.span_at(piece.kept[0])
-      if ends_with(strings.text, previous, first) { base -= first.size }
+      if previous.of(strings.text).ends_with(first.of(strings.text)) { base -= first.size }
       previous = strings.span_at(piece.kept[piece.kept.size - 1])
     }
 

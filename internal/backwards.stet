@@ -62,8 +62,13 @@ pub fn sort(bytes: [u8], spans: [Span]) -> List<Sorted> {
       continue
     }
 
-    if set_keys(edit part, layout, bytes, spans, run.depth) { numbers.sort_u64s(edit part) }
-    push_ties(edit pending, part, layout, run)
+    if set_keys(edit part, layout, bytes, spans, run.depth) {
+      numbers.sort_u64s(edit part)
+      push_ties(edit pending, part, layout, run)
+    } else if part.size > 1 and layout.continues(part[0]) {
+      depth = run.depth + layout.key_bytes
+      pending.push(Run { ..run, depth: depth + shared_bytes(part, layout, bytes, spans, depth) })
+    }
   }
 
   items.map(item => Sorted {
@@ -118,6 +123,23 @@ fn push_ties(edit pending: List<Run>, items: [u64], layout: Layout, run: Run) {
 
     next += 1
   }
+}
+
+// A search for shared bytes is wasted if the last string has none, so each one only goes this far.
+const shared_step = 256
+
+// Counts the further bytes that all of the strings share, which the sort can then skip.
+fn shared_bytes(items: [u64], layout: Layout, bytes: [u8], spans: [Span], depth: Size) -> Size {
+  first = spans[layout.position(items[0])]
+  var shared = first.of(bytes)[..first.size - depth].last_items(shared_step)
+  for item in items[1..] {
+    if shared.is_empty() { break }
+    span = spans[layout.position(item)]
+    rest = span.of(bytes)[..span.size - depth]
+    if not rest.ends_with(shared) { shared = shared.common_suffix(rest) }
+  }
+
+  shared.size
 }
 
 // Two strings are quicker to compare directly. If one of them runs out, both lose their keys, which

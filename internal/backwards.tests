@@ -49,3 +49,11 @@ test "two texts that tie are ordered by whichever byte differs, or else by size"
   texts: List<Text> = ["{low}{tail}", "{high}{tail}"]
   expect sorted_texts(texts) == texts and sorted_texts(texts.reversed()) == texts
 }
+
+test "skipping a shared tail stops where any text differs or runs out" {
+  tail = "x".repeat(shared_step + each(0..20))
+  odd: Text = each("", "a", "z") + tail
+  var texts: List<Text> = ["bxxx{tail}", "axxx{tail}", "xxx{tail}"]
+  texts.insert(each(0..=3), odd)
+  expect sorted_texts(texts) == plainly_sorted(texts)
+}

@@ -27,10 +27,16 @@ pub fn pack(strings: Strings, levels: Levels) -> Packed {
   pages = buckets.deal(strings, levels)
   pieces = parallel.filled_by(1 << levels, bucket => piece_of(strings, pages, bucket))
   positions = positions_of(strings, pieces)
-  (block, index) = parallel.both_complete(
-    () => block_of(strings, pieces, positions),
-    () => index_of(strings, pages, pieces, positions),
-  )
+
+  // A small table isn't worth starting a thread for.
+  (block, index) = if levels == 0 {
+    (block_of(strings, pieces, positions), index_of(strings, pages, pieces, positions))
+  } else {
+    parallel.both_complete(
+      () => block_of(strings, pieces, positions),
+      () => index_of(strings, pages, pieces, positions),
+    )
+  }
 
   Packed { block, index, string_count: pieces.sum(piece => piece.starts.size) }
 }

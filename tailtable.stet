@@ -67,13 +67,9 @@ pub fn Builder.add(edit self, language: Int, number: Int, text: Str) fails Refus
   spec is_inside = 0 <= language < grid.language_count and 0 <= number < grid.prompt_count
   spec earlier = (old self).bytes_of(language, number)
 
-  tested claim @grid == grid
-  tested claim succeeds == (is_inside and (earlier is none or earlier == text.bytes))
-  tested claim if succeeds {
-    @bytes_of(language, number) == text.bytes
-  } else {
-    identical(self, old self)
-  }
+  claim @grid == grid
+  claim succeeds == (is_inside and (earlier is none or earlier == text.bytes))
+  claim if succeeds { @bytes_of(language, number) == text.bytes } else { identical(self, old self) }
 
   claim every other_language: Int {
     every other_number: Int {

@@ -122,3 +122,11 @@ const built_early = table_of(dealt(["tea", "iced tea"]), 1) catch _ { panic("bot
 test "a table can be a constant, which is packed when the program is built" {
   expect built_early.block == "iced tea" and built_early.get(0, 0) == "tea"
 }
+
+fn numbered(count: Size) -> List<Prompt> { dealt(List.filled_by(count, i => "{i} thé")) }
+
+const large_early = table_of(numbered(600), 2000) catch _ { panic("all are in range") }
+
+test "so can one with several buckets and pages" {
+  expect large_early == table_of(numbered(600), 2000)
+}

@@ -3,7 +3,6 @@
 // This is a radix sort that starts at the strings' ends. Each string's last few bytes become an
 // integer key, and strings whose keys tie are sorted again by the bytes before those. So a tail
 // that many strings share is read once for each of them, and not once for each comparison.
-import arrays
 import sorted/numbers
 import ./index { Span }
 
@@ -84,8 +83,17 @@ pub inline fn key_before(bytes: [u8], end: Int, count: Int) -> u64 {
   word & top_bytes[count]
 }
 
-const top_bytes: [u64; 9] =
-  arrays.map([0, 1, 2, 3, 4, 5, 6, 7, 8], count => ~(u64.max_value() >> (4 * count) >> (4 * count)))
+const top_bytes: [u64; 9] = [
+  0x0000_0000_0000_0000,
+  0xff00_0000_0000_0000,
+  0xffff_0000_0000_0000,
+  0xffff_ff00_0000_0000,
+  0xffff_ffff_0000_0000,
+  0xffff_ffff_ff00_0000,
+  0xffff_ffff_ffff_0000,
+  0xffff_ffff_ffff_ff00,
+  0xffff_ffff_ffff_ffff,
+]
 
 fn first_word(bytes: [u8]) -> u64 { bytes.load_le64_padded().rotate_right(8 * bytes.size) }
 

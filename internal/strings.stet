@@ -33,9 +33,11 @@ pub fn Strings.place(self, slot: Size) -> Place {
   @places[slot]
 }
 
-// Returns where a string is in `text`. The place has to be that of a filled slot.
+// Returns where a string is in `text`.
 pub inline fn Strings.span_at(self, place: Place) -> Span {
-  if place <= 0 { return @large[-1 - place] }
+  require place != 0
+
+  if place < 0 { return @large[-1 - place] }
   Span { start: (place - 1) / size_limit, size: (place - 1) % size_limit }
 }
 

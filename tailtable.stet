@@ -4,7 +4,7 @@
 pub module
 
 import ./internal/buckets
-import ./internal/checked { Checked }
+import ./internal/checked { check }
 import ./internal/index { Index, Span }
 import ./internal/packing { Packed, pack }
 import ./internal/strings { Strings }
@@ -99,7 +99,7 @@ pub fn Builder.build(self) -> Table {
 
   // This test lets the compiler drop Table's own check of every span, which would use only one
   // core.
-  evidence = Checked.new(block, index)
+  evidence = check(block, index) else panic("every prompt is whole characters of the block")
   slot_count = @grid.language_count * @grid.prompt_count
   if not (evidence.is_of(block, index)
       and evidence.from == 0
@@ -108,6 +108,7 @@ pub fn Builder.build(self) -> Table {
     panic("every slot has been checked")
   }
 
+  index.prefetch()  // Other cores wrote most of it.
   Table { block, grid: @grid, index, added: string_count, text_bytes: @strings.text.size }
 }
 

@@ -1,7 +1,7 @@
 // Checks on all cores that an index fits its block.
 //
 // The compiler carries no facts out of a parallel loop, except in the types of its results. So each
-// job makes a `Checked`, whose `where` is the check itself, and those are then joined.
+// job makes a `Checked`, whose `where` says what it found, and those are then joined.
 import parallel
 import ./index { Index, slots_per_page }
 
@@ -14,17 +14,43 @@ pub data Checked { block: Str, index: read Index, from: Size, to: Size }
       if index.get(slot) is some(span) { span.fits(block) }
     }
 
-// Panics if any span doesn't fit.
-pub fn Checked.new(block: Str, index: Index) -> Checked {
+// Returns none if any span doesn't fit.
+pub fn check(block: Str, index: Index) -> Checked? {
   count = index.slot_count
   jobs = min(count / slots_per_page + 1, most_jobs)
-  parts = parallel.filled_by(jobs, job => {
-    Checked { block, index, from: count * job / jobs, to: count * (job + 1) / jobs }
-  })
+  parts = parallel.filled_by(
+    jobs,
+    job => check_slots(block, index, count * job / jobs, count * (job + 1) / jobs),
+  )
 
   var whole = Checked { block, index, from: 0, to: 0 }
-  for part in parts { whole = whole.joined(part) }
+  for part in parts { whole = whole.joined(try part) }
   whole
+}
+
+fn check_slots(block: Str, index: Index, from: Size, to: Size) -> Checked? {
+  require to <= index.slot_count
+
+  if all_fit(block, index, from, to) { Checked { block, index, from, to } } else { none }
+}
+
+fn all_fit(block: Str, index: Index, from: Size, to: Size) -> Bool {
+  require to <= index.slot_count
+  claim if result {
+    every slot in from..to {
+      if index.get(slot) is some(span) { span.fits(block) }
+    }
+  }
+
+  for next in from..to {
+    invariant every slot in from..next {
+      if index.get(slot) is some(span) { span.fits(block) }
+    }
+
+    if index.get(next) is some(span) and not span.fits(block) { return false }
+  }
+
+  true
 }
 
 // Both sides are always the same memory, so native code doesn't have to read them.

@@ -1,5 +1,3 @@
-import sim
-import tasks
 import ./index { Span }
 
 const slot_count = 2 * slots_per_page
@@ -14,13 +12,11 @@ fn index_with(slot: Size, span: Span) -> Index {
 
 test "the jobs cover every slot" {
   index = index_with(7, Span { start: 1, size: 3 })
-  whole = Checked.new("thé", index)
-  expect whole.from == 0 and whole.to == slot_count
+  expect check("thé", index) is some(whole) and whole.from == 0 and whole.to == slot_count
 }
 
 test "a span that cuts a character or leaves the block is caught, whichever job has it" {
   (start, size) = each((0, 3), (3, 1), (2, 3))
   index = index_with(each(0, slots_per_page, slot_count - 1), Span { start, size })
-  sim.allow_panics(1)
-  expect tasks.isolated(() => Checked.new("thé", index).to) fails tasks.StopReport { .. }
+  expect check("thé", index) is none
 }

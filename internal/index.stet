@@ -94,6 +94,12 @@ pub fn Index.get(self, slot: Size) -> Span? {
 
 pub fn Index.byte_count(self) -> Size { @bytes.size - spare_bytes }
 
+// Asks for the whole index in this core's cache. In order, that's far quicker than by random
+// lookups.
+pub fn Index.prefetch(self) {
+  for at in 0..@bytes.size by 64 { @bytes.prefetch(at) }
+}
+
 fn write_page(edit bytes: [u8], spans: [Span?], start_width: Width, size_width: Width) {
   var writer = BitWriter {}
   for slot in spans {

@@ -41,26 +41,34 @@ iced coffee
 | `table.block` | The block. It has no terminators. |
 | `table.report()` | Counts the prompts that were added and are missing, and the bytes of text, of the block, saved, and of the index. |
 
-The index has an entry for every language and number, filled or not, so number your prompts without large gaps. An entry takes just the bits that the largest start and size need, such as 14 in the demo.
+The index has an entry for every language and number, filled or not, so number your prompts without large gaps. An entry takes just the bits that the largest start and size need, such as 14 in the demo. After the entries come 8 spare bytes, which the report doesn't count.
 
 demo/main.stet is a machine in twelve languages, which `stet run demo/main.stet` builds and runs.
 
 ## Speed
-`stet build test/half_million.stet -o tmp/half_million && tmp/half_million` makes these tables of 500,000 strings each. The times are from one core of a server, and include adding the strings.
+`stet build bench/load.stet -o tmp/load && tmp/load` adds half a million prompts in shuffled order (15 MB of text), builds the table and looks up a million prompts at random, thirty times over. On a server with four cores, it peaks at 95 MB, counting the caller's own copy of the prompts, and each table takes:
+
+| Adding | Building | Building on one core | Looking up |
+|-:|-:|-:|-:|
+| 17 ms | 20 ms | 63 ms | 40 ms, or 11 ms if the caller doesn't read the text |
+
+`build` uses every core once a table has 4,096 entries, and the table is the same on any number of them. A native program that uses this package therefore links Stet's runtime for threads, about 0.9 MB, even if its table is a constant. Firmware that's built with `--lib c --freestanding` doesn't.
+
+`stet build test/half_million.stet -o tmp/half_million && tmp/half_million` makes these tables of 500,000 strings each. The times include adding the strings. Strings that share their last eight bytes are sorted on one core.
 
 | The strings | Text | Saved | Index | Time to build |
 |-|-:|-:|-:|-:|
-| Made-up phrases | 14.8 MB | 3.3 MB | 1.9 MB | 0.19 s |
-| Nothing in common | 16.0 MB | 0 | 1.9 MB | 0.10 s |
-| All the same | 27.0 MB | all but 54 bytes | 0.4 MB | 0.14 s |
-| All ending in the same 200 bytes | 103.4 MB | 20.6 MB | 2.2 MB | 0.55 s |
-| Each a tail of the next, up to 499 bytes | 124.8 MB | all but 499 bytes | 1.1 MB | 1.6 s |
+| Made-up phrases | 14.8 MB | 3.3 MB | 1.9 MB | 0.04 s |
+| Nothing in common | 16.0 MB | 0 | 1.9 MB | 0.02 s |
+| All the same | 27.0 MB | all but 54 bytes | 0.4 MB | 0.06 s |
+| All ending in the same 200 bytes | 103.4 MB | 20.6 MB | 2.2 MB | 0.22 s |
+| Each a tail of the next, up to 499 bytes | 124.8 MB | all but 499 bytes | 1.1 MB | 0.9 s |
 
 ## What's proved, and what's tested
 **Proved,** for calls that return:
 - A new builder is empty. `add` refuses a prompt exactly when it's out of range or already has a different text, and then changes nothing. Otherwise the builder holds exactly its bytes, and every other prompt is as it was.
 - `get` never allocates, has no endless loop, and returns none for a language or number that's out of range.
 
-**Only tested:** all that `build` does, which is the sort, the merge and the index. So it's tested, against plain versions and at half a million strings, that every prompt comes back byte for byte, that tails take no room, and that order doesn't matter. That a missing prompt stays missing, that `get` doesn't panic and that the report is right are tested on smaller tables. `get` takes constant time by its design, which is two reads of the index and no search.
+**Only tested:** all that `build` does, which is dealing the strings into buckets, the sort, the merge, the copy and the index. So it's tested, against plain versions and at half a million strings, that every prompt comes back byte for byte, that tails take no room, and that order doesn't matter. That a missing prompt stays missing, that `get` doesn't panic and that the report is right are tested on smaller tables. `get` takes constant time by its design, which is one read of the index, or two for a very wide entry, and no search.
 
-**Checked at run time:** indexes, sums and character boundaries that aren't proved safe keep a check, which panics rather than return the wrong bytes. `Builder` panics if its two counts multiply to more than 2^48, which no list can hold.
+**Checked at run time:** each `build` checks that the block is UTF-8, and that every entry of the index names whole characters inside it, so that `get` doesn't have to. Other indexes, sums and character boundaries that aren't proved safe keep a check, which panics rather than return the wrong bytes. `Builder` panics if its two counts multiply to more than 2^48, which no list can hold.

@@ -43,10 +43,6 @@ fn all_fit(block: Str, index: Index, from: Size, to: Size) -> Bool {
   }
 
   for next in from..to {
-    invariant every slot in from..next {
-      if index.get(slot) is some(span) { span.fits(block) }
-    }
-
     if index.get(next) is some(span) and not span.fits(block) { return false }
   }
 

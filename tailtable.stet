@@ -3,6 +3,7 @@
 
 pub module
 
+import cost
 import ./internal/buckets
 import ./internal/checked { check }
 import ./internal/index { Index, Span }
@@ -122,8 +123,10 @@ pub type Table { pub readonly block: Text, grid: Grid, index: Index, added: Size
 // Returns a prompt as a slice of the block, in constant time. Returns none if it was never added,
 // which includes any language or number that the table doesn't have.
 pub fn Table.get(self, language: Int, number: Int) -> Str? {
+  claim never panics
   claim never allocates
   claim terminates
+  claim cost.steps() <= 0  // A step is a pass of a loop, or 16 bytes that are copied or compared.
   claim if result is not none {
     0 <= language < @grid.language_count and 0 <= number < @grid.prompt_count
   }

@@ -1,5 +1,5 @@
 import random
-import ./internal/samples { Sample, crowd, room_needed }
+import ./internal/samples { Sample, crowd, plainly_merged, room_needed }
 
 data Prompt { language: Int, number: Int, text: Text }
 
@@ -108,6 +108,51 @@ test "every prompt of a full table comes back byte for byte" {
   for prompt in added {
     expect prompts.get(prompt.language, prompt.number) == prompt.text[..]
   }
+}
+
+// Compares every slot of a table, and all of its report, with what the prompts alone say.
+fn expect_just(added: [Prompt], prompt_count: Size) {
+  prompts = table_of(added, prompt_count)
+  model = Map.of(added, prompt => ((prompt.language, prompt.number), prompt.text))
+  for language in -1..=12 {
+    for number in -1..=prompt_count {
+      expect prompts.get(language, number) == model.get((language, number))
+    }
+  }
+
+  texts = model.values()
+  (block, starts) = plainly_merged(texts)
+  text_bytes = texts.sum(text => text.size)
+  start_bits = (starts.max() else 0).bit_width()
+  size_bits = (texts.map(text => text.size + 1).max() else 0).bit_width()
+  expect prompts.block == block
+  expect prompts.report() == Report {
+    added: model.size,
+    missing: 12 * prompt_count - model.size,
+    text_bytes,
+    block_bytes: room_needed(texts),
+    saved_bytes: text_bytes - room_needed(texts),
+    index_bytes: (12 * prompt_count * (start_bits + size_bits)).ceil_div(8),
+  }
+}
+
+// The most numbers for one bucket, the fewest for two, a second page of 8 slots, and three pages.
+const prompt_counts = [341, 342, 1366, 3000]
+
+test "missing prompts and the report are right on several buckets and pages" {
+  prompt_count = prompt_counts[each(0..prompt_counts.size)]
+  texts = crowd(prompt_count, 500)
+  added = List.filled_by(texts.size, i => {
+    slot = i * (12 * prompt_count - 1) / (texts.size - 1)
+    Prompt { language: slot / prompt_count, number: slot % prompt_count, text: texts[i] }
+  })
+
+  expect_just(added, prompt_count)
+}
+
+test "so they are if nearly every bucket is empty" {
+  last = Prompt { language: 11, number: 2999, text: each("", "thé") }
+  expect_just(each([], [last], [last, Prompt { language: 0, number: 0, text: "é" }]), 3000)
 }
 
 test "the order of adding changes neither block nor index" (samples: List<Sample>, seed: Int) {

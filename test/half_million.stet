@@ -63,6 +63,24 @@ fn plain_block(texts: [Text]) -> Text {
   block
 }
 
+// The strings don't fill the last number's languages, so a few prompts are missing.
+fn check_the_rest(prompts: Table, texts: [Text]) {
+  slot_count = texts.size.round_up(language_count)
+  for i in texts.size..slot_count {
+    if prompts.get(i % language_count, i / language_count) is not none { panic("{i} appeared") }
+  }
+
+  report = prompts.report()
+  text_bytes = texts.sum(text => text.size)
+  if report.added != texts.size or report.missing != slot_count - texts.size {
+    panic("the report miscounts the prompts")
+  }
+
+  if report.text_bytes != text_bytes or report.saved_bytes != text_bytes - prompts.block.size {
+    panic("the report miscounts the bytes")
+  }
+}
+
 fn run(workload: Workload) {
   var rng = random.new(1)
   texts = List.filled_by(string_count, position => made_up(workload, position, edit rng))
@@ -82,6 +100,7 @@ fn run(workload: Workload) {
   if built - started > time_limit { panic("the build was too slow") }
   if prompts.block.size != room_needed(texts) { panic("the block has the wrong size") }
   if prompts.block != plain_block(texts) { panic("the block isn't the plain version's") }
+  check_the_rest(prompts, texts)
   rng.shuffle(edit order)
   if table_of(texts, order).block != prompts.block { panic("the order changed the block") }
 }

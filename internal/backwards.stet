@@ -4,17 +4,25 @@
 // integer key, and strings whose keys tie are sorted again by the bytes before those. So a tail
 // that many strings share is read once for each of them, and not once for each comparison.
 import sorted/numbers
-import ./index { Span }
+import ./index { Span, are_inside, texts_at }
+import ./tails { byte_back, in_order, is_apart }
+
+part proofs/keys, proofs/runs
 
 // An item is a single u64, which lets vector instructions sort it. From the top, it has a key of
 // `key_bytes` bytes, a count, and the string's position. The count says how many of the key's bytes
 // the string had, which keeps one that has run out apart from one that goes on with zero bytes. It
 // is `key_bytes + 1` if more come before them.
 type Layout { key_bytes: Int where 1 <= it <= 6, position_bits: Int where 0 <= it <= 53 }
+  claim @position_bits == 64 - count_bits - 8 * @key_bytes
 
 const count_bits = 3
 
 fn Layout.new(item_count: Size) -> Layout {
+  proved require item_count <= 1 << 48
+  claim item_count <= 1 << result.position_bits
+  claim never panics
+
   key_bytes = min(6, (64 - count_bits - max(item_count - 1, 0).bit_width()) / 8)
   Layout { key_bytes, position_bits: 64 - count_bits - 8 * key_bytes }
 }
@@ -36,50 +44,138 @@ pub data Sorted { position: Size, may_be_tail: Bool }
 // Returns the positions of the spans, in ascending order of their reversed bytes. If a string is
 // the tail of any other, it's the tail of the one right after it.
 pub fn sort(bytes: [u8], spans: [Span]) -> List<Sorted> {
-  require spans.all(span => span.start + span.size <= bytes.size)
-  tested claim result.size == spans.size
-    and Set.of(result.map(item => item.position)).size == spans.size
-  tested claim every i in 1..result.size {
-    spans[result[i - 1].position].of(bytes).reversed()
-      <= spans[result[i].position].of(bytes).reversed()
+  spec texts = texts_at(bytes, spans)
+
+  proved require are_inside(bytes, spans)
+  claim is_permutation(result.map(item => item.position), range_list(0, spans.size))
+  claim result.size == spans.size, every item in result { item.position < spans.size }
+  claim every j in 0..result.size {
+    every i in 0..j {
+      in_order(texts[result[i].position], texts[result[j].position])
+    }
   }
 
-  tested claim every i in 1..result.size {
-    result[i - 1].may_be_tail
-      or not spans[result[i].position].of(bytes).ends_with(spans[result[i - 1].position].of(bytes))
+  claim every j in 0..result.size {
+    every i in 0..j {
+      result[i].may_be_tail or is_apart(texts[result[i].position], texts[result[j].position])
+    }
   }
+
+  claim every item in result { item.may_be_tail or texts[item.position].size > 0 }
+
+  // The same order in std's words, so that a slip in tails.stet would show.
+  claim every i in 1..result.size {
+    texts[result[i - 1].position].reversed() <= texts[result[i].position].reversed()
+  } by {
+    tails.order_is_of_reversed(texts[result[i - 1].position], texts[result[i].position])
+  }
+
+  claim every i in 1..result.size {
+    result[i - 1].may_be_tail
+      or not texts[result[i].position].ends_with(texts[result[i - 1].position])
+  } by {
+    tails.is_tail_or_apart(texts[result[i - 1].position], texts[result[i].position])
+  }
+
+  claim never panics
+  claim terminates
 
   layout = Layout.new(spans.size)
   var items = List.filled_by(spans.size, position => u64(position))
 
   // A list takes the place of recursion, which a long shared tail would make too deep.
   var pending: List<Run> = [Run { from: 0, to: items.size, depth: 0 }]
+  proof start_is_under_way(layout, texts, items, pending[0])
   while pending.pop() is some(run) {
-    edit part = items[run.from..run.to]
-    if part.size == 2 {
-      sort_pair(edit part, layout, bytes, spans, run.depth)
-      continue
-    }
+    invariant layout.is_under_way(texts, items, pending), items.size == spans.size
+    invariant is_permutation(layout.positions(items), range_list(0, spans.size))
+    decreases (next_end(pending), max(bytes.size - next_depth(pending), 0))
 
-    if set_keys(edit part, layout, bytes, spans, run.depth) {
-      numbers.sort_u64s(edit part)
-      push_ties(edit pending, part, layout, run)
-    } else if part.size > 1 and layout.continues(part[0]) {
-      depth = run.depth + layout.key_bytes
-      pending.push(Run { ..run, depth: depth + shared_bytes(part, layout, bytes, spans, depth) })
-    }
+    spec (was, rest) = (items, pending)
+    proof next_run_is_ready(layout, texts, was, rest, run)
+    sort_run(edit items[run.from..run.to], edit pending, layout, bytes, spans, run)
+    proof split_is_under_way(layout, texts, was, items, rest, pending[rest.size..], run)
+    prove pending == rest + pending[rest.size..]
+    proof split_makes_progress(
+      layout,
+      texts,
+      items[run.from..run.to],
+      pending[rest.size..],
+      run,
+      bytes.size,
+    )
   }
 
+  proof end_is_sorted(layout, texts, items)
   items.map(item => Sorted {
     position: layout.position(item),
     may_be_tail: not layout.continues(item),
   })
 }
 
+// Sorts a run's items by their next few bytes, and adds the runs that this leaves unsorted.
+inline fn sort_run(
+  edit items: [u64],
+  edit pending: List<Run>,
+  layout: Layout,
+  bytes: [u8],
+  spans: [Span],
+  run: Run,
+) {
+  spec texts = texts_at(bytes, spans)
+
+  proved require are_inside(bytes, spans), items.size == run.to - run.from
+  proved require layout.are_valid(texts, items), layout.agree(texts, items, run.depth)
+  claim is_permutation(layout.positions(items), layout.positions(old items))
+  claim (old pending).is_prefix_of(pending)
+  claim layout.is_split(texts, items, pending[old pending.size..], run)
+  claim never panics
+  claim terminates
+
+  if items.size == 2 {
+    sort_pair(edit items, layout, bytes, spans, run.depth)
+    proof unfold layout.is_split(texts, items, [], run)
+    return
+  }
+
+  differ = set_keys(edit items, layout, bytes, spans, run.depth)
+  spec keyed = items
+  prove layout.positions(items) == layout.positions(old items)
+  proof agreement_is_kept(layout, texts, items, old items, run.depth)
+  if differ {
+    numbers.sort_u64s(edit items)
+    proof sorted_keys_are_ranked(layout, texts, items, keyed, run.depth)
+    prove if items.size > 0 { run.depth <= layout.text(texts, items[0]).size <= bytes.size }
+    push_ties(edit pending, items, layout, run)
+    proof ties_are_left(layout, texts, items, pending[old pending.size..], run)
+  } else if items.size > 1 and layout.continues(items[0]) {
+    depth = run.depth + layout.key_bytes
+    proof all_tie(layout, texts, items, run)
+    deeper = Run { ..run, depth: depth + shared_bytes(items, layout, bytes, spans, depth) }
+    pending.push(deeper)
+    prove pending[old pending.size..] == [deeper]
+    prove items[deeper.from - run.from..deeper.to - run.from] == items
+    proof unfold layout.is_split(texts, items, [deeper], run)
+  } else {
+    proof all_tie(layout, texts, items, run)
+    proof ties_are_left(layout, texts, items, [], run)
+  }
+}
+
 // Returns the `count` bytes before `end` as the top of a number, whose other bytes are zero. A
 // little-endian load makes the last byte the most significant, so nothing has to be reversed.
 pub inline fn key_before(bytes: [u8], end: Int, count: Int) -> u64 {
+  proved require 0 <= count <= 8, count <= end <= bytes.size
+  claim every k in 0..8 {
+    byte_down(result, k) == if k < count { bytes[end - 1 - k] } else { 0 }
+  }
+
+  claim never panics
+
   word = if end >= 8 { bytes.load_le64(end - 8) } else { first_word(bytes[..end]) }
+  proof if end >= 8 { loaded_word_has_bytes(bytes, end - 8) }
+  prove every k in 0..count { byte_down(word, k) == bytes[end - 1 - k] }
+  proof mask_keeps_top(word, count)
   word & top_bytes[count]
 }
 
@@ -95,42 +191,120 @@ const top_bytes: [u64; 9] = [
   0xffff_ffff_ffff_ffff,
 ]
 
-fn first_word(bytes: [u8]) -> u64 { bytes.load_le64_padded().rotate_right(8 * bytes.size) }
+fn first_word(bytes: [u8]) -> u64 {
+  proved require bytes.size < 8
+  claim every k in 0..bytes.size { byte_down(result, k) == bytes[bytes.size - 1 - k] }
+
+  proof rotation_raises(bytes.load_le64_padded(), bytes.size)
+  bytes.load_le64_padded().rotate_right(8 * bytes.size)
+}
 
 // Gives each item the key that ends `depth` bytes before its string does. Returns false if they
 // all tie.
 fn set_keys(edit items: [u64], layout: Layout, bytes: [u8], spans: [Span], depth: Size) -> Bool {
+  spec texts = texts_at(bytes, spans)
+
+  proved require are_inside(bytes, spans)
+  proved require layout.are_valid(texts, items), layout.agree(texts, items, depth)
+  claim every i, item in items { layout.position(item) == layout.position((old items)[i]) }
+  claim layout.have_keys(texts, items, depth), layout.are_valid(texts, items)
+  claim result or every item in items { layout.rank(item) == layout.rank(items[0]) }
+  claim never panics
+
   var in_any: u64 = 0, in_all = u64.max_value()
-  for edit item in items {
+  for done, edit item in items {
+    invariant every i in 0..items.size {
+      layout.position(items[i]) == layout.position((old items)[i])
+    }
+
+    invariant every i in 0..done {
+      layout.encodes(items[i], layout.text(texts, items[i]), depth)
+    }
+
+    invariant every i in 0..done { in_all <= items[i] <= in_any }
+
+    prove tails.shared(layout.text(texts, (old items)[done]), layout.text(texts, (old items)[done]))
+      >= depth
     position = layout.position(item)
     span = spans[position]
     left = span.size - depth
+    prove texts[position] == span.text(bytes), left >= 0
     key = key_before(bytes, span.start + left, min(left, layout.key_bytes))
     count = u64(min(left, layout.key_bytes + 1))
     item = key | (count << layout.position_bits) | u64(position)
+    proof parts_read_back(layout, key, count, u64(position), item)
+    prove spells(key, layout.key_bytes, span.text(bytes), depth)
+    prove layout.encodes(item, span.text(bytes), depth)
+    prove in_all & item <= min(in_all, item), in_any | item >= max(in_any, item)
     in_any |= item
     in_all &= item
   }
 
+  prove every item in items {
+    layout.continues(item) == (layout.count(item) > layout.key_bytes)
+  } by {
+    ranks_compare(layout, item, item)
+  }
+
+  prove every item in items {
+    layout.rank(in_all) <= layout.rank(item) <= layout.rank(in_any)
+  } by {
+    ranks_compare(layout, in_all, item)
+    ranks_compare(layout, item, in_any)
+  }
+
+  proof ranks_compare(layout, in_any, in_all)
   not layout.ties(in_any, in_all)
 }
 
 // Adds each stretch of a sorted run whose order depends on bytes that its keys don't hold.
 fn push_ties(edit pending: List<Run>, items: [u64], layout: Layout, run: Run) {
+  proved require items.size == run.to - run.from, layout.are_ranked(items)
+  proved require items.is_empty() or run.depth <= 1 << 48
+  claim (old pending).is_prefix_of(pending)
+  claim layout.are_ties(items, pending[old pending.size..], run, items.size)
+  claim never panics
+  claim terminates
+
+  prove every x in items {
+    every y in items {
+      layout.ties(x, y) == (layout.rank(x) == layout.rank(y))
+        and if layout.ties(x, y) { layout.continues(x) == layout.continues(y) }
+    }
+  } by {
+    ranks_compare(layout, x, y)
+    ranks_compare(layout, y, x)
+  }
+
+  spec var added = List<Run>()
   var next = 1
   while next < items.size {
+    invariant 1 <= next <= items.size + 1, pending == old pending + added
+    invariant layout.are_ties(items, added, run, next - 1)
+
     from = next - 1
-    while next < items.size and layout.ties(items[from], items[next]) { next += 1 }
+    while next < items.size and layout.ties(items[from], items[next]) {
+      invariant from < next <= items.size, layout.rank(items[from]) == layout.rank(items[next - 1])
+
+      next += 1
+    }
+
+    spec earlier = added
     if next - from > 1 and layout.continues(items[from]) {
       pending.push(Run {
         from: run.from + from,
         to: run.from + next,
         depth: run.depth + layout.key_bytes,
       })
+
+      spec added += [pending[pending.size - 1]]
     }
 
+    proof ties_grow(layout, items, earlier, added, run, from, next)
     next += 1
   }
+
+  prove pending[old pending.size..] == added
 }
 
 // A search for shared bytes is wasted if the last string has none, so each one only goes this far.
@@ -138,35 +312,90 @@ const shared_step = 256
 
 // Counts the further bytes that all of the strings share, which the sort can then skip.
 fn shared_bytes(items: [u64], layout: Layout, bytes: [u8], spans: [Span], depth: Size) -> Size {
-  first = spans[layout.position(items[0])]
-  var shared = first.of(bytes)[..first.size - depth].last_items(shared_step)
-  for item in items[1..] {
-    if shared.is_empty() { break }
-    span = spans[layout.position(item)]
-    rest = span.of(bytes)[..span.size - depth]
-    if not rest.ends_with(shared) { shared = shared.common_suffix(rest) }
+  spec texts = texts_at(bytes, spans)
+
+  proved require are_inside(bytes, spans), items.size > 0
+  proved require layout.are_valid(texts, items), layout.agree(texts, items, depth)
+  claim layout.agree(texts, items, depth + result), depth + result <= bytes.size
+  claim never panics
+
+  prove every item in items {
+    layout.text(texts, item) == spans[layout.position(item)].text(bytes)
+      and layout.text(texts, item).size >= depth
   }
 
-  shared.size
+  first = spans[layout.position(items[0])]
+  var common = first.of(bytes)[..first.size - depth].last_items(shared_step)
+  proof tails.shares_more(first.text(bytes), first.text(bytes), depth, common)
+  for done, item in items[1..] {
+    invariant first.text(bytes)[..first.size - depth].ends_with(common)
+    invariant every i in 0..done + 1 {
+      tails.shared(first.text(bytes), layout.text(texts, items[i])) >= depth + common.size
+    }
+
+    if common.is_empty() { break }
+    span = spans[layout.position(item)]
+    rest = span.of(bytes)[..span.size - depth]
+    if not rest.ends_with(common) { common = common.common_suffix(rest) }
+    proof tails.shares_more(first.text(bytes), span.text(bytes), depth, common)
+  }
+
+  prove every x in items {
+    every y in items {
+      tails.shared(layout.text(texts, x), layout.text(texts, y)) >= depth + common.size
+    }
+  } by {
+    tails.shared_is_symmetric(first.text(bytes), layout.text(texts, x))
+    tails.shared_is_transitive(layout.text(texts, x), first.text(bytes), layout.text(texts, y))
+  }
+
+  common.size
 }
 
 // Two strings are quicker to compare directly. If one of them runs out, both lose their keys, which
 // leaves them marked as possible tails.
 fn sort_pair(edit items: [u64], layout: Layout, bytes: [u8], spans: [Span], depth: Size) {
+  spec texts = texts_at(bytes, spans)
+
   require items.size == 2
+  proved require are_inside(bytes, spans)
+  proved require layout.are_valid(texts, items), layout.agree(texts, items, depth)
+  claim is_permutation(layout.positions(items), layout.positions(old items))
+  claim layout.are_valid(texts, items), layout.is_before(texts, items[0], items[1])
+  claim never panics
 
   (a, b) = (spans[layout.position(items[0])], spans[layout.position(items[1])])
   shorter = min(a.size, b.size)
+  spec (a_text, b_text) = (a.text(bytes), b.text(bytes))
+  prove a_text == layout.text(texts, items[0]), b_text == layout.text(texts, items[1])
+  proof {
+    tails.shared_is_symmetric(a_text, b_text)
+    tails.is_tail_or_apart(a_text, b_text)
+    tails.is_tail_or_apart(b_text, a_text)
+    tails.tail_is_all_shared(a_text, b_text)
+    tails.tail_is_all_shared(b_text, a_text)
+  }
+
   for at in depth..shorter by 8 {
+    invariant items == old items, tails.shared(a_text, b_text) >= min(at, shorter)
+
     count = min(shorter - at, 8)
     a_key = key_before(bytes, a.start + a.size - at, count)
     b_key = key_before(bytes, b.start + b.size - at, count)
+    proof full_keys_follow_order(a_key, b_key, a_text, b_text, at, count)
+    proof full_keys_follow_order(b_key, a_key, b_text, a_text, at, count)
     if a_key != b_key {
       items.swap(0, Int(a_key > b_key))
+      proof permutation_map(items, old items, item => layout.position(item))
       return
     }
   }
 
   items.swap(0, Int(a.size > b.size))
+  spec swapped = items
+  proof permutation_map(items, old items, item => layout.position(item))
+  proof bare_position(layout, u64(layout.position(items[0])))
+  proof bare_position(layout, u64(layout.position(items[1])))
   for edit item in items { item = u64(layout.position(item)) }
+  prove layout.positions(items) == layout.positions(swapped)
 }

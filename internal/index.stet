@@ -20,6 +20,19 @@ pub data Span {
 
 pub fn Span.of(self, bytes: [u8]) -> [u8] { bytes[@start..@start + @size] }
 
+// The bytes that a span names, for claims.
+pub spec fn Span.text(self, bytes: [u8]) -> [u8] {
+  if @start + @size <= bytes.size { bytes[@start..@start + @size] } else { [] }
+}
+
+pub spec fn texts_at(bytes: [u8], spans: [Span]) -> List<List<u8>> {
+  spans.map(span => span.text(bytes))
+}
+
+pub spec fn are_inside(bytes: [u8], spans: [Span]) -> Bool {
+  every span in spans { span.start + span.size <= bytes.size }
+}
+
 // Says whether the span is inside the text, and cuts none of its characters in two.
 pub fn Span.fits(self, text: Str) -> Bool {
   text.is_boundary(@start) and text.is_boundary(@start + @size)

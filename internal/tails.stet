@@ -22,6 +22,7 @@ spec fn shared_from(a: [u8], b: [u8], from: Int) -> Int {
 // The size of the longest tail that both strings have.
 pub spec fn shared(a: [u8], b: [u8]) -> Int {
   opaque
+
   claim 0 <= result <= a.size, result <= b.size
 
   shared_from(a, b, 0)
@@ -109,9 +110,7 @@ pub proof fn order_is_of_reversed(a: [u8], b: [u8]) {
 
   (x, y) = (a.reversed(), b.reversed())
   shared_is_first_difference(a, b)
-  prove every i in 0..shared(a, b) { x[i] == y[i] } by {
-    prove byte_back(a, i) == byte_back(b, i)
-  }
+  prove every i in 0..shared(a, b) { x[i] == y[i] } by { prove byte_back(a, i) == byte_back(b, i) }
 
   first_difference_decides(x, y, shared(a, b))
 }
@@ -123,4 +122,18 @@ proof fn first_difference_decides(x: [u8], y: [u8], at: Int) {
   claim not y.less(x)
 
   if at > 0 { first_difference_decides(x[1..], y[1..], at - 1) }
+}
+
+// Strings that share `depth` bytes share any that both have just before those, too.
+pub proof fn shares_more(a: [u8], b: [u8], depth: Int, more: [u8]) {
+  require 0 <= depth <= shared(a, b)
+  require a[..a.size - depth].ends_with(more), b[..b.size - depth].ends_with(more)
+  claim shared(a, b) >= depth + more.size
+
+  shared_is_first_difference(a, b)
+  at = shared(a, b) - depth
+  if at < more.size {
+    prove byte_back(a, depth + at) == more[more.size - 1 - at]
+    prove byte_back(b, depth + at) == more[more.size - 1 - at]
+  }
 }

@@ -1,0 +1,208 @@
+// Why comparing keys compares strings.
+part of backwards
+
+// Returns the byte of a word that has `depth` others above it.
+pub spec fn byte_down(word: u64, depth: Int) -> u8 {
+  require 0 <= depth < 8
+
+  byte_of(word, 7 - depth)
+}
+
+// The word's top `count` bytes are the string's, going back from `depth`, and then zeros.
+pub spec fn spells(word: u64, count: Int, text: [u8], depth: Int) -> Bool {
+  0 <= count <= 8
+    and every k in 0..count { byte_down(word, k) == max(byte_back(text, depth + k), 0) }
+}
+
+proof fn mask_keeps_top(word: u64, count: Int) {
+  require 0 <= count <= 8
+  claim every k in 0..8 {
+    byte_down(word & top_bytes[count], k) == if k < count { byte_down(word, k) } else { 0 }
+  } by {
+    cases count, k
+  }
+}
+
+proof fn rotation_raises(word: u64, count: Int) {
+  require 0 <= count < 8
+  claim every k in 0..count {
+    byte_down(word.rotate_right(8 * count), k) == byte_of(word, count - 1 - k)
+  } by {
+    cases count, k
+  }
+}
+
+proof fn top_bytes_agree(x: u64, y: u64, count: Int) {
+  require 0 <= count <= 8
+  decreases count
+  claim (x & top_bytes[count] == y & top_bytes[count])
+    == (every k in 0..count { byte_down(x, k) == byte_down(y, k) })
+
+  if count > 0 {
+    top_bytes_agree(x, y, count - 1)
+    next_byte_decides(x, y, count - 1)
+  }
+}
+
+proof fn next_byte_decides(x: u64, y: u64, count: Int) {
+  require 0 <= count < 8
+
+  spec agree = x & top_bytes[count] == y & top_bytes[count]
+  claim (x & top_bytes[count + 1] == y & top_bytes[count + 1])
+      == (agree and byte_down(x, count) == byte_down(y, count)) by {
+    cases count
+  }
+
+  claim if agree and byte_down(x, count) < byte_down(y, count) { x < y } by { cases count }
+}
+
+proof fn top_bytes_decide(x: u64, y: u64, count: Int) {
+  require 0 <= count <= 8, every k in 0..count { byte_down(x, k) == byte_down(y, k) }
+  claim if count == 8 { x == y } else if byte_down(x, count) < byte_down(y, count) { x < y }
+
+  top_bytes_agree(x, y, count)
+  if count < 8 { next_byte_decides(x, y, count) }
+}
+
+// The first byte at which two keys differ is in the order of their strings.
+proof fn first_difference_follows_order(x: u64, y: u64, a: [u8], b: [u8], depth: Int, count: Int) {
+  require spells(x, count, a, depth), spells(y, count, b, depth)
+  require 0 <= depth <= tails.shared(a, b), in_order(a, b)
+  decreases count
+  claim x < y or every k in 0..count { byte_down(x, k) == byte_down(y, k) }
+
+  if count > 0 {
+    first_difference_follows_order(x, y, a, b, depth, count - 1)
+    tails.shared_is_first_difference(a, b)
+    unfold in_order(a, b)
+    if not x < y {
+      top_bytes_decide(x, y, count - 1)
+      at = tails.shared(a, b) - depth
+      if at < count { prove byte_down(x, at) <= byte_down(y, at) }
+      if at < count - 1 {
+        prove byte_down(x, at) == byte_down(y, at) and a.size == depth + at
+      }
+    }
+  }
+}
+
+// Keys of eight bytes are in the order of their strings, though different strings may tie.
+pub proof fn keys_follow_order(x: u64, y: u64, a: [u8], b: [u8]) {
+  require spells(x, 8, a, 0), spells(y, 8, b, 0), in_order(a, b)
+  claim x <= y
+
+  first_difference_follows_order(x, y, a, b, 0, 8)
+  if not x < y { top_bytes_decide(x, y, 8) }
+}
+
+spec fn Layout.key(self, item: u64) -> Int {
+  opaque
+  Int(item >> (@position_bits + count_bits))
+}
+
+spec fn Layout.count(self, item: u64) -> Int {
+  opaque
+
+  claim 0 <= result < 8
+
+  Int((item >> @position_bits) % 8)
+}
+
+// All of an item that's above its position.
+spec fn Layout.rank(self, item: u64) -> Int { 8 * @key(item) + @count(item) }
+
+// The item has the key and the count that the string has at this depth.
+spec fn Layout.encodes(self, item: u64, text: [u8], depth: Int) -> Bool {
+  0 <= depth <= text.size
+    and spells(item, @key_bytes, text, depth)
+    and @count(item) == min(text.size - depth, @key_bytes + 1)
+}
+
+proof fn ranks_compare(layout: Layout, x: u64, y: u64) {
+  claim if x <= y { layout.rank(x) <= layout.rank(y) } by { cases layout.key_bytes }
+  claim layout.ties(x, y) == (layout.rank(x) == layout.rank(y)) by { cases layout.key_bytes }
+  claim layout.continues(x) == (layout.count(x) > layout.key_bytes)
+}
+
+proof fn keys_compare(layout: Layout, x: u64, y: u64) {
+  claim (layout.key(x) == layout.key(y))
+    == (every k in 0..layout.key_bytes { byte_down(x, k) == byte_down(y, k) })
+
+  top_bytes_agree(x, y, layout.key_bytes)
+  prove (layout.key(x) == layout.key(y))
+      == (x & top_bytes[layout.key_bytes] == y & top_bytes[layout.key_bytes]) by {
+    cases layout.key_bytes
+  }
+}
+
+proof fn parts_read_back(layout: Layout, key: u64, count: u64, position: u64, item: u64) {
+  require every k in layout.key_bytes..8 { byte_down(key, k) == 0 }
+  require count < 8, position < 1 << layout.position_bits
+  require item == key | (count <<% layout.position_bits) | position
+  claim layout.position(item) == position by { cases layout.key_bytes }
+  claim layout.count(item) == count by { cases layout.key_bytes }
+  claim every k in 0..layout.key_bytes { byte_down(item, k) == byte_down(key, k) } by {
+    cases layout.key_bytes, k
+  }
+}
+
+// Either two items tie and more bytes must decide, or their strings are in the items' order.
+proof fn items_follow_order(layout: Layout, x: u64, y: u64, a: [u8], b: [u8], depth: Int) {
+  require layout.encodes(x, a, depth), layout.encodes(y, b, depth)
+  require depth <= tails.shared(a, b), layout.rank(x) <= layout.rank(y)
+  claim if not layout.continues(x) {
+    in_order(a, b)
+  } else if layout.rank(x) == layout.rank(y) {
+    tails.shared(a, b) >= depth + layout.key_bytes
+  } else {
+    is_apart(a, b)
+  }
+
+  ranks_compare(layout, x, y)
+  ranks_compare(layout, y, x)
+  keys_compare(layout, x, y)
+  tails.shared_is_first_difference(a, b)
+  tails.shared_is_symmetric(a, b)
+  tails.order_is_total(a, b)
+  unfold in_order(a, b)
+  unfold is_apart(a, b)
+  at = tails.shared(a, b) - depth
+  if layout.key(x) == layout.key(y) {
+    if at < layout.key_bytes { prove byte_down(x, at) == byte_down(y, at) }
+  } else {
+    if in_order(b, a) {
+      first_difference_follows_order(y, x, b, a, depth, layout.key_bytes)
+    }
+
+    prove at < layout.key_bytes
+  }
+}
+
+proof fn bare_position(layout: Layout, item: u64) {
+  require item < 1 << layout.position_bits
+  claim layout.position(item) == item and not layout.continues(item) by { cases layout.key_bytes }
+}
+
+// The word has just these `count` bytes of the string.
+spec fn is_key(word: u64, text: [u8], depth: Int, count: Int) -> Bool {
+  spells(word, count, text, depth) and every k in count..8 { byte_down(word, k) == 0 }
+}
+
+// If both strings have all of a key's bytes, it needs no count.
+proof fn full_keys_follow_order(x: u64, y: u64, a: [u8], b: [u8], depth: Int, count: Int) {
+  require is_key(x, a, depth, count), is_key(y, b, depth, count)
+  require 0 <= depth <= tails.shared(a, b), depth + count <= min(a.size, b.size)
+  claim if x == y { tails.shared(a, b) >= depth + count } else if x < y { is_apart(a, b) }
+
+  tails.shared_is_first_difference(a, b)
+  tails.shared_is_symmetric(a, b)
+  tails.order_is_total(a, b)
+  unfold is_apart(a, b)
+  at = tails.shared(a, b) - depth
+  if at < count {
+    prove byte_down(x, at) != byte_down(y, at)
+    if in_order(b, a) { first_difference_follows_order(y, x, b, a, depth, count) }
+  } else {
+    top_bytes_decide(x, y, 8)
+  }
+}

@@ -1,0 +1,428 @@
+// Why sorting one run after another sorts all of the items. `texts` has the string at each
+// position.
+part of backwards
+
+spec fn Layout.text(self, texts: [List<u8>], item: u64) -> [u8] {
+  texts.get(@position(item)) else []
+}
+
+spec fn Layout.positions(self, items: [u64]) -> List<Int> { items.map(item => @position(item)) }
+
+// Each item names a string, and only one that isn't empty continues.
+spec fn Layout.are_valid(self, texts: [List<u8>], items: [u64]) -> Bool {
+  texts.size <= 1 << @position_bits and every item in items {
+    @position(item) < texts.size and if @continues(item) { @text(texts, item).size > 0 }
+  }
+}
+
+// The items' strings all have the same last `depth` bytes.
+spec fn Layout.agree(self, texts: [List<u8>], items: [u64], depth: Int) -> Bool {
+  every x in items {
+    every y in items { tails.shared(@text(texts, x), @text(texts, y)) >= depth }
+  }
+}
+
+// `x` may stay before `y` for good.
+spec fn Layout.is_before(self, texts: [List<u8>], x: u64, y: u64) -> Bool {
+  if @continues(x) {
+    is_apart(@text(texts, x), @text(texts, y))
+  } else {
+    in_order(@text(texts, x), @text(texts, y))
+  }
+}
+
+spec fn is_pending(runs: [Run], i: Int, j: Int) -> Bool {
+  any run in runs { run.from <= i and j < run.to }
+}
+
+// The runs are in from..to and in order, and none overlaps another.
+spec fn are_separate(runs: [Run], from: Int, to: Int) -> Bool {
+  (every run in runs { from <= run.from <= run.to <= to }) and every later in 0..runs.size {
+    every k in 0..later { runs[k].to <= runs[later].from < runs[later].to }
+  }
+}
+
+// Every two items are in their final order, unless one run has both. `items` start at `base`.
+spec fn Layout.is_sorted_but_for(
+  self,
+  texts: [List<u8>],
+  items: [u64],
+  runs: [Run],
+  base: Int,
+) -> Bool {
+  are_separate(runs, base, base + items.size)
+    and (every run in runs {
+      @agree(texts, items[run.from - base..run.to - base], run.depth)
+    })
+    and every j in 0..items.size {
+      every i in 0..j {
+        @is_before(texts, items[i], items[j]) or is_pending(runs, base + i, base + j)
+      }
+    }
+}
+
+// What the sort's loop keeps true. Since a run's items all continue, they're all apart from what
+// comes after it, and so can be put in any order.
+spec fn Layout.is_under_way(self, texts: [List<u8>], items: [u64], pending: [Run]) -> Bool {
+  opaque
+  @are_valid(texts, items)
+    and @is_sorted_but_for(texts, items, pending, 0)
+    and every run in pending {
+      run.to == items.size or every i in run.from..run.to { @continues(items[i]) }
+    }
+}
+
+// `added` are the runs that are left to sort in `run`, whose items are `part`.
+spec fn Layout.is_split(self, texts: [List<u8>], part: [u64], added: [Run], run: Run) -> Bool {
+  opaque
+  @are_valid(texts, part)
+    and @is_sorted_but_for(texts, part, added, run.from)
+    and every inner in added {
+      inner.from < inner.to
+        and inner.depth > run.depth
+        and every i in inner.from - run.from..inner.to - run.from { @continues(part[i]) }
+    }
+}
+
+// The runs are the stretches of items that tie and continue.
+spec fn Layout.are_ties(self, part: [u64], added: [Run], run: Run, done: Int) -> Bool {
+  are_separate(added, run.from, run.from + done)
+    and done <= part.size
+    and (every inner in added {
+      inner.from < inner.to
+        and inner.depth == run.depth + @key_bytes
+        and @continues(part[inner.from - run.from])
+        and @rank(part[inner.from - run.from]) == @rank(part[inner.to - 1 - run.from])
+    })
+    and every j in 0..part.size {
+      every i in 0..min(j, done) {
+        if @continues(part[i]) and @rank(part[i]) == @rank(part[j]) {
+          is_pending(added, run.from + i, run.from + j)
+        }
+      }
+    }
+}
+
+spec fn Layout.are_ranked(self, items: [u64]) -> Bool {
+  every j in 0..items.size {
+    every i in 0..j { @rank(items[i]) <= @rank(items[j]) }
+  }
+}
+
+spec fn Layout.have_keys(self, texts: [List<u8>], items: [u64], depth: Int) -> Bool {
+  every item in items { @encodes(item, @text(texts, item), depth) }
+}
+
+// The next run ends earlier than the last one did, or is deeper.
+spec fn next_end(pending: [Run]) -> Int {
+  if pending.last() is some(run) { run.to + 1 } else { 0 }
+}
+
+spec fn next_depth(pending: [Run]) -> Int { pending.last()?.depth else 0 }
+
+proof fn start_is_under_way(layout: Layout, texts: [List<u8>], items: [u64], whole: Run) {
+  require texts.size <= 1 << layout.position_bits, items.size == texts.size
+  require every i, item in items { item == i }
+  require whole.from == 0, whole.to == items.size, whole.depth == 0
+  claim layout.is_under_way(texts, items, [whole])
+  claim layout.positions(items) == range_list(0, items.size)
+
+  prove every i, item in items { layout.position(item) == i and not layout.continues(item) } by {
+    bare_position(layout, item)
+  }
+
+  unfold layout.is_under_way(texts, items, [whole])
+}
+
+proof fn next_run_is_ready(layout: Layout, texts: [List<u8>], items: [u64], rest: [Run], run: Run) {
+  require layout.is_under_way(texts, items, rest + [run])
+  claim run.from <= run.to <= items.size
+  claim layout.are_valid(texts, items[run.from..run.to])
+  claim layout.agree(texts, items[run.from..run.to], run.depth)
+  claim next_end(rest) <= run.to
+
+  unfold layout.is_under_way(texts, items, rest + [run])
+  prove (rest + [run])[rest.size] == run
+  if rest.size > 0 { prove (rest + [run])[rest.size - 1] == rest[rest.size - 1] }
+}
+
+proof fn same_positions(layout: Layout, new: [u64], old_items: [u64]) {
+  require is_permutation(layout.positions(new), layout.positions(old_items))
+  claim new.size == old_items.size
+  claim every x in new {
+    any y in old_items { layout.position(x) == layout.position(y) }
+  }
+
+  permutation_size(layout.positions(new), layout.positions(old_items))
+  prove every i in 0..new.size { layout.positions(old_items).has(layout.position(new[i])) } by {
+    prove layout.positions(new)[i] == layout.position(new[i])
+  }
+}
+
+// Keys that are in order leave only their ties to be sorted.
+proof fn ties_are_left(layout: Layout, texts: [List<u8>], part: [u64], added: [Run], run: Run) {
+  require layout.are_valid(texts, part), layout.agree(texts, part, run.depth)
+  require layout.have_keys(texts, part, run.depth), layout.are_ranked(part)
+  require layout.are_ties(part, added, run, part.size)
+  claim layout.is_split(texts, part, added, run)
+
+  prove every inner in added {
+    every i in inner.from - run.from..inner.to - run.from {
+      layout.rank(part[i]) == layout.rank(part[inner.from - run.from]) and layout.continues(part[i])
+    }
+  } by {
+    ranks_compare(layout, part[i], part[inner.from - run.from])
+    ranks_compare(layout, part[inner.from - run.from], part[i])
+  }
+
+  prove every inner in added {
+    every i in inner.from - run.from..inner.to - run.from {
+      every j in inner.from - run.from..inner.to - run.from {
+        tails.shared(layout.text(texts, part[i]), layout.text(texts, part[j])) >= inner.depth
+      }
+    }
+  } by {
+    items_follow_order(
+      layout,
+      part[i],
+      part[j],
+      layout.text(texts, part[i]),
+      layout.text(texts, part[j]),
+      run.depth,
+    )
+  }
+
+  prove every j in 0..part.size {
+    every i in 0..j {
+      layout.is_before(texts, part[i], part[j]) or is_pending(added, run.from + i, run.from + j)
+    }
+  } by {
+    items_follow_order(
+      layout,
+      part[i],
+      part[j],
+      layout.text(texts, part[i]),
+      layout.text(texts, part[j]),
+      run.depth,
+    )
+  }
+
+  unfold layout.is_split(texts, part, added, run)
+}
+
+proof fn split_is_under_way(
+  layout: Layout,
+  texts: [List<u8>],
+  was: [u64],
+  now: [u64],
+  rest: [Run],
+  added: [Run],
+  run: Run,
+) {
+  require layout.is_under_way(texts, was, rest + [run]), run.from <= run.to <= was.size
+  require now.size == was.size,
+    every i in 0..was.size { run.from <= i < run.to or now[i] == was[i] }
+  require is_permutation(
+    layout.positions(now[run.from..run.to]),
+    layout.positions(was[run.from..run.to]),
+  )
+  require layout.is_split(texts, now[run.from..run.to], added, run)
+  claim layout.is_under_way(texts, now, rest + added)
+  claim is_permutation(layout.positions(now), layout.positions(was))
+
+  (part, pending) = (now[run.from..run.to], rest + added)
+  unfold layout.is_under_way(texts, was, rest + [run])
+  unfold layout.is_split(texts, part, added, run)
+  same_positions(layout, part, was[run.from..run.to])
+  prove (rest + [run])[rest.size] == run
+  prove every k in 0..rest.size { (rest + [run])[k] == rest[k] and rest[k].to <= run.from }
+  prove every i in run.from..run.to { now[i] == part[i - run.from] }
+  prove every i in run.from..run.to {
+    any k in run.from..run.to { layout.position(now[i]) == layout.position(was[k]) }
+  }
+
+  prove layout.are_valid(texts, now)
+  prove are_separate(pending, 0, now.size)
+  prove every other in rest { now[other.from..other.to] == was[other.from..other.to] }
+  prove every inner in added {
+    now[inner.from..inner.to] == part[inner.from - run.from..inner.to - run.from]
+  }
+
+  prove every other in pending { layout.agree(texts, now[other.from..other.to], other.depth) }
+  prove every other in pending {
+    other.to == now.size or every i in other.from..other.to { layout.continues(now[i]) }
+  }
+
+  prove every j in run.from..was.size {
+    every i in 0..j {
+      layout.is_before(texts, was[i], was[j]) or (run.from <= i and j < run.to)
+    }
+  }
+
+  prove every j in 0..now.size {
+    every i in 0..j {
+      layout.is_before(texts, now[i], now[j]) or is_pending(pending, i, j)
+    }
+  } by {
+    if j < run.from {
+      prove layout.is_before(texts, was[i], was[j]) or is_pending(rest, i, j)
+    } else if run.from <= i and j < run.to {
+      prove layout.is_before(texts, part[i - run.from], part[j - run.from])
+        or is_pending(added, i, j)
+    } else if run.from <= i < run.to {
+      prove every k in run.from..run.to {
+        is_apart(layout.text(texts, was[k]), layout.text(texts, now[j]))
+      }
+
+      tails.is_tail_or_apart(layout.text(texts, now[i]), layout.text(texts, now[j]))
+      prove layout.is_before(texts, now[i], now[j])
+    } else {
+      prove layout.is_before(texts, now[i], now[j])
+    }
+  }
+
+  unfold layout.is_under_way(texts, now, pending)
+  prove layout.positions(now)
+    == layout.positions(was[..run.from]) + layout.positions(part) + layout.positions(was[run.to..])
+  prove layout.positions(was)
+    == layout.positions(was[..run.from])
+      + layout.positions(was[run.from..run.to])
+      + layout.positions(was[run.to..])
+}
+
+proof fn split_makes_progress(
+  layout: Layout,
+  texts: [List<u8>],
+  part: [u64],
+  added: [Run],
+  run: Run,
+  longest: Int,
+) {
+  require layout.is_split(texts, part, added, run), part.size == run.to - run.from
+  require every text in texts { text.size <= longest }
+  claim every inner in added { inner.to <= run.to and run.depth < inner.depth <= longest }
+
+  unfold layout.is_split(texts, part, added, run)
+  prove every inner in added {
+    inner.depth <= layout.text(texts, part[inner.from - run.from]).size
+  } by {
+    prove part[inner.from - run.from..inner.to - run.from][0] == part[inner.from - run.from]
+  }
+}
+
+proof fn end_is_sorted(layout: Layout, texts: [List<u8>], items: [u64]) {
+  require layout.is_under_way(texts, items, [])
+  claim layout.are_valid(texts, items)
+  claim every j in 0..items.size {
+    every i in 0..j {
+      layout.is_before(texts, items[i], items[j])
+        and in_order(layout.text(texts, items[i]), layout.text(texts, items[j]))
+    }
+  } by {
+    unfold layout.is_under_way(texts, items, [])
+    tails.is_tail_or_apart(layout.text(texts, items[i]), layout.text(texts, items[j]))
+  }
+
+  unfold layout.is_under_way(texts, items, [])
+}
+
+proof fn agreement_is_kept(layout: Layout, texts: [List<u8>], now: [u64], was: [u64], depth: Int) {
+  require is_permutation(layout.positions(now), layout.positions(was)),
+    layout.agree(texts, was, depth)
+  claim layout.agree(texts, now, depth)
+
+  same_positions(layout, now, was)
+}
+
+proof fn sorted_keys_are_ranked(
+  layout: Layout,
+  texts: [List<u8>],
+  now: [u64],
+  was: [u64],
+  depth: Int,
+) {
+  require is_permutation(now, was), every i in 1..now.size { now[i - 1] <= now[i] }
+  require layout.are_valid(texts, was),
+    layout.agree(texts, was, depth),
+    layout.have_keys(texts, was, depth)
+  claim layout.are_valid(texts, now),
+    layout.agree(texts, now, depth),
+    layout.have_keys(texts, now, depth)
+  claim layout.are_ranked(now), is_permutation(layout.positions(now), layout.positions(was))
+
+  permutation_map(now, was, item => layout.position(item))
+  agreement_is_kept(layout, texts, now, was, depth)
+  prove every item in now { was.has(item) }
+  prove every j in 0..now.size {
+    every i in 0..j { now[i] <= now[j] }
+  }
+
+  prove every j in 0..now.size {
+    every i in 0..j { layout.rank(now[i]) <= layout.rank(now[j]) }
+  } by {
+    ranks_compare(layout, now[i], now[j])
+  }
+}
+
+proof fn all_tie(layout: Layout, texts: [List<u8>], part: [u64], run: Run) {
+  require layout.agree(texts, part, run.depth), layout.have_keys(texts, part, run.depth)
+  require every item in part { layout.rank(item) == layout.rank(part[0]) }
+  claim every item in part { layout.continues(item) == layout.continues(part[0]) } by {
+    ranks_compare(layout, item, part[0])
+    ranks_compare(layout, part[0], item)
+  }
+
+  claim if part.size > 0 and layout.continues(part[0]) {
+    layout.agree(texts, part, run.depth + layout.key_bytes)
+  }
+
+  prove every x in part {
+    every y in part {
+      if layout.continues(part[0]) {
+        tails.shared(layout.text(texts, x), layout.text(texts, y)) >= run.depth + layout.key_bytes
+      }
+    }
+  } by {
+    ranks_compare(layout, x, part[0])
+    ranks_compare(layout, part[0], x)
+    items_follow_order(layout, x, y, layout.text(texts, x), layout.text(texts, y), run.depth)
+  }
+}
+
+// The items in from..to tie, and the next one doesn't.
+proof fn ties_grow(
+  layout: Layout,
+  part: [u64],
+  was: [Run],
+  now: [Run],
+  run: Run,
+  from: Int,
+  to: Int,
+) {
+  require layout.are_ranked(part),
+    0 <= from < to <= part.size,
+    layout.are_ties(part, was, run, from)
+  require layout.rank(part[from]) == layout.rank(part[to - 1])
+  require to == part.size or layout.rank(part[from]) != layout.rank(part[to])
+  require if to - from > 1 and layout.continues(part[from]) {
+    now.size == was.size + 1
+      and was.is_prefix_of(now)
+      and now[was.size].from == run.from + from
+      and now[was.size].to == run.from + to
+      and now[was.size].depth == run.depth + layout.key_bytes
+  } else {
+    now == was
+  }
+
+  claim layout.are_ties(part, now, run, to)
+
+  prove every i in from..to {
+    layout.rank(part[i]) == layout.rank(part[from])
+      and layout.continues(part[i]) == layout.continues(part[from])
+  } by {
+    ranks_compare(layout, part[i], part[from])
+    ranks_compare(layout, part[from], part[i])
+  }
+
+  prove every j in to..part.size { layout.rank(part[j]) > layout.rank(part[from]) }
+}

@@ -137,3 +137,6 @@ pub proof fn shares_more(a: [u8], b: [u8], depth: Int, more: [u8]) {
     prove byte_back(b, depth + at) == more[more.size - 1 - at]
   }
 }
+
+// Only an empty string comes as early as an empty one.
+pub proof fn nothing_is_first(text: [u8]) { claim in_order(text, []) == text.is_empty() }

@@ -1,0 +1,138 @@
+// The words that claims use for a block, which is a list of strings end to end. Those are its
+// parts. None of this is compiled.
+import ./tails { in_order, is_apart }
+
+pub spec fn joined(parts: [List<u8>]) -> List<u8> {
+  decreases parts.size
+  claim result.size == total_size(parts)
+
+  last = parts.last() else return []
+  joined(parts[..parts.size - 1]) + last
+}
+
+pub spec fn total_size(texts: [List<u8>]) -> Int {
+  claim result >= 0
+
+  texts.sum(text => text.size)
+}
+
+pub spec fn last_part(parts: [List<u8>]) -> [u8] { parts.last() else [] }
+
+// The parts are in descending order, and none is empty, repeats another or is the tail of another.
+pub spec fn is_tight(parts: [List<u8>]) -> Bool {
+  (every part in parts { part.size > 0 }) and every j in 0..parts.size {
+    every i in 0..j { is_apart(parts[j], parts[i]) }
+  }
+}
+
+// The string is at `start` in the block, where it ends the first `count` parts.
+spec fn ends_parts(parts: [List<u8>], count: Int, text: [u8], start: Int) -> Bool {
+  0 <= count <= parts.size
+    and last_part(parts[..count]).ends_with(text)
+    and total_size(parts[..count]) == start + text.size
+}
+
+// The string is at `start` in the block, as the tail of a part.
+pub spec fn holds_at(parts: [List<u8>], text: [u8], start: Int) -> Bool {
+  opaque
+  any count in 0..parts.size + 1 { ends_parts(parts, count, text, start) }
+}
+
+proof fn is_held(parts: [List<u8>], count: Int, text: [u8], start: Int) {
+  require ends_parts(parts, count, text, start)
+  claim holds_at(parts, text, start)
+
+  unfold holds_at(parts, text, start)
+}
+
+// Counts the parts up to the one that holds the string.
+spec fn holder(parts: [List<u8>], text: [u8], start: Int) -> Int {
+  opaque
+
+  require holds_at(parts, text, start)
+  claim ends_parts(parts, result, text, start) by { unfold holds_at(parts, text, start) }
+
+  range_list(0, parts.size + 1).find_where(count => ends_parts(parts, count, text, start)) else 0
+}
+
+pub proof fn tail_is_held(parts: [List<u8>], text: [u8]) {
+  require last_part(parts).ends_with(text)
+  claim holds_at(parts, text, total_size(parts) - text.size)
+
+  is_held(parts, parts.size, text, total_size(parts) - text.size)
+}
+
+pub proof fn stays_held(parts: [List<u8>], more: [List<u8>], text: [u8], start: Int) {
+  require holds_at(parts, text, start)
+  claim holds_at(parts + more, text, start)
+
+  count = holder(parts, text, start)
+  prove (parts + more)[..count] == parts[..count]
+  is_held(parts + more, count, text, start)
+}
+
+pub proof fn joins(parts: [List<u8>], more: [List<u8>]) {
+  decreases more.size
+  claim joined(parts + more) == joined(parts) + joined(more)
+
+  if more.size > 0 {
+    joins(parts, more[..more.size - 1])
+    prove (parts + more)[..parts.size + more.size - 1] == parts + more[..more.size - 1]
+  }
+}
+
+// What's held can be read from the block.
+pub proof fn held_is_in_block(parts: [List<u8>], text: [u8], start: Int) {
+  require holds_at(parts, text, start)
+  claim 0 <= start and start + text.size <= total_size(parts)
+  claim joined(parts)[start..start + text.size] == text
+  claim text.is_empty() or any part in parts { part.ends_with(text) }
+
+  count = holder(parts, text, start)
+  prove parts == parts[..count] + parts[count..]
+  joins(parts[..count], parts[count..])
+  if count > 0 {
+    prove parts[..count][..count - 1] == parts[..count - 1]
+    prove joined(parts[..count]) == joined(parts[..count - 1]) + parts[count - 1]
+  }
+}
+
+// A string that doesn't end the one before it ends none of the earlier parts either.
+pub proof fn stays_tight(parts: [List<u8>], more: [List<u8>]) {
+  require is_tight(parts), is_tight(more)
+  require parts.is_empty() or more.is_empty() or is_apart(more[0], last_part(parts))
+  claim is_tight(parts + more)
+
+  prove every i in 0..parts.size { more.is_empty() or is_apart(more[0], parts[i]) } by {
+    tails.is_tail_or_apart(more[0], last_part(parts))
+    if i < parts.size - 1 {
+      tails.is_tail_or_apart(last_part(parts), parts[i])
+      tails.order_is_transitive(more[0], last_part(parts), parts[i])
+    }
+  }
+
+  prove every j in 0..more.size {
+    every i in 0..parts.size { is_apart(more[j], parts[i]) }
+  } by {
+    if j > 0 {
+      tails.is_tail_or_apart(more[j], more[0])
+      tails.is_tail_or_apart(more[0], parts[i])
+      tails.order_is_transitive(more[j], more[0], parts[i])
+    }
+  }
+}
+
+// `next` comes after `previous`, which is a tail of the last part. If it's a tail of that, it's
+// already in the block. Otherwise it can be the next part.
+pub proof fn neighbor_decides(parts: [List<u8>], previous: [u8], next: [u8]) {
+  require last_part(parts).ends_with(previous), parts.is_empty() or in_order(next, previous)
+  claim if previous.ends_with(next) {
+    last_part(parts).ends_with(next)
+  } else {
+    parts.is_empty() or is_apart(next, last_part(parts))
+  }
+
+  tails.is_tail_or_apart(next, previous)
+  tails.is_tail_or_apart(previous, last_part(parts))
+  if not parts.is_empty() { tails.order_is_transitive(next, previous, last_part(parts)) }
+}

@@ -4,6 +4,9 @@
 // the slot is vacant. Entries all have one width and no padding, so finding one is a
 // multiplication.
 import parallel
+import cursor/low_bits { bit_at, number_at }
+
+part proofs/entries
 
 // A field may begin at any bit of a byte, so this is the widest that one 64-bit load always covers.
 // It's also enough for any Size.
@@ -52,6 +55,29 @@ pub type Index {
   where slot_count <= 1 << 48,
     start_width <= entry_width,
     slot_count * entry_width <= (bytes.size - spare_bytes) * 8
+  claim @entry_width - @start_width <= widest
+  claim @start_mask == (1 << @start_width) - 1,
+    @size_mask == (1 << (@entry_width - @start_width)) - 1
+
+// What the bits of a slot's entry say.
+pub spec fn Index.holds(self, slot: Int, span: Span?) -> Bool {
+  opaque
+  has_entry(@bytes, slot * @entry_width, @start_width, @entry_width - @start_width, span)
+}
+
+// The slots of a page, which is short if it's the last.
+pub spec fn slots_in(page: Int, slot_count: Int) -> Int {
+  min(slots_per_page, slot_count - page * slots_per_page)
+}
+
+// No span starts after `last_start`, or is larger than `largest_size`.
+pub spec fn are_within(slots: [Span?], last_start: Int, largest_size: Int?) -> Bool {
+  every slot in slots {
+    if slot is some(span) {
+      span.start <= last_start and span.size <= (largest_size else -1)
+    }
+  }
+}
 
 // An index is written a page at a time, on several cores. A page's entries fill whole words.
 pub const slots_per_page = 1 << 14
@@ -63,8 +89,18 @@ pub fn Index.new(
   largest_size: Int?,
   spans_in: pure fn(Size) -> List<Span?>,
 ) -> Index {
-  tested claim every page in 0..slot_count.ceil_div(slots_per_page) {
-    every offset, span in spans_in(page) { result.get(page * slots_per_page + offset) == span }
+  spec page_count = slot_count.ceil_div(slots_per_page)
+
+  proved require slot_count <= 1 << 48, 0 <= last_start <= 1 << 56
+  proved require if largest_size is some(size) { 0 <= size <= 1 << 56 }
+  proved require every page in 0..page_count {
+    spans_in(page).size == slots_in(page, slot_count)
+      and are_within(spans_in(page), last_start, largest_size)
+  }
+
+  claim result.slot_count == slot_count
+  claim every page in 0..page_count {
+    every offset, span in spans_in(page) { result.holds(page * slots_per_page + offset, span) }
   }
 
   start_width: Width = last_start.bit_width()
@@ -72,13 +108,27 @@ pub fn Index.new(
   entry_width = start_width + size_width
   var bytes = List.filled((slot_count * entry_width).ceil_div(8) + spare_bytes, u8(0))
   page_bytes = slots_per_page / 8 * entry_width
+  spec byte_count = bytes.size
   if entry_width > 0 {
     parallel.each_index(slot_count.ceil_div(slots_per_page), page => {
+      invariant bytes.size == byte_count
+      invariant every done in 0..page {
+        has_page(page_of(bytes, done, page_bytes), start_width, size_width, spans_in(done))
+      }
+
+      spec was = bytes
+      proof page_has_room(slot_count, entry_width, bytes.size, page)
+      proof widths_are_enough(spans_in(page), last_start, largest_size, start_width, size_width)
       write_page(edit bytes.chunk_up_to(page, page_bytes), spans_in(page), start_width, size_width)
+      prove every done in 0..page {
+        page_of(bytes, done, page_bytes) == page_of(was, done, page_bytes)
+      } by {
+        scaling_keeps_order(done, page, page_bytes)
+      }
     })
   }
 
-  Index {
+  index = Index {
     bytes,
     slot_count,
     start_width,
@@ -86,11 +136,23 @@ pub fn Index.new(
     start_mask: (u64(1) << start_width) - 1,
     size_mask: (u64(1) << size_width) - 1,
   }
+
+  prove every page in 0..page_count {
+    every offset, span in spans_in(page) { index.holds(page * slots_per_page + offset, span) }
+  } by {
+    widths_are_enough(spans_in(page), last_start, largest_size, start_width, size_width)
+    page_is_held(index, page, spans_in(page))
+  }
+
+  index
 }
 
 // Returns none if the slot is vacant.
 pub fn Index.get(self, slot: Size) -> Span? {
   require slot < @slot_count
+  claim every span: Span? {
+    if @holds(slot, span) { result == span }
+  }
 
   at = slot * @entry_width
   entry = bits_from(@bytes, at)
@@ -101,6 +163,26 @@ pub fn Index.get(self, slot: Size) -> Span? {
   }
 
   size_field = Int(rest & @size_mask)
+  proof {
+    size_width = @entry_width - @start_width
+    low_bits.shifted_load_matches(@bytes, at)
+    mask_gives_field(entry, @bytes, at, @start_width, @start_mask)
+    if @entry_width <= widest {
+      low_bits.right_shift_matches(entry, @bytes, at, 64 - at % 8, @start_width)
+    } else {
+      low_bits.shifted_load_matches(@bytes, at + @start_width)
+    }
+
+    mask_gives_field(rest, @bytes, at + @start_width, size_width, @size_mask)
+    prove every span: Span? {
+      if @holds(slot, span) {
+        start_field(span) == entry & @start_mask and size_field_of(span) == size_field
+      }
+    } by {
+      unfold @holds(slot, span)
+    }
+  }
+
   if size_field == 0 { return none }
   Span { start: Int(entry & @start_mask), size: size_field - 1 }
 }
@@ -114,8 +196,22 @@ pub fn Index.prefetch(self) {
 }
 
 fn write_page(edit bytes: [u8], spans: [Span?], start_width: Width, size_width: Width) {
+  spec width = start_width + size_width
+
+  proved require have_widths(spans, start_width, size_width)
+  proved require spans.size * width <= 64 * (bytes.size / 8)
+  claim has_page(bytes, start_width, size_width, spans)
+  claim never panics
+
   var writer = BitWriter {}
-  for slot in spans {
+  for done, slot in spans {
+    invariant writer.is_clean(), writer.position() == done * width
+    invariant every i in 0..done {
+      writer.has_entry(bytes, i * width, start_width, size_width, spans[i])
+    }
+
+    spec (earlier, was) = (writer, bytes)
+    proof scaling_keeps_order(done, spans.size, width)
     (start, size_field) = if slot is some(span) {
       (u64(span.start), u64(span.size + 1))
     } else {
@@ -123,26 +219,62 @@ fn write_page(edit bytes: [u8], spans: [Span?], start_width: Width, size_width: 
     }
 
     if start_width + size_width <= widest {
+      proof fields_share_a_word(start, size_field, start_width, size_width)
       writer.write(edit bytes, start | (size_field << start_width), start_width + size_width)
     } else {
       writer.write(edit bytes, start, start_width)
       writer.write(edit bytes, size_field, size_width)
     }
+
+    prove every i in 0..earlier.position() { writer.bit(bytes, i) == earlier.bit(was, i) }
+    prove writer.has_entry(bytes, done * width, start_width, size_width, slot)
   }
 
-  if writer.used > 0 { bytes.store_le64(writer.at, writer.word) }
+  spec was = bytes
+  if writer.used > 0 {
+    bytes.store_le64(writer.at, writer.word)
+    proof word_is_stored(was, bytes, writer.at, writer.word)
+  }
+
+  prove every i, slot in spans { has_entry(bytes, i * width, start_width, size_width, slot) } by {
+    field_reads_back(writer, was, bytes, i * width, start_width, start_field(slot))
+    field_reads_back(writer, was, bytes, i * width + start_width, size_width, size_field_of(slot))
+  }
+
+  proof unfold has_page(bytes, start_width, size_width, spans)
 }
 
 // Holds the `used` bits of the word that belongs at byte `at`, until it's full.
 type BitWriter { at: Size = 0, word: u64 = 0, used: Int where 0 <= it < 64 = 0 }
 
 inline fn BitWriter.write(edit self, edit bytes: [u8], value: u64, width: Width) {
+  spec earlier = old self
+
+  proved require @is_clean(), value < 1 << width, @position() + width <= 64 * (bytes.size / 8)
+  claim @is_clean(), @position() == earlier.position() + width
+  claim every i in 0..earlier.position() { @bit(bytes, i) == earlier.bit(old bytes, i) }
+  claim @has_field(bytes, earlier.position(), width, value)
+  claim never panics
+
+  proof word_stays_clean(@word, @used, value, width)
+
   // Any bits that are shifted out here begin the next word.
   @word |= value <<% @used
+  prove every i in 0..64 {
+    has_bit(@word, i)
+      == if i < @used { has_bit(earlier.word, i) } else { has_bit(value, i - @used) }
+  } by {
+    bits_are_added(earlier.word, @used, value, i)
+  }
+
   if @used + width >= 64 {
     bytes.store_le64(@at, @word)
+    proof word_is_stored(old bytes, bytes, @at, @word)
     @at += 8
     @word = value >> (64 - @used)
+    prove every i in 0..64 { has_bit(@word, i) == has_bit(value, i + 64 - @used) } by {
+      bits_are_carried(value, 64 - @used, i)
+    }
   }
 
   @used = (@used + width) % 64

@@ -44,8 +44,8 @@ pub type Builder { grid: Grid, strings: Strings }
 
 // The bytes that have been added for a prompt, which is what the claims are stated in.
 spec fn Builder.bytes_of(self, language: Int, number: Int) -> [u8]? {
-  span = try @strings.span(try @grid.slot(language, number))
-  @strings.text.bytes[span.start..span.start + span.size]
+  slot = try @grid.slot(language, number)
+  if @strings.is_filled(slot) { @strings.text_in(slot) } else { none }
 }
 
 // Makes a builder for prompts numbered 0..prompt_count, in languages numbered 0..language_count.
@@ -96,7 +96,7 @@ pub fn Builder.add(edit self, language: Int, number: Int, text: Str) fails Refus
 
 // Packs the prompts that have been added so far. The table doesn't depend on the builder afterward.
 pub fn Builder.build(self) -> Table {
-  Packed { block, index, string_count } = pack(@strings, buckets.levels_for(@strings.slot_count()))
+  Packed { block, index } = pack(@strings, buckets.levels_for(@strings.slot_count()))
 
   // This test lets the compiler drop Table's own check of every span, which would use only one
   // core.
@@ -110,7 +110,7 @@ pub fn Builder.build(self) -> Table {
   }
 
   index.prefetch()  // Other cores wrote most of it.
-  Table { block, grid: @grid, index, added: string_count, text_bytes: @strings.text.size }
+  Table { block, grid: @grid, index, added: @strings.count, text_bytes: @strings.text.size }
 }
 
 // Packed prompts, which nothing can change. The block has no separators or terminators.

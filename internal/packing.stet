@@ -7,7 +7,7 @@ import ./index { Index, Span, slots_per_page }
 import ./merge { Merged, merge }
 import ./strings { Place, Strings, lookahead }
 
-pub data Packed { block: Text, index: Index, string_count: Size }
+pub data Packed { block: Text, index: Index }
 
 // One bucket's part of the block.
 type Piece {
@@ -38,7 +38,7 @@ pub fn pack(strings: Strings, levels: Levels) -> Packed {
     )
   }
 
-  Packed { block, index, string_count: pieces.sum(piece => piece.starts.size) }
+  Packed { block, index }
 }
 
 fn piece_of(strings: Strings, pages: [Page], bucket: Size) -> Piece {

@@ -10,7 +10,7 @@ fn expect_the_plain_answers(slots: [Text?], levels: Levels) {
 
   packed = pack(strings, levels)
   (block, starts) = plainly_merged(texts)
-  expect packed.block == block and packed.string_count == texts.size
+  expect packed.block == block and strings.count == texts.size
 
   var position = 0
   for slot, held in slots {

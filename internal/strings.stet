@@ -1,5 +1,6 @@
 // Holds at most one string in each of a number of slots. The strings are kept end to end, so that
 // adding one seldom allocates.
+import ./blocks { joined, total_size }
 import ./index { Span }
 
 // Says in eight bytes where a slot's string is. It's zero if the slot is vacant, and otherwise
@@ -14,21 +15,96 @@ const start_limit = 1 << 47
 // How many strings ahead a loop asks for the memory that it will need.
 pub const lookahead = 24
 
-pub type Strings { pub readonly text: Text, places: List<Place>, large: List<Span> }
-  claim every place in @places {
-    place >= -@large.size
-      and (place <= 0 or (place - 1) / size_limit + (place - 1) % size_limit <= @text.size)
-  }
-  claim every span in @large { span.start + span.size <= @text.size }
+pub type Strings {
+  pub readonly text: Text,
+  pub readonly count: Size,  // The slots that are filled.
+  places: List<Place>,
+  large: List<Span>,
+}
+  claim every place in @places { place == 0 or names_text(@text, @large, place) }
+  claim @count == @places.count(place => place != 0)
+  claim @text.size == @places.sum(place => span_in(@large, place).size)
 
-pub fn Strings.new(slot_count: Size) -> Strings {
-  Strings { text: "", places: List.filled(slot_count, 0), large: [] }
+// The span that a place stands for, which is empty if there's none.
+spec fn span_in(large: [Span], place: Place) -> Span {
+  if 0 < place <= Int.max_value() {
+    Span { start: (place - 1) / size_limit, size: (place - 1) % size_limit }
+  } else {
+    large.get(-1 - place) else Span { start: 0, size: 0 }
+  }
 }
 
-pub fn Strings.slot_count(self) -> Size { @places.size }
+spec fn names_text(text: [u8], large: [Span], place: Place) -> Bool {
+  span = span_in(large, place)
+  place != 0
+    and place >= -large.size
+    and span.start + span.size <= text.size
+    and text.is_boundary(span.start)
+    and text.is_boundary(span.start + span.size)
+}
+
+pub spec fn Strings.has_place(self, place: Place) -> Bool {
+  opaque
+  names_text(@text, @large, place)
+}
+
+pub spec fn Strings.text_at(self, place: Place) -> [u8] {
+  opaque
+  span_in(@large, place).text(@text)
+}
+
+pub spec fn Strings.texts_at(self, places: [Place]) -> List<List<u8>> {
+  places.map(place => @text_at(place))
+}
+
+pub spec fn Strings.is_filled(self, slot: Int) -> Bool { (@places.get(slot) else 0) != 0 }
+
+// A slot's string, which is empty if the slot is vacant.
+pub spec fn Strings.text_in(self, slot: Int) -> [u8] { @text_at(@places.get(slot) else 0) }
+
+// The strings of all of the slots.
+pub spec fn Strings.texts(self) -> List<List<u8>> { @texts_at(@places) }
+
+pub proof fn texts_are_whole(strings: Strings) {
+  claim strings.texts().size == strings.slot_count()
+  claim every slot, text in strings.texts() { text == strings.text_in(slot) and is_utf8(text) } by {
+    unfold strings.text_at(strings.places[slot])
+    span = span_in(strings.large, strings.places[slot])
+    utf8_part(strings.text, span.start, span.start + span.size)
+  }
+
+  claim every slot: Int { strings.is_filled(slot) or strings.text_in(slot).is_empty() } by {
+    unfold strings.text_at(0)
+  }
+
+  claim total_size(strings.texts()) == strings.text.size
+  claim strings.count == range_list(0, strings.slot_count()).count(slot => strings.is_filled(slot))
+
+  prove every place in strings.places {
+    strings.text_at(place).size == span_in(strings.large, place).size
+  } by {
+    unfold strings.text_at(place)
+  }
+}
+
+pub fn Strings.new(slot_count: Size) -> Strings {
+  claim result.slot_count() == slot_count, every slot: Int { not result.is_filled(slot) }
+
+  Strings { text: "", count: 0, places: List.filled(slot_count, 0), large: [] }
+}
+
+pub fn Strings.slot_count(self) -> Size {
+  claim result <= 1 << 48,
+    every slot: Int {
+      if @is_filled(slot) { 0 <= slot < result }
+    }
+
+  @places.size
+}
 
 pub fn Strings.place(self, slot: Size) -> Place {
   require slot < @slot_count()
+  claim @text_at(result) == @text_in(slot), if @is_filled(slot) { @has_place(result) }
 
   @places[slot]
 }
@@ -36,6 +112,10 @@ pub fn Strings.place(self, slot: Size) -> Place {
 // Returns where a string is in `text`.
 pub inline fn Strings.span_at(self, place: Place) -> Span {
   require place != 0
+  proved require @has_place(place)
+  claim result.start + result.size <= @text.size, result.text(@text) == @text_at(place)
+  claim result.fits(@text)
+  claim never panics
 
   if place < 0 { return @large[-1 - place] }
   Span { start: (place - 1) / size_limit, size: (place - 1) % size_limit }
@@ -44,6 +124,9 @@ pub inline fn Strings.span_at(self, place: Place) -> Span {
 // Returns where a slot's string is in `text`, or none if the slot is vacant.
 pub fn Strings.span(self, slot: Size) -> Span? {
   require slot < @slot_count()
+  claim (result is not none) == @is_filled(slot)
+  claim if result is some(span) { span.fits(@text) and span.text(@text) == @text_in(slot) }
+  claim never panics
 
   place = @places[slot]
   if place == 0 { none } else { @span_at(place) }
@@ -51,6 +134,9 @@ pub fn Strings.span(self, slot: Size) -> Span? {
 
 pub fn Strings.get(self, slot: Size) -> Str? {
   require slot < @slot_count()
+  claim (result is not none) == @is_filled(slot)
+  claim if result is some(text) { text.bytes == @text_in(slot) }
+  claim never panics
 
   span = try @span(slot)
   @text[span.start..span.start + span.size]
@@ -58,6 +144,15 @@ pub fn Strings.get(self, slot: Size) -> Str? {
 
 pub fn Strings.put(edit self, slot: Size, string: Str) {
   require slot < @slot_count()
+  proved require not @is_filled(slot)
+  claim @slot_count() == (old self).slot_count(), @is_filled(slot), @text_in(slot) == string.bytes
+  claim every other: Int {
+    other == slot
+      or (@is_filled(other) == (old self).is_filled(other)
+        and @text_in(other) == (old self).text_in(other))
+  }
+
+  claim never panics
 
   if string.size < size_limit - 1 and @text.size < start_limit {
     @places[slot] = @text.size * size_limit + string.size + 1
@@ -67,6 +162,15 @@ pub fn Strings.put(edit self, slot: Size, string: Str) {
   }
 
   @text.add(string)
+  @count += 1
+  prove every place in old @places { span_in(@large, place) == span_in(old @large, place) }
+  prove (old @places).sum(place => span_in(@large, place).size) == old @text.size
+  prove span_in(@large, @places[slot]) == Span { start: old @text.size, size: string.size }
+  prove every at in 0..=old @text.size {
+    if (old @text).is_boundary(at) { @text.is_boundary(at) }
+  }
+
+  prove every place in old @places { place == 0 or names_text(@text, @large, place) }
 }
 
 // Asks for both ends of a string, which will soon be read. It's only a hint, so it does no harm
@@ -87,10 +191,20 @@ const stride = 32
 
 // Copies the strings end to end into `out`, which has their total size.
 pub fn Strings.copy_to(self, edit out: [u8], places: [Place]) {
+  proved require every place in places { @has_place(place) }
+  proved require out.size == total_size(@texts_at(places))
+  claim out == joined(@texts_at(places))
+  claim never panics
+
+  spec texts = @texts_at(places)
   var at = 0
   for i, place in places {
+    invariant at == total_size(texts[..i]), at <= out.size, out[..at] == joined(texts[..i])
+
     if places.get(i + lookahead) is some(later) { @prefetch(later) }
     span = @span_at(place)
+    spec done = out[..at]
+    prove texts[i] == span.text(@text), total_size(texts[..i + 1]) == at + span.size <= out.size
     if span.size <= 2 * stride
         and span.start + 2 * stride <= @text.size
         and at + 2 * stride <= out.size {
@@ -104,6 +218,9 @@ pub fn Strings.copy_to(self, edit out: [u8], places: [Place]) {
       out[at..at + span.size].copy_from(span.of(@text))
     }
 
+    prove out[..at] == done, out[at..at + span.size] == texts[i]
+    prove texts[..i + 1][..i] == texts[..i]
+    prove joined(texts[..i + 1]) == done + texts[i]
     at += span.size
   }
 }

@@ -2,9 +2,12 @@
 // bucket comes wholly before the next. So they can be sorted separately: on several cores, and with
 // few enough strings at a time that they stay in a core's cache.
 import parallel
-import ./backwards { key_before }
+import ./backwards { key_before, last_key }
 import ./index { Span, slots_per_page }
-import ./strings { Strings, lookahead }
+import ./strings { Strings, lookahead, texts_are_whole }
+import ./tails { in_order }
+
+part proofs/dealing
 
 const slots_per_bucket = 4096
 const samples_per_bucket = 8
@@ -30,25 +33,109 @@ pub fn levels_for(slot_count: Size) -> Levels {
 pub type Page { offsets: List<u16>, bounds: List<u16> }
 
 pub fn Page.offsets_in(self, bucket: Size) -> [u16] {
+  proved require @has_buckets(bucket + 1)
+  claim result.map(offset => Int(offset)) == @held(bucket),
+    result.size == @held(bucket).size <= slots_per_page
+  claim never panics
+
   @offsets[@bounds[bucket]..@bounds[bucket + 1]]
 }
 
+pub spec fn Page.has_buckets(self, count: Int) -> Bool {
+  count < @bounds.size
+    and @offsets.size <= slots_per_page
+    and every bucket in 0..count { @bounds[bucket] <= @bounds[bucket + 1] <= @offsets.size }
+}
+
+// The offsets in a bucket, for claims.
+pub spec fn Page.held(self, bucket: Int) -> List<Int> {
+  opaque
+  if not (0 <= bucket and @has_buckets(bucket + 1)) { return [] }
+  @offsets[@bounds[bucket]..@bounds[bucket + 1]].map(offset => Int(offset))
+}
+
+// All of a bucket's slots, page after page.
+pub spec fn slots_of(pages: [Page], bucket: Int) -> List<Int> {
+  decreases pages.size
+
+  last = pages.last() else return []
+  slots_of(pages[..pages.size - 1], bucket)
+    + last.held(bucket).map(offset => (pages.size - 1) * slots_per_page + offset)
+}
+
+pub spec fn is_ascending(numbers: [Int]) -> Bool {
+  every j in 0..numbers.size {
+    every i in 0..j { numbers[i] < numbers[j] }
+  }
+}
+
+// The page's buckets have each of its filled slots, and no others.
+pub spec fn Page.has_just_filled(self, strings: Strings, number: Int, count: Int) -> Bool {
+  opaque
+  first = number * slots_per_page
+  @has_buckets(count)
+    and (every bucket in 0..count {
+      is_ascending(@held(bucket)) and every offset in @held(bucket) {
+        0 <= offset < slots_per_page and strings.is_filled(first + offset)
+      }
+    })
+    and every offset in 0..slots_per_page {
+      if strings.is_filled(first + offset) {
+        any bucket in 0..count { @held(bucket).has(offset) }
+      }
+    }
+}
+
+pub spec fn are_dealt(strings: Strings, pages: [Page], count: Int) -> Bool {
+  pages.size == strings.slot_count().ceil_div(slots_per_page)
+    and every number, page in pages { page.has_just_filled(strings, number, count) }
+}
+
+// Read backwards, no string comes after one that's in an earlier bucket.
+pub spec fn are_in_order(strings: Strings, pages: [Page], count: Int) -> Bool {
+  opaque
+  every later in 0..count {
+    every bucket in 0..later {
+      every a in slots_of(pages, bucket) {
+        every b in slots_of(pages, later) { in_order(strings.text_in(b), strings.text_in(a)) }
+      }
+    }
+  }
+}
+
 pub fn deal(strings: Strings, levels: Levels) -> List<Page> {
+  claim are_dealt(strings, result, 1 << levels), are_in_order(strings, result, 1 << levels)
+  claim never panics
+  claim terminates
+
   tree = search_tree(strings, levels)
   page_count = strings.slot_count().ceil_div(slots_per_page)
-  parallel.filled_by(page_count, page => deal_page(strings, page, tree, levels))
+  pages = parallel.filled_by(page_count, page => deal_page(strings, page, tree, levels))
+  proof pages_are_dealt(strings, pages, tree, levels)
+  pages
 }
 
 inline fn key_of(strings: Strings, span: Span) -> u64 {
-  key_before(strings.text, span.start + span.size, min(span.size, 8))
+  proved require span.start + span.size <= strings.text.size
+  claim result == last_key(span.text(strings.text))
+  claim never panics
+
+  key = key_before(strings.text, span.start + span.size, min(span.size, 8))
+  proof backwards.last_key_is_unique(key, span.text(strings.text))
+  key
 }
 
 // Chooses the keys that divide the buckets, from a sample. A poor choice only costs time. They form
 // a binary tree whose root is at 1, and in which n's children are at 2n and 2n + 1.
 fn search_tree(strings: Strings, levels: Levels) -> List<u64> {
+  claim result.size == 1 << levels
+  claim never panics
+
   var keys: List<u64> = [0]
   if levels > 0 and strings.slot_count() > 0 {
     for i in 0..samples_per_bucket << levels {
+      invariant 1 <= keys.size <= i + 1
+
       // Steps of the golden ratio don't fall into step with any pattern of vacant slots.
       slot = Int((u64(i) *% 0x9e37_79b9_7f4a_7c15).mul_high(u64(strings.slot_count())))
       if strings.span(slot) is some(span) { keys.push(key_of(strings, span)) }
@@ -58,13 +145,28 @@ fn search_tree(strings: Strings, levels: Levels) -> List<u64> {
   keys.sort()
   var tree: List<u64> = [0]
   for level in 0..levels {
-    for i in 0..1 << level { tree.push(keys[((2 * i + 1) * keys.size) >> (level + 1)]) }
+    invariant tree.size == 1 << level
+
+    for i in 0..1 << level {
+      invariant tree.size == (1 << level) + i
+
+      prove ((2 * i + 1) * keys.size) >> (level + 1) < keys.size by {
+        scaling_keeps_order(2 * i + 1, 2 << level, keys.size)
+        cases level
+      }
+
+      tree.push(keys[((2 * i + 1) * keys.size) >> (level + 1)])
+    }
   }
 
   tree
 }
 
 fn deal_page(strings: Strings, page: Size, tree: [u64], levels: Levels) -> Page {
+  proved require tree.size == 1 << levels, page * slots_per_page < strings.slot_count()
+  claim result.is_dealt(strings, page, tree, levels)
+  claim never panics
+
   first_slot = page * slots_per_page
   slot_count = min(slots_per_page, strings.slot_count() - first_slot)
 
@@ -72,23 +174,106 @@ fn deal_page(strings: Strings, page: Size, tree: [u64], levels: Levels) -> Page 
   vacant = tree.size
   var buckets = List.filled(slot_count.round_up(batch_size), u16(0))
   for from in 0..slot_count by batch_size {
+    invariant buckets.size == slot_count.round_up(batch_size), from % batch_size == 0
+    invariant every offset in 0..min(from, buckets.size) {
+      buckets[offset] == home(strings, tree, levels, first_slot + offset)
+    }
+
     var keys = [vacant_key; batch_size]
     for k in 0..min(batch_size, slot_count - from) {
+      invariant every i in 0..batch_size {
+        keys[i] == if i < k { key_in(strings, first_slot + from + i) } else { vacant_key }
+      }
+
       strings.prefetch_end(first_slot + from + k + lookahead)
       if strings.span(first_slot + from + k) is some(span) { keys[k] = key_of(strings, span) }
+    }
+
+    prove every k in 0..batch_size {
+      bucket_for(tree, levels, keys[k]) == home(strings, tree, levels, first_slot + from + k)
+    } by {
+      unfold home(strings, tree, levels, first_slot + from + k)
     }
 
     buckets[from..from + batch_size].copy_from(buckets_of(keys, tree, levels))
   }
 
-  // This is a counting sort. Each bound starts at its bucket's end, and is counted down to its
-  // start.
-  var bounds = List.filled(vacant + 1, u16(0)), offsets = List.filled(buckets.size, u16(0))
-  for bucket in buckets { bounds[bucket] += 1 }
-  for bucket in 1..bounds.size { bounds[bucket] += bounds[bucket - 1] }
+  prove every offset in buckets.size..slots_per_page {
+    home(strings, tree, levels, first_slot + offset) == vacant
+  } by {
+    only_vacant_slots_are_homeless(strings, tree, levels, first_slot + offset)
+  }
+
+  dealt = sort_offsets(buckets, vacant)
+  proof unfold dealt.is_dealt(strings, page, tree, levels)
+  dealt
+}
+
+// This is a counting sort. Each bound starts at its bucket's end, and is counted down to its start.
+inline fn sort_offsets(buckets: [u16], last: Size) -> Page {
+  proved require buckets.size <= slots_per_page,
+    last <= 1 << most_levels,
+    every bucket in buckets { bucket <= last }
+  claim result.has_buckets(last)
+  claim every bucket in 0..last { result.held(bucket) == offsets_with(buckets, bucket, 0) }
+  claim never panics
+
+  prove every b in 0..last + 1 {
+    count_below(buckets, b + 1) == count_below(buckets, b) + count_in(buckets, b, buckets.size)
+  } by {
+    counts_add_up(buckets, b)
+  }
+
+  proof counts_add_up(buckets, 0)
+
+  var bounds = List.filled(last + 1, u16(0)), offsets = List.filled(buckets.size, u16(0))
+  for done, bucket in buckets {
+    invariant bounds.size == last + 1,
+      every b in 0..last + 1 { bounds[b] == count_in(buckets, b, done) }
+
+    bounds[bucket] += 1
+  }
+
+  for bucket in 1..bounds.size {
+    invariant bounds.size == last + 1
+    invariant every b in 0..last + 1 {
+      bounds[b]
+        == if b < bucket { count_below(buckets, b + 1) } else { count_in(buckets, b, buckets.size) }
+    }
+
+    bounds[bucket] += bounds[bucket - 1]
+  }
+
   for offset, bucket in reverse buckets {
+    invariant bounds.size == last + 1, offsets.size == buckets.size
+    invariant every b in 0..last + 1 {
+      bounds[b]
+        == count_below(buckets, b) + count_in(buckets, b, offset)
+        <= count_below(buckets, b + 1)
+    }
+
+    invariant every b in 0..last + 1 {
+      offsets[bounds[b]..count_below(buckets, b + 1)].map(held => Int(held))
+        == offsets_with(buckets, b, offset)
+    }
+
+    spec (was, earlier) = (offsets, bounds)
+    prove count_in(buckets, bucket, offset + 1) == count_in(buckets, bucket, offset) + 1
     bounds[bucket] -= 1
     offsets[bounds[bucket]] = u16(offset)
+    prove every b in 0..last + 1 {
+      offsets[bounds[b]..count_below(buckets, b + 1)].map(held => Int(held))
+        == offsets_with(buckets, b, offset)
+    } by {
+      end = count_below(buckets, b + 1)
+      if b < bucket { counts_grow(buckets, b + 1, bucket) }
+      if b > bucket { counts_grow(buckets, bucket + 1, b) }
+      if b == bucket {
+        prove offsets[bounds[b]..end] == [u16(offset)] + was[earlier[b]..end]
+      } else {
+        prove offsets[bounds[b]..end] == was[earlier[b]..end]
+      }
+    }
   }
 
   Page { offsets, bounds }
@@ -96,8 +281,14 @@ fn deal_page(strings: Strings, page: Size, tree: [u64], levels: Levels) -> Page 
 
 // Runs several searches side by side, and without branches, so that none waits for its last step.
 inline fn buckets_of(keys: [u64; batch_size], tree: [u64], levels: Levels) -> [u16; batch_size] {
+  proved require tree.size == 1 << levels
+  claim every k in 0..batch_size { result[k] == bucket_for(tree, levels, keys[k]) }
+  claim never panics
+
   var nodes = [1; batch_size]
-  for _ in 0..levels {
+  for _level in 0..levels {
+    invariant every k in 0..batch_size { nodes[k] == node_after(tree, keys[k], _level) }
+
     for k in 0..batch_size { nodes[k] = 2 * nodes[k] + Int(tree[nodes[k]] < keys[k]) }
   }
 

@@ -14,6 +14,31 @@ pub spec fn spells(word: u64, count: Int, text: [u8], depth: Int) -> Bool {
     and every k in 0..count { byte_down(word, k) == max(byte_back(text, depth + k), 0) }
 }
 
+// The key of a string's last eight bytes.
+pub spec fn last_key(text: [u8]) -> u64 {
+  opaque
+
+  claim every k in 0..8 { byte_down(result, k) == max(byte_back(text, k), 0) } by { cases k }
+
+  (key_byte(text, 0) <<% 56)
+    | (key_byte(text, 1) <<% 48)
+    | (key_byte(text, 2) <<% 40)
+    | (key_byte(text, 3) <<% 32)
+    | (key_byte(text, 4) <<% 24)
+    | (key_byte(text, 5) <<% 16)
+    | (key_byte(text, 6) <<% 8)
+    | key_byte(text, 7)
+}
+
+spec fn key_byte(text: [u8], depth: Int) -> u64 { u64(u8(max(byte_back(text, depth), 0))) }
+
+pub proof fn last_key_is_unique(word: u64, text: [u8]) {
+  require spells(word, 8, text, 0)
+  claim word == last_key(text)
+
+  top_bytes_decide(word, last_key(text), 8)
+}
+
 proof fn mask_keeps_top(word: u64, count: Int) {
   require 0 <= count <= 8
   claim every k in 0..8 {

@@ -136,3 +136,20 @@ pub proof fn neighbor_decides(parts: [List<u8>], previous: [u8], next: [u8]) {
   tails.is_tail_or_apart(previous, last_part(parts))
   if not parts.is_empty() { tails.order_is_transitive(next, previous, last_part(parts)) }
 }
+
+// Different items of a list weigh no more than all of it.
+pub proof fn some_weigh_less<T: Exact>(some_items: [T], all: [T], weight: fn(T) -> Int) {
+  require some_items.all_distinct(item => item), every item in all { weight(item) >= 0 }
+  require every item in some_items {
+    any other in all { identical(other, item) }
+  }
+
+  decreases some_items.size
+  claim some_items.sum(weight) <= all.sum(weight)
+
+  if some_items.last() is some(last)
+      and all.find_where(other => identical(other, last)) is some(at) {
+    sum_without(all, at, weight)
+    some_weigh_less(some_items[..some_items.size - 1], all.without(at), weight)
+  }
+}

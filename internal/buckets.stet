@@ -88,7 +88,17 @@ pub spec fn Page.has_just_filled(self, strings: Strings, number: Int, count: Int
 
 pub spec fn are_dealt(strings: Strings, pages: [Page], count: Int) -> Bool {
   pages.size == strings.slot_count().ceil_div(slots_per_page)
-    and every number, page in pages { page.has_just_filled(strings, number, count) }
+    and (every number, page in pages { page.has_just_filled(strings, number, count) })
+    and every bucket in 0..count { is_bucket(strings, pages, bucket) }
+}
+
+// Every page has this bucket, whose slots are all filled and all different.
+pub spec fn is_bucket(strings: Strings, pages: [Page], bucket: Int) -> Bool {
+  opaque
+  pages.size <= 1 << 34
+    and (every page in pages { page.has_buckets(bucket + 1) })
+    and is_ascending(slots_of(pages, bucket))
+    and every slot in slots_of(pages, bucket) { strings.is_filled(slot) }
 }
 
 // Read backwards, no string comes after one that's in an earlier bucket.

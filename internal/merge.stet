@@ -31,8 +31,7 @@ spec fn picked(texts: [List<u8>], positions: [Size]) -> List<List<u8>> {
 pub fn merge(bytes: [u8], spans: [Span]) -> Merged {
   spec texts = texts_at(bytes, spans)
 
-  require spans.all(span => span.start + span.size <= bytes.size)
-  require spans.sum(span => span.size) <= 1 << 48
+  proved require are_inside(bytes, spans), total_size(texts) <= 1 << 48
   claim result.holds(texts)
   claim never panics
   claim terminates

@@ -2,10 +2,13 @@
 // piece of the block. Once every piece's size is known, the strings are copied straight to where
 // they belong. All of that is shared among the cores.
 import parallel
-import ./buckets { Levels, Page }
-import ./index { Index, Span, slots_per_page }
+import ./blocks { holds_at, is_tight, total_size }
+import ./buckets { Levels, Page, are_dealt, is_ascending, is_bucket, slots_of }
+import ./index { Index, Span, slots_per_page, texts_at }
 import ./merge { Merged, merge }
-import ./strings { Place, Strings, lookahead }
+import ./strings { Place, Strings, lookahead, texts_are_whole }
+
+part proofs/pieces
 
 pub data Packed { block: Text, index: Index }
 
@@ -42,26 +45,68 @@ pub fn pack(strings: Strings, levels: Levels) -> Packed {
 }
 
 fn piece_of(strings: Strings, pages: [Page], bucket: Size) -> Piece {
-  var slots = List<Size>()
-  slots.reserve(pages.sum(page => page.offsets_in(bucket).size))
-  for number, page in pages {
-    for offset in page.offsets_in(bucket) { slots.push(number * slots_per_page + offset) }
-  }
+  proved require is_bucket(strings, pages, bucket)
+  claim result.is_of(strings, slots_of(pages, bucket))
+  claim never panics
+  claim terminates
 
+  proof unfold is_bucket(strings, pages, bucket)
+  slots = slots_in_bucket(pages, bucket)
+  proof slots_are_small(strings, slots)
   places = slots.map(slot => strings.place(slot))
   spans = places.map(place => {
     strings.prefetch(place)
     strings.span_at(place)
   })
 
+  spec texts = texts_at(strings.text, spans)
+  prove texts == slots.map(slot => strings.text_in(slot))
   Merged { kept, starts, size } = merge(strings.text, spans)
-  Piece {
+  spec parts = Merged { kept, starts, size }.parts(texts)
+  prove every i, start in starts { start <= size } by {
+    blocks.held_is_in_block(parts, texts[i], start)
+  }
+
+  piece = Piece {
     kept: kept.map(position => places[position]),
     last_start: starts.max(),
     starts,
     size,
     largest_size: spans.max_by(span => span.size)?.size,
   }
+
+  prove strings.texts_at(piece.kept) == parts
+  prove every k, part in parts { strings.text_in(slots[kept[k]]) == part }
+  prove every i, slot in slots {
+    strings.text_in(slot).size == spans[i].size <= (piece.largest_size else -1)
+  }
+
+  proof unfold piece.is_of(strings, slots)
+  piece
+}
+
+inline fn slots_in_bucket(pages: [Page], bucket: Size) -> List<Size> {
+  proved require pages.size <= 1 << 34, every page in pages { page.has_buckets(bucket + 1) }
+  claim result == slots_of(pages, bucket)
+  claim never panics
+
+  var slots = List<Size>()
+  slots.reserve(pages.sum(page => page.offsets_in(bucket).size))
+  for number, page in pages {
+    invariant slots == slots_of(pages[..number], bucket), slots.size <= number * slots_per_page
+
+    spec earlier = slots
+    for done, offset in page.offsets_in(bucket) {
+      invariant slots
+        == earlier + page.held(bucket)[..done].map(held => number * slots_per_page + held)
+
+      slots.push(number * slots_per_page + offset)
+    }
+
+    prove pages[..number + 1][..number] == pages[..number]
+  }
+
+  slots
 }
 
 // Finishes the merge, for the neighbors that are in different buckets.

@@ -186,6 +186,11 @@ proof fn pages_are_dealt(strings: Strings, pages: [Page], tree: [u64], levels: L
     homes_keep_order(strings, tree, levels, a, b)
   }
 
+  prove every bucket in 0..1 << levels { is_bucket(strings, pages, bucket) } by {
+    slots_are_filled(strings, pages, 1 << levels, bucket)
+    unfold is_bucket(strings, pages, bucket)
+  }
+
   unfold are_in_order(strings, pages, 1 << levels)
 }
 
@@ -204,5 +209,24 @@ proof fn slots_are_at_home(
   if pages.size > 0 {
     slots_are_at_home(strings, pages[..pages.size - 1], tree, levels, bucket)
     unfold pages[pages.size - 1].is_dealt(strings, pages.size - 1, tree, levels)
+  }
+}
+
+proof fn slots_are_filled(strings: Strings, pages: [Page], count: Int, bucket: Int) {
+  require 0 <= bucket < count,
+    every number, page in pages { page.has_just_filled(strings, number, count) }
+  decreases pages.size
+  claim is_ascending(slots_of(pages, bucket)),
+    slots_of(pages, bucket).size <= pages.size * slots_per_page
+  claim every slot in slots_of(pages, bucket) {
+    strings.is_filled(slot) and slot < pages.size * slots_per_page
+  }
+
+  claim every page in pages { page.has_buckets(count) }
+
+  if pages.size > 0 {
+    slots_are_filled(strings, pages[..pages.size - 1], count, bucket)
+    unfold pages[pages.size - 1].has_just_filled(strings, pages.size - 1, count)
+    pigeonhole_in_range(pages[pages.size - 1].held(bucket), offset => offset, 0, slots_per_page)
   }
 }

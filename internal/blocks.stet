@@ -153,3 +153,62 @@ pub proof fn some_weigh_less<T: Exact>(some_items: [T], all: [T], weight: fn(T) 
     some_weigh_less(some_items[..some_items.size - 1], all.without(at), weight)
   }
 }
+
+// Counts the parts of `more` that aren't needed after `parts`, which can only be its first.
+pub spec fn overlap(parts: [List<u8>], more: [List<u8>]) -> Int {
+  Int(more.size > 0 and last_part(parts).ends_with(more[0]))
+}
+
+pub spec fn chained(parts: [List<u8>], more: [List<u8>]) -> List<List<u8>> {
+  parts + more[overlap(parts, more)..]
+}
+
+// `previous` is the string that was merged last.
+pub proof fn chain_is_tight(parts: [List<u8>], more: [List<u8>], previous: [u8]) {
+  require is_tight(parts), is_tight(more), more.size > 0
+  require last_part(parts).ends_with(previous), parts.is_empty() or in_order(more[0], previous)
+  claim previous.ends_with(more[0]) == last_part(parts).ends_with(more[0])
+  claim is_tight(chained(parts, more)), last_part(chained(parts, more)).ends_with(last_part(more))
+  claim total_size(chained(parts, more))
+    == total_size(parts) + total_size(more) - overlap(parts, more) * more[0].size
+
+  neighbor_decides(parts, previous, more[0])
+  tails.is_tail_or_apart(more[0], last_part(parts))
+  if overlap(parts, more) == 1 and more.size > 1 {
+    tails.is_tail_or_apart(more[1], more[0])
+    tails.order_is_transitive(more[1], more[0], last_part(parts))
+  }
+
+  prove is_tight(more[overlap(parts, more)..])
+  stays_tight(parts, more[overlap(parts, more)..])
+}
+
+// What `more` holds is still held, as far from the end as it was.
+pub proof fn chain_holds(parts: [List<u8>], more: [List<u8>], text: [u8], start: Int) {
+  spec whole = chained(parts, more)
+
+  require holds_at(more, text, start), more.is_empty() or start + text.size > 0
+
+  claim holds_at(whole, text, total_size(whole) - total_size(more) + start)
+
+  (count, skipped) = (holder(more, text, start), overlap(parts, more))
+  prove more == more[..count] + more[count..]
+  prove whole[..parts.size + count - skipped] == parts + more[skipped..count]
+  prove whole == whole[..parts.size + count - skipped] + more[count..]
+  prove last_part(whole[..parts.size + count - skipped]).ends_with(text)
+  is_held(whole, parts.size + count - skipped, text, total_size(whole) - total_size(more) + start)
+}
+
+// Tight parts are all different, so they're no larger than the strings that they're taken from.
+pub proof fn tight_is_small(parts: [List<u8>], texts: [List<u8>]) {
+  require is_tight(parts), every part in parts { texts.has(part) }
+  claim total_size(parts) <= total_size(texts)
+
+  prove every j in 0..parts.size {
+    every i in 0..j { parts[i] != parts[j] }
+  } by {
+    tails.is_tail_or_apart(parts[j], parts[i])
+  }
+
+  some_weigh_less(parts, texts, text => text.size)
+}

@@ -3,10 +3,11 @@
 // they belong. All of that is shared among the cores.
 import parallel
 import ./blocks { holds_at, is_tight, total_size }
-import ./buckets { Levels, Page, are_dealt, is_ascending, is_bucket, slots_of }
+import ./buckets { Levels, Page, are_dealt, are_in_order, is_ascending, is_bucket, slots_of }
 import ./index { Index, Span, slots_per_page, texts_at }
 import ./merge { Merged, merge }
 import ./strings { Place, Strings, lookahead, texts_are_whole }
+import ./tails { in_order }
 
 part proofs/pieces
 
@@ -29,7 +30,7 @@ type Position { base: Size, overlaps: Bool, end: Size }
 pub fn pack(strings: Strings, levels: Levels) -> Packed {
   pages = buckets.deal(strings, levels)
   pieces = parallel.filled_by(1 << levels, bucket => piece_of(strings, pages, bucket))
-  positions = positions_of(strings, pieces)
+  positions = positions_of(strings, pieces, proof_only(pages))
 
   // A small table isn't worth starting a thread for.
   (block, index) = if levels == 0 {
@@ -110,9 +111,25 @@ inline fn slots_in_bucket(pages: [Page], bucket: Size) -> List<Size> {
 }
 
 // Finishes the merge, for the neighbors that are in different buckets.
-fn positions_of(strings: Strings, pieces: [Piece]) -> List<Position> {
-  var end = 0, previous = Span { start: 0, size: 0 }
-  pieces.map(piece => {
+fn positions_of(strings: Strings, pieces: [Piece], pages: ProofOnly<List<Page>>) -> List<Position> {
+  proved require are_pieces(strings, pages, pieces), are_in_order(strings, pages, pieces.size)
+  claim are_placed(strings, pieces, result)
+  claim are_from(parts_of(strings, pieces, pieces.size), strings.texts())
+  claim never panics
+
+  var positions = List<Position>(), end = 0, previous = Span { start: 0, size: 0 }
+  positions.reserve(pieces.size)
+  proof unfold is_joined(strings, pages, pieces, 0, [])
+  for bucket, piece in pieces {
+    invariant positions.size == bucket, end == total_size(parts_of(strings, pieces, bucket))
+    invariant every done, position in positions {
+      position.is_of(strings, pieces, done) and position.end <= strings.text.size
+    }
+
+    invariant previous.start + previous.size <= strings.text.size
+    invariant is_joined(strings, pages, pieces, bucket, previous.text(strings.text))
+
+    proof piece_joins(strings, pages, pieces, bucket, previous.text(strings.text))
     var base = end
     if not piece.kept.is_empty() {
       first = strings.span_at(piece.kept[0])
@@ -122,8 +139,12 @@ fn positions_of(strings: Strings, pieces: [Piece]) -> List<Position> {
 
     overlaps = base < end
     end = base + piece.size
-    Position { base, overlaps, end }
-  })
+    positions.push(Position { base, overlaps, end })
+    prove positions[bucket].is_of(strings, pieces, bucket)
+  }
+
+  proof unfold is_joined(strings, pages, pieces, pieces.size, previous.text(strings.text))
+  positions
 }
 
 fn block_of(strings: Strings, pieces: [Piece], positions: [Position]) -> Text {

@@ -41,3 +41,98 @@ proof fn slots_are_small(strings: Strings, slots: [Int]) {
   blocks.some_weigh_less(slots, all, slot => strings.text_in(slot).size)
   prove all.map(slot => strings.text_in(slot)) == strings.texts()
 }
+
+// The parts of the block, as far as the first `count` pieces.
+spec fn parts_of(strings: Strings, pieces: [Piece], count: Int) -> List<List<u8>> {
+  require 0 <= count <= pieces.size
+  decreases count
+
+  if count == 0 { return [] }
+  blocks.chained(parts_of(strings, pieces, count - 1), strings.texts_at(pieces[count - 1].kept))
+}
+
+// The parts are some of the strings, and share all that they can.
+pub spec fn are_from(parts: [List<u8>], texts: [List<u8>]) -> Bool {
+  is_tight(parts) and every part in parts { texts.has(part) }
+}
+
+spec fn Position.is_of(self, strings: Strings, pieces: [Piece], bucket: Int) -> Bool {
+  0 <= bucket < pieces.size
+    and @end == total_size(parts_of(strings, pieces, bucket + 1))
+    and @base == @end - pieces[bucket].size
+    and Int(@overlaps)
+      == blocks.overlap(parts_of(strings, pieces, bucket), strings.texts_at(pieces[bucket].kept))
+}
+
+spec fn are_placed(strings: Strings, pieces: [Piece], positions: [Position]) -> Bool {
+  positions.size == pieces.size and every bucket, position in positions {
+    position.is_of(strings, pieces, bucket) and position.end <= strings.text.size
+  }
+}
+
+// The first `count` pieces have been joined, and `previous` was their last string.
+spec fn is_joined(
+  strings: Strings,
+  pages: [Page],
+  pieces: [Piece],
+  count: Int,
+  previous: [u8],
+) -> Bool {
+  opaque
+  0 <= count <= pieces.size
+    and are_from(parts_of(strings, pieces, count), strings.texts())
+    and blocks.last_part(parts_of(strings, pieces, count)).ends_with(previous)
+    and (parts_of(strings, pieces, count).is_empty() or every later in count..pieces.size {
+      every slot in slots_of(pages, later) { in_order(strings.text_in(slot), previous) }
+    })
+}
+
+proof fn piece_joins(
+  strings: Strings,
+  pages: [Page],
+  pieces: [Piece],
+  bucket: Int,
+  previous: [u8],
+) {
+  spec (piece, parts, whole) =
+    (pieces[bucket], parts_of(strings, pieces, bucket), parts_of(strings, pieces, bucket + 1))
+  spec own = strings.texts_at(piece.kept)
+
+  require 0 <= bucket < pieces.size, piece.is_of(strings, slots_of(pages, bucket))
+  require are_in_order(strings, pages, pieces.size),
+    is_joined(strings, pages, pieces, bucket, previous)
+
+  claim every place in piece.kept { strings.has_place(place) and place != 0 }
+  claim total_size(whole) <= strings.text.size, previous.size <= total_size(parts)
+  claim if own.is_empty() {
+    whole == parts and piece.size == 0 and is_joined(strings, pages, pieces, bucket + 1, previous)
+  } else {
+    own[0].size > 0
+      and blocks.overlap(parts, own) == Int(previous.ends_with(own[0]))
+      and total_size(whole)
+        == total_size(parts)
+          + piece.size
+          - (if previous.ends_with(own[0]) { own[0].size } else { 0 })
+      and is_joined(strings, pages, pieces, bucket + 1, blocks.last_part(own))
+  }
+
+  unfold piece.is_of(strings, slots_of(pages, bucket))
+  unfold is_joined(strings, pages, pieces, bucket, previous)
+  texts_are_whole(strings)
+  prove whole == blocks.chained(parts, own)
+  prove every part in own { strings.texts().has(part) }
+  if own.is_empty() {
+    unfold is_joined(strings, pages, pieces, bucket + 1, previous)
+  } else {
+    blocks.chain_is_tight(parts, own, previous)
+    unfold are_in_order(strings, pages, pieces.size)
+    prove every later in bucket + 1..pieces.size {
+      every slot in slots_of(pages, later) { in_order(strings.text_in(slot), own[own.size - 1]) }
+    }
+
+    prove every part in whole { strings.texts().has(part) }
+    unfold is_joined(strings, pages, pieces, bucket + 1, blocks.last_part(own))
+  }
+
+  blocks.tight_is_small(whole, strings.texts())
+}

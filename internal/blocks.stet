@@ -212,3 +212,14 @@ pub proof fn tight_is_small(parts: [List<u8>], texts: [List<u8>]) {
 
   some_weigh_less(parts, texts, text => text.size)
 }
+
+pub proof fn joined_is_utf8(parts: [List<u8>]) {
+  require every part in parts { is_utf8(part) }
+  decreases parts.size
+  claim is_utf8(joined(parts))
+
+  if parts.last() is some(last) {
+    joined_is_utf8(parts[..parts.size - 1])
+    utf8_join(joined(parts[..parts.size - 1]), last)
+  }
+}

@@ -2,7 +2,7 @@
 // piece of the block. Once every piece's size is known, the strings are copied straight to where
 // they belong. All of that is shared among the cores.
 import parallel
-import ./blocks { holds_at, is_tight, total_size }
+import ./blocks { holds_at, is_tight, joined, total_size }
 import ./buckets { Levels, Page, are_dealt, are_in_order, is_ascending, is_bucket, slots_of }
 import ./index { Index, Span, slots_per_page, texts_at }
 import ./merge { Merged, merge }
@@ -148,14 +148,37 @@ fn positions_of(strings: Strings, pieces: [Piece], pages: ProofOnly<List<Page>>)
 }
 
 fn block_of(strings: Strings, pieces: [Piece], positions: [Position]) -> Text {
-  var bounds: List<Int> = [0]
-  for position in positions { bounds.push(position.end) }
+  spec parts = parts_of(strings, pieces, pieces.size)
 
+  proved require are_placed(strings, pieces, positions), are_from(parts, strings.texts())
+  claim result.bytes == joined(parts)
+  claim never panics
+  claim terminates
+
+  var bounds: List<Int> = [0]
+  for done, position in positions {
+    invariant bounds.size == done + 1,
+      every i, bound in bounds { bound == total_size(parts_of(strings, pieces, i)) }
+
+    bounds.push(position.end)
+  }
+
+  prove every bucket in 0..pieces.size { bounds[bucket] <= bounds[bucket + 1] } by {
+    piece_adds(strings, pieces, positions, bucket)
+  }
+
+  prove every bucket in reverse 0..pieces.size + 1 { bounds[bucket] <= bounds[pieces.size] }
   var block = List.filled(bounds[positions.size], u8(0))
   parallel.parts(edit block, bounds, (bucket, edit part) => {
+    invariant block[..bounds[bucket]] == joined(parts_of(strings, pieces, bucket))
+
+    proof piece_adds(strings, pieces, positions, bucket)
     strings.copy_to(edit part, pieces[bucket].kept[Int(positions[bucket].overlaps)..])
   })
 
+  prove block == joined(parts)
+  proof texts_are_whole(strings)
+  proof blocks.joined_is_utf8(parts)
   block.into_text() else panic("the block is made of whole strings")
 }
 

@@ -60,6 +60,7 @@ spec fn Position.is_of(self, strings: Strings, pieces: [Piece], bucket: Int) -> 
   0 <= bucket < pieces.size
     and @end == total_size(parts_of(strings, pieces, bucket + 1))
     and @base == @end - pieces[bucket].size
+    and (every place in pieces[bucket].kept { strings.has_place(place) })
     and Int(@overlaps)
       == blocks.overlap(parts_of(strings, pieces, bucket), strings.texts_at(pieces[bucket].kept))
 }
@@ -135,4 +136,20 @@ proof fn piece_joins(
   }
 
   blocks.tight_is_small(whole, strings.texts())
+}
+
+// A piece adds its own strings to the block, apart from one that overlaps.
+proof fn piece_adds(strings: Strings, pieces: [Piece], positions: [Position], bucket: Int) {
+  spec (kept, skipped) = (pieces[bucket].kept, Int(positions[bucket].overlaps))
+  spec (parts, whole) = (parts_of(strings, pieces, bucket), parts_of(strings, pieces, bucket + 1))
+
+  require are_placed(strings, pieces, positions), 0 <= bucket < pieces.size
+
+  claim skipped <= kept.size, every place in kept { strings.has_place(place) }
+  claim joined(whole) == joined(parts) + joined(strings.texts_at(kept[skipped..]))
+  claim total_size(whole) == total_size(parts) + total_size(strings.texts_at(kept[skipped..]))
+
+  prove strings.texts_at(kept[skipped..]) == strings.texts_at(kept)[skipped..]
+  prove whole == parts + strings.texts_at(kept[skipped..])
+  blocks.joins(parts, strings.texts_at(kept[skipped..]))
 }

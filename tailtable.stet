@@ -96,7 +96,7 @@ pub fn Builder.add(edit self, language: Int, number: Int, text: Str) fails Refus
 
 // Packs the prompts that have been added so far. The table doesn't depend on the builder afterward.
 pub fn Builder.build(self) -> Table {
-  Packed { block, index } = pack(@strings, buckets.levels_for(@strings.slot_count()))
+  Packed { block, index, .. } = pack(@strings, buckets.levels_for(@strings.slot_count()))
 
   // This test lets the compiler drop Table's own check of every span, which would use only one
   // core.

@@ -1,13 +1,12 @@
 import ./index { Span }
+import ./samples { index_of }
 
 const slot_count = 2 * slots_per_page
 
 fn index_with(slot: Size, span: Span) -> Index {
-  Index.new(slot_count, span.start, span.size, page => {
-    var spans = List<Span?>.filled(slots_per_page, none)
-    if slot / slots_per_page == page { spans[slot % slots_per_page] = span }
-    spans
-  })
+  var spans = List<Span?>.filled(slot_count, none)
+  spans[slot] = span
+  index_of(spans)
 }
 
 test "the jobs cover every slot" {

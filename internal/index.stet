@@ -3,7 +3,6 @@
 // Each slot has an entry of two fields: the prompt's start, and then its size plus one, or zero if
 // the slot is vacant. Entries all have one width and no padding, so finding one is a
 // multiplication.
-import parallel
 import cursor/low_bits { bit_at, number_at }
 
 part proofs/entries
@@ -60,99 +59,102 @@ pub type Index {
     @size_mask == (1 << (@entry_width - @start_width)) - 1
 
 // What the bits of a slot's entry say.
-pub spec fn Index.holds(self, slot: Int, span: Span?) -> Bool {
+pub spec fn Index.entry(self, slot: Int) -> Span? {
   opaque
-  has_entry(@bytes, slot * @entry_width, @start_width, @entry_width - @start_width, span)
+  entry_at(@bytes, slot * @entry_width, @start_width, @entry_width - @start_width)
 }
+
+// An index is written a page at a time, on several cores. A page's entries fill whole words.
+pub const slots_per_page = 1 << 14
 
 // The slots of a page, which is short if it's the last.
 pub spec fn slots_in(page: Int, slot_count: Int) -> Int {
   min(slots_per_page, slot_count - page * slots_per_page)
 }
 
-// No span starts after `last_start`, or is larger than `largest_size`.
-pub spec fn are_within(slots: [Span?], last_start: Int, largest_size: Int?) -> Bool {
-  every slot in slots {
-    if slot is some(span) {
-      span.start <= last_start and span.size <= (largest_size else -1)
+// The shape of an index. To make one, write each page in its chunk of `blank()`, and pass that to
+// `Index.new`. If a page has no bytes, there's nothing to write.
+pub type Format { pub readonly slot_count: Size, start_width: Width, size_width: Width }
+  claim @slot_count <= 1 << 48
+
+pub spec fn Format.has_room_for(self, slot: Span?) -> Bool {
+  start_field(slot) < 1 << @start_width and size_field_of(slot) < 1 << @size_width
+}
+
+pub spec fn Format.byte_count(self) -> Int {
+  (@slot_count * (@start_width + @size_width)).ceil_div(8) + spare_bytes
+}
+
+// The chunk that a page is written in.
+pub spec fn Format.page_of(self, bytes: [u8], page: Int) -> [u8] {
+  from = page * @page_bytes()
+  if 0 <= from <= bytes.size { bytes[from..min(from + @page_bytes(), bytes.size)] } else { [] }
+}
+
+// What the bits of an entry in that chunk say.
+pub spec fn Format.entry(self, chunk: [u8], offset: Int) -> Span? {
+  opaque
+
+  claim if @page_bytes() == 0 { result is none }
+
+  entry_at(chunk, offset * (@start_width + @size_width), @start_width, @size_width)
+}
+
+// `largest_size` is none if every slot is vacant.
+pub fn Format.new(slot_count: Size, last_start: Int, largest_size: Int?) -> Format {
+  proved require slot_count <= 1 << 48, 0 <= last_start <= 1 << 56
+  proved require if largest_size is some(size) { 0 <= size <= 1 << 56 }
+  claim result.slot_count == slot_count, largest_size is none or result.page_bytes() > 0
+  claim every span: Span {
+    if span.start <= last_start and span.size <= (largest_size else -1) {
+      result.has_room_for(span)
     }
+  }
+
+  claim never panics
+
+  Format {
+    slot_count,
+    start_width: last_start.bit_width(),
+    size_width: if largest_size is some(size) { (size + 1).bit_width() } else { 0 },
   }
 }
 
-// An index is written a page at a time, on several cores. A page's entries fill whole words.
-pub const slots_per_page = 1 << 14
+pub fn Format.page_bytes(self) -> Size { slots_per_page / 8 * (@start_width + @size_width) }
 
-// `largest_size` is none if every slot is vacant. `spans_in` returns the slots of a page.
-pub fn Index.new(
-  slot_count: Size,
-  last_start: Int,
-  largest_size: Int?,
-  spans_in: pure fn(Size) -> List<Span?>,
-) -> Index {
-  spec page_count = slot_count.ceil_div(slots_per_page)
+pub fn Format.blank(self) -> List<u8> {
+  claim result.size == @byte_count()
+  claim never panics
 
-  proved require slot_count <= 1 << 48, 0 <= last_start <= 1 << 56
-  proved require if largest_size is some(size) { 0 <= size <= 1 << 56 }
-  proved require every page in 0..page_count {
-    spans_in(page).size == slots_in(page, slot_count)
-      and are_within(spans_in(page), last_start, largest_size)
-  }
+  List.filled((@slot_count * (@start_width + @size_width)).ceil_div(8) + spare_bytes, u8(0))
+}
 
-  claim result.slot_count == slot_count
-  claim every page in 0..page_count {
-    every offset, span in spans_in(page) { result.holds(page * slots_per_page + offset, span) }
-  }
-
-  start_width: Width = last_start.bit_width()
-  size_width: Width = if largest_size is some(size) { (size + 1).bit_width() } else { 0 }
-  entry_width = start_width + size_width
-  var bytes = List.filled((slot_count * entry_width).ceil_div(8) + spare_bytes, u8(0))
-  page_bytes = slots_per_page / 8 * entry_width
-  spec byte_count = bytes.size
-  if entry_width > 0 {
-    parallel.each_index(slot_count.ceil_div(slots_per_page), page => {
-      invariant bytes.size == byte_count
-      invariant every done in 0..page {
-        has_page(page_of(bytes, done, page_bytes), start_width, size_width, spans_in(done))
-      }
-
-      spec was = bytes
-      proof page_has_room(slot_count, entry_width, bytes.size, page)
-      proof widths_are_enough(spans_in(page), last_start, largest_size, start_width, size_width)
-      write_page(edit bytes.chunk_up_to(page, page_bytes), spans_in(page), start_width, size_width)
-      prove every done in 0..page {
-        page_of(bytes, done, page_bytes) == page_of(was, done, page_bytes)
-      } by {
-        scaling_keeps_order(done, page, page_bytes)
-      }
-    })
-  }
-
-  index = Index {
-    bytes,
-    slot_count,
-    start_width,
-    entry_width,
-    start_mask: (u64(1) << start_width) - 1,
-    size_mask: (u64(1) << size_width) - 1,
-  }
-
-  prove every page in 0..page_count {
-    every offset, span in spans_in(page) { index.holds(page * slots_per_page + offset, span) }
+pub fn Index.new(format: Format, take bytes: List<u8>) -> Index {
+  proved require bytes.size == format.byte_count()
+  claim result.slot_count == format.slot_count
+  claim every slot in 0..format.slot_count {
+    result.entry(slot)
+      == format.entry(format.page_of(bytes, slot / slots_per_page), slot % slots_per_page)
   } by {
-    widths_are_enough(spans_in(page), last_start, largest_size, start_width, size_width)
-    page_is_held(index, page, spans_in(page))
+    entry_is_in_page(format, result, slot / slots_per_page, slot % slots_per_page)
   }
 
-  index
+  claim never panics
+
+  Index {
+    bytes,
+    slot_count: format.slot_count,
+    start_width: format.start_width,
+    entry_width: format.start_width + format.size_width,
+    start_mask: (u64(1) << format.start_width) - 1,
+    size_mask: (u64(1) << format.size_width) - 1,
+  }
 }
 
 // Returns none if the slot is vacant.
 pub fn Index.get(self, slot: Size) -> Span? {
   require slot < @slot_count
-  claim every span: Span? {
-    if @holds(slot, span) { result == span }
-  }
+  claim result == @entry(slot)
 
   at = slot * @entry_width
   entry = bits_from(@bytes, at)
@@ -174,13 +176,7 @@ pub fn Index.get(self, slot: Size) -> Span? {
     }
 
     mask_gives_field(rest, @bytes, at + @start_width, size_width, @size_mask)
-    prove every span: Span? {
-      if @holds(slot, span) {
-        start_field(span) == entry & @start_mask and size_field_of(span) == size_field
-      }
-    } by {
-      unfold @holds(slot, span)
-    }
+    unfold @entry(slot)
   }
 
   if size_field == 0 { return none }
@@ -195,14 +191,18 @@ pub fn Index.prefetch(self) {
   for at in 0..@bytes.size by 64 { @bytes.prefetch(at) }
 }
 
-fn write_page(edit bytes: [u8], spans: [Span?], start_width: Width, size_width: Width) {
-  spec width = start_width + size_width
+// Says whether a chunk has whole words for this many entries.
+pub spec fn Format.fits_in(self, count: Int, chunk_size: Int) -> Bool {
+  count * (@start_width + @size_width) <= 64 * (chunk_size / 8)
+}
 
-  proved require have_widths(spans, start_width, size_width)
-  proved require spans.size * width <= 64 * (bytes.size / 8)
-  claim has_page(bytes, start_width, size_width, spans)
+pub fn Format.write_page(self, edit bytes: [u8], spans: [Span?]) {
+  proved require @fits_in(spans.size, bytes.size), every slot in spans { @has_room_for(slot) }
+  claim every offset, slot in spans { @entry(bytes, offset) == slot }
   claim never panics
 
+  (start_width, size_width) = (@start_width, @size_width)
+  spec width = start_width + size_width
   var writer = BitWriter {}
   for done, slot in spans {
     invariant writer.is_clean(), writer.position() == done * width
@@ -236,12 +236,11 @@ fn write_page(edit bytes: [u8], spans: [Span?], start_width: Width, size_width: 
     proof word_is_stored(was, bytes, writer.at, writer.word)
   }
 
-  prove every i, slot in spans { has_entry(bytes, i * width, start_width, size_width, slot) } by {
+  prove every i, slot in spans { @entry(bytes, i) == slot } by {
+    unfold @entry(bytes, i)
     field_reads_back(writer, was, bytes, i * width, start_width, start_field(slot))
     field_reads_back(writer, was, bytes, i * width + start_width, size_width, size_field_of(slot))
   }
-
-  proof unfold has_page(bytes, start_width, size_width, spans)
 }
 
 // Holds the `used` bits of the word that belongs at byte `at`, until it's full.

@@ -1,13 +1,4 @@
-fn index_of(slots: [Span?]) -> Index {
-  last_start = slots.filter_map(slot => slot?.start).max() else 0
-  largest_size = slots.filter_map(slot => slot?.size).max()
-  Index.new(
-    slots.size,
-    last_start,
-    largest_size,
-    page => slots.chunk_up_to(page, slots_per_page).list(),
-  )
-}
+import ./samples { index_of }
 
 fn expect_read_back(slots: [Span?]) {
   index = index_of(slots)

@@ -4,14 +4,15 @@
 import parallel
 import ./blocks { holds_at, is_tight, joined, total_size }
 import ./buckets { Levels, Page, are_dealt, are_in_order, is_ascending, is_bucket, slots_of }
-import ./index { Index, Span, slots_per_page, texts_at }
+import ./index { Format, Index, Span, slots_in, slots_per_page, texts_at }
 import ./merge { Merged, merge }
 import ./strings { Place, Strings, lookahead, texts_are_whole }
 import ./tails { in_order }
 
-part proofs/pieces
+part proofs/pieces, proofs/slots
 
-pub data Packed { block: Text, index: Index }
+// `parts` are the strings that the block is made of.
+pub data Packed { block: Text, index: Index, parts: ProofOnly<List<List<u8>>> }
 
 // One bucket's part of the block.
 type Piece {
@@ -28,6 +29,15 @@ type Position { base: Size, overlaps: Bool, end: Size }
 
 // The result doesn't depend on `levels`, or on the number of cores.
 pub fn pack(strings: Strings, levels: Levels) -> Packed {
+  claim are_from(result.parts, strings.texts()), result.block.bytes == joined(result.parts)
+  claim result.index.slot_count == strings.slot_count()
+  claim every slot in 0..strings.slot_count() {
+    is_entry_for(strings, result.parts, slot, result.index.entry(slot))
+  }
+
+  claim never panics
+  claim terminates
+
   pages = buckets.deal(strings, levels)
   pieces = parallel.filled_by(1 << levels, bucket => piece_of(strings, pages, bucket))
   positions = positions_of(strings, pieces, proof_only(pages))
@@ -42,7 +52,7 @@ pub fn pack(strings: Strings, levels: Levels) -> Packed {
     )
   }
 
-  Packed { block, index }
+  Packed { block, index, parts: proof_only(parts_of(strings, pieces, pieces.size)) }
 }
 
 fn piece_of(strings: Strings, pages: [Page], bucket: Size) -> Piece {
@@ -183,34 +193,189 @@ fn block_of(strings: Strings, pieces: [Piece], positions: [Position]) -> Text {
 }
 
 fn index_of(strings: Strings, pages: [Page], pieces: [Piece], positions: [Position]) -> Index {
+  spec parts = parts_of(strings, pieces, pieces.size)
+
+  proved require are_pieces(strings, pages, pieces), are_placed(strings, pieces, positions)
+  claim result.slot_count == strings.slot_count()
+  claim every slot in 0..strings.slot_count() {
+    is_entry_for(strings, parts, slot, result.entry(slot))
+  }
+
+  claim never panics
+  claim terminates
+
+  proof pieces_are_small(strings, pages, pieces)
   var last_start = 0
   for bucket, piece in pieces {
+    invariant 0 <= last_start <= 1 << 48
+    invariant every done in 0..bucket {
+      if pieces[done].last_start is some(start) { positions[done].base + start <= last_start }
+    }
+
     if piece.last_start is some(start) {
       last_start = max(last_start, positions[bucket].base + start)
     }
   }
 
-  // For each page and bucket, this counts the bucket's strings in the earlier pages.
-  var earlier = List<Size>.filled(pieces.size, 0)
-  for page in pages {
-    for bucket in 0..pieces.size {
-      earlier.push(earlier[earlier.size - pieces.size] + page.offsets_in(bucket).size)
+  earlier = earlier_counts(pages, pieces.size)
+  largest_size = pieces.filter_map(piece => piece.largest_size).max()
+  prove every piece in pieces { (piece.largest_size else -1) <= (largest_size else -1) }
+  prove if largest_size is some(size) { 0 <= size <= 1 << 48 }
+  format = Format.new(strings.slot_count(), last_start, largest_size)
+  prove every span: Span {
+    if is_reported(pieces, positions, span.start, span.size) { format.has_room_for(span) }
+  } by {
+    unfold is_reported(pieces, positions, span.start, span.size)
+  }
+
+  var bytes = format.blank()
+  page_bytes = format.page_bytes()
+  if page_bytes > 0 {
+    parallel.each_index(pages.size, page => {
+      invariant bytes.size == format.byte_count()
+      invariant every done in 0..page {
+        is_written(strings, parts, format, format.page_of(bytes, done), done)
+      }
+
+      spec was = bytes
+      spans = spans_in(page, strings, pages, pieces, positions, earlier)
+      proof index.page_has_room(format, bytes, page)
+      format.write_page(edit bytes.chunk_up_to(page, page_bytes), spans)
+      prove every offset, span in spans {
+        format.entry(format.page_of(bytes, page), offset) == span
+      }
+
+      proof unfold is_written(strings, parts, format, format.page_of(bytes, page), page)
+      prove every done in 0..page { format.page_of(bytes, done) == format.page_of(was, done) } by {
+        scaling_keeps_order(done, page, page_bytes)
+      }
+    })
+  }
+
+  prove every slot in 0..strings.slot_count() {
+    is_entry_for(
+      strings,
+      parts,
+      slot,
+      format.entry(format.page_of(bytes, slot / slots_per_page), slot % slots_per_page),
+    )
+  } by {
+    page = slot / slots_per_page
+    if page_bytes > 0 {
+      unfold is_written(strings, parts, format, format.page_of(bytes, page), page)
+    } else if strings.is_filled(slot) {
+      filled_slot_is_reported(strings, pages, pieces, slot)
     }
   }
 
-  largest_size = pieces.filter_map(piece => piece.largest_size).max()
-  Index.new(strings.slot_count(), last_start, largest_size, page => {
-    first_slot = page * slots_per_page
-    slot_count = min(slots_per_page, strings.slot_count() - first_slot)
-    var spans = List.filled_by(slot_count, offset => strings.span(first_slot + offset))
-    for bucket, piece in pieces {
-      starts = piece.starts[earlier[page * pieces.size + bucket]..]
-      base = positions[bucket].base
-      for i, offset in pages[page].offsets_in(bucket) {
-        if edit spans[offset] is some(span) { span.start = base + starts[i] }
+  Index.new(format, bytes)
+}
+
+// For each page and bucket, this counts the bucket's strings in the earlier pages.
+fn earlier_counts(pages: [Page], bucket_count: Size) -> List<Size> {
+  proved require 0 < bucket_count <= 1024, pages.size <= 1 << 34
+  proved require every bucket in 0..bucket_count {
+    slots_of(pages, bucket).size <= 1 << 48 and every page in pages { page.has_buckets(bucket + 1) }
+  }
+
+  claim are_counts(result, pages, bucket_count), result.size == (pages.size + 1) * bucket_count
+  claim never panics
+
+  var earlier = List<Size>.filled(bucket_count, 0)
+  prove every at in 0..bucket_count {
+    count_before(pages, at / bucket_count, at % bucket_count) == 0
+  } by {
+    index_splits(0, at, bucket_count)
+    unfold count_before(pages, 0, at)
+  }
+
+  for number, page in pages {
+    invariant are_counts(earlier, pages, bucket_count), earlier.size == (number + 1) * bucket_count
+
+    for bucket in 0..bucket_count {
+      invariant are_counts(earlier, pages, bucket_count),
+        earlier.size == (number + 1) * bucket_count + bucket
+
+      proof {
+        index_splits(number, bucket, bucket_count)
+        index_splits(number + 1, bucket, bucket_count)
+        scaling_keeps_order(number + 1, pages.size + 1, bucket_count)
+        page_is_in_bucket(pages, number, bucket)
+      }
+
+      earlier.push(earlier[earlier.size - bucket_count] + page.offsets_in(bucket).size)
+    }
+  }
+
+  earlier
+}
+
+// Returns where in the block each of a page's strings is.
+fn spans_in(
+  page: Size,
+  strings: Strings,
+  pages: [Page],
+  pieces: [Piece],
+  positions: [Position],
+  earlier: [Size],
+) -> List<Span?> {
+  spec first = page * slots_per_page
+
+  proved require are_pieces(strings, pages, pieces),
+    are_placed(strings, pieces, positions),
+    page < pages.size
+  proved require are_counts(earlier, pages, pieces.size),
+    earlier.size == (pages.size + 1) * pieces.size
+  claim result.size == slots_in(page, strings.slot_count())
+  claim every offset, entry in result {
+    is_final(strings, pieces, positions, first + offset, entry)
+  }
+
+  claim never panics
+  claim terminates
+
+  proof pieces_are_small(strings, pages, pieces)
+  proof unfold pages[page].has_just_filled(strings, page, pieces.size)
+  first_slot = page * slots_per_page
+  slot_count = min(slots_per_page, strings.slot_count() - first_slot)
+  var spans = List.filled_by(slot_count, offset => strings.span(first_slot + offset))
+  for bucket, piece in pieces {
+    invariant spans.size == slot_count, have_sizes(strings, first, spans)
+    invariant every done in 0..bucket {
+      every offset in pages[page].held(done) {
+        is_final(strings, pieces, positions, first + offset, spans[offset])
       }
     }
 
-    spans
-  })
+    spec (held, from) = (pages[page].held(bucket), count_before(pages, page, bucket))
+    proof {
+      index_splits(page, bucket, pieces.size)
+      scaling_keeps_order(page, pages.size, pieces.size)
+      page_is_in_bucket(pages, page, bucket)
+    }
+
+    prove earlier[page * pieces.size + bucket] == from
+    starts = piece.starts[earlier[page * pieces.size + bucket]..]
+    base = positions[bucket].base
+    spec was = spans
+    for i, offset in pages[page].offsets_in(bucket) {
+      invariant spans.size == slot_count, have_sizes(strings, first, spans)
+      invariant every at in 0..slot_count {
+        spans[at] == was[at] or is_final(strings, pieces, positions, first + at, spans[at])
+      }
+
+      invariant every done in 0..i {
+        is_final(strings, pieces, positions, first + held[done], spans[held[done]])
+      }
+
+      prove held[i] == offset,
+        slots_of(pages, bucket)[from + i] == first + offset,
+        strings.is_filled(first + offset)
+      proof string_is_placed(strings, pages, pieces, positions, bucket, from + i)
+      if edit spans[offset] is some(span) { span.start = base + starts[i] }
+      prove is_final(strings, pieces, positions, first + offset, spans[offset])
+    }
+  }
+
+  spans
 }

@@ -1,7 +1,7 @@
 // Texts for the tests. Random ones would seldom share a tail, so these are made of just a few
 // pieces.
 import random
-import ./index { Span }
+import ./index { Format, Index, Span, slots_per_page }
 
 // "é" and "ĩ" have the same last byte, and the long pieces carry a tail past the end of a sort key.
 pub table Piece | text: Str {
@@ -57,4 +57,16 @@ pub fn end_to_end(texts: [Text]) -> (Text, List<Span>) {
   }
 
   (joined, spans)
+}
+
+// Writes an index of these slots, a page at a time.
+pub fn index_of(slots: [Span?]) -> Index {
+  last_start = slots.filter_map(slot => slot?.start).max() else 0
+  format = Format.new(slots.size, last_start, slots.filter_map(slot => slot?.size).max())
+  var bytes = format.blank()
+  for page, spans in slots.chunks(slots_per_page).list() {
+    format.write_page(edit bytes.chunk_up_to(page, format.page_bytes()), spans)
+  }
+
+  Index.new(format, bytes)
 }

@@ -104,14 +104,6 @@ proof fn counts_grow(buckets: [u16], low: Int, high: Int) {
   unfold count_below(buckets, high)
 }
 
-proof fn count_grows(buckets: [u16], bucket: Int, from: Int, to: Int) {
-  require 0 <= from <= to <= buckets.size
-  decreases to
-  claim count_in(buckets, bucket, from) <= count_in(buckets, bucket, to)
-
-  if from < to { count_grows(buckets, bucket, from, to - 1) }
-}
-
 // Any tree will do, since a larger key never turns left where a smaller one turns right.
 proof fn searches_keep_order(tree: [u64], low: u64, high: u64, levels: Int) {
   require 0 <= levels <= most_levels, low <= high

@@ -10,23 +10,14 @@ spec fn size_field_of(slot: Span?) -> u64 {
   if slot is some(span) { u64(span.size + 1) } else { 0 }
 }
 
-spec fn have_widths(slots: [Span?], start_width: Width, size_width: Width) -> Bool {
-  every slot in slots {
-    start_field(slot) < 1 << start_width and size_field_of(slot) < 1 << size_width
-  }
-}
-
-// The slot's entry is in the bytes, from bit `at` on.
-spec fn has_entry(bytes: [u8], at: Int, start_width: Int, size_width: Int, slot: Span?) -> Bool {
-  number_at(bytes, at, start_width) == start_field(slot)
-    and number_at(bytes, at + start_width, size_width) == size_field_of(slot)
-}
-
-// The bytes begin with the entries of a page's slots.
-spec fn has_page(bytes: [u8], start_width: Int, size_width: Int, slots: [Span?]) -> Bool {
-  opaque
-  every offset, slot in slots {
-    has_entry(bytes, offset * (start_width + size_width), start_width, size_width, slot)
+// What the entry at this bit says.
+spec fn entry_at(bytes: [u8], at: Int, start_width: Int, size_width: Int) -> Span? {
+  (start, size_field) =
+    (number_at(bytes, at, start_width), number_at(bytes, at + start_width, size_width))
+  if start < 1 << widest and 0 < size_field < 1 << widest {
+    Span { start, size: size_field - 1 }
+  } else {
+    none
   }
 }
 
@@ -128,76 +119,43 @@ proof fn mask_gives_field(word: u64, bytes: [u8], at: Int, width: Width, mask: u
   prove low_bits.low_mask(width) == mask
 }
 
-proof fn widths_are_enough(
-  slots: [Span?],
-  last_start: Int,
-  largest_size: Int?,
-  start_width: Width,
-  size_width: Width,
-) {
-  require are_within(slots, last_start, largest_size), 0 <= last_start < 1 << start_width
-  require if largest_size is some(size) { size + 1 < 1 << size_width }
-  claim have_widths(slots, start_width, size_width)
-}
-
-// The bytes that a page's entries are written in.
-spec fn page_of(bytes: [u8], page: Int, page_bytes: Int) -> [u8] {
-  from = page * page_bytes
-  if 0 <= page_bytes and 0 <= from <= bytes.size {
-    bytes[from..min(from + page_bytes, bytes.size)]
-  } else {
-    []
-  }
-}
-
 // A page has whole words for its entries, thanks to the spare bytes if it's the last.
-proof fn page_has_room(slot_count: Int, width: Int, byte_count: Int, page: Int) {
-  spec page_bytes = slots_per_page / 8 * width
+pub proof fn page_has_room(format: Format, bytes: [u8], page: Int) {
+  require 0 <= page, page * slots_per_page < format.slot_count
+  require format.page_bytes() > 0, bytes.size == format.byte_count()
+  claim page <= page * format.page_bytes() <= bytes.size
+  claim format.fits_in(slots_in(page, format.slot_count), format.page_of(bytes, page).size)
 
-  require 0 <= page, page * slots_per_page < slot_count, 0 < width
-  require slot_count * width <= (byte_count - spare_bytes) * 8
-
-  claim page <= page * page_bytes <= byte_count
-  claim slots_in(page, slot_count) * width
-    <= 64 * (min(page_bytes, byte_count - page * page_bytes) / 8)
-
-  scaling_keeps_order(page * slots_per_page, slot_count, width)
-  scaling_keeps_order(slots_in(page, slot_count), slots_per_page, width)
-  scaling_keeps_order(slots_in(page, slot_count), slot_count - page * slots_per_page, width)
+  (count, width) = (slots_in(page, format.slot_count), format.start_width + format.size_width)
+  scaling_keeps_order(page * slots_per_page, format.slot_count, width)
+  scaling_keeps_order(count, slots_per_page, width)
+  scaling_keeps_order(count, format.slot_count - page * slots_per_page, width)
 }
 
-proof fn page_is_held(index: Index, page: Int, slots: [Span?]) {
+proof fn entry_is_in_page(format: Format, index: Index, page: Int, offset: Int) {
   spec (start_width, width) = (index.start_width, index.entry_width)
-  spec part = page_of(index.bytes, page, slots_per_page / 8 * width)
+  spec chunk = format.page_of(index.bytes, page)
 
-  require 0 <= page, page * slots_per_page < index.slot_count
-  require slots.size == slots_in(page, index.slot_count),
-    have_widths(slots, start_width, width - start_width)
-  require width == 0 or has_page(part, start_width, width - start_width, slots)
+  require start_width == format.start_width, width == start_width + format.size_width
+  require index.bytes.size == format.byte_count()
+  require 0 <= page, 0 <= offset < slots_in(page, format.slot_count)
 
-  claim every offset, slot in slots { index.holds(page * slots_per_page + offset, slot) } by {
-    unfold index.holds(page * slots_per_page + offset, slot)
-    if width > 0 {
-      from = page * (slots_per_page / 8 * width)
-      page_has_room(index.slot_count, width, index.bytes.size, page)
-      unfold has_page(part, start_width, width - start_width, slots)
-      prove has_entry(part, offset * width, start_width, width - start_width, slot)
-      scaling_keeps_order(offset, slots.size, width)
-      prove (page * slots_per_page + offset) * width == 8 * from + offset * width
-      low_bits.slice_has_same_number(
-        index.bytes,
-        from,
-        from + part.size,
-        offset * width,
-        start_width,
-      )
-      low_bits.slice_has_same_number(
-        index.bytes,
-        from,
-        from + part.size,
-        offset * width + start_width,
-        width - start_width,
-      )
-    }
+  claim index.entry(page * slots_per_page + offset) == format.entry(chunk, offset)
+
+  unfold index.entry(page * slots_per_page + offset)
+  unfold format.entry(chunk, offset)
+  if width > 0 {
+    (from, at) = (page * format.page_bytes(), offset * width)
+    page_has_room(format, index.bytes, page)
+    scaling_keeps_order(offset, slots_in(page, format.slot_count), width)
+    prove (page * slots_per_page + offset) * width == 8 * from + at
+    low_bits.slice_has_same_number(index.bytes, from, from + chunk.size, at, start_width)
+    low_bits.slice_has_same_number(
+      index.bytes,
+      from,
+      from + chunk.size,
+      at + start_width,
+      format.size_width,
+    )
   }
 }

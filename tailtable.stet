@@ -96,7 +96,24 @@ pub fn Builder.add(edit self, language: Int, number: Int, text: Str) fails Refus
 
 // Packs the prompts that have been added so far. The table doesn't depend on the builder afterward.
 pub fn Builder.build(self) -> Table {
-  Packed { block, index, .. } = pack(@strings, buckets.levels_for(@strings.slot_count()))
+  // Every prompt comes back byte for byte, and one that was never added is missing.
+  claim every language: Int {
+    every number: Int {
+      result.get(language, number)?.bytes == @bytes_of(language, number)
+    }
+  }
+
+  claim never panics
+  claim terminates
+
+  Packed { block, index, parts } = pack(@strings, buckets.levels_for(@strings.slot_count()))
+  prove every slot in 0..index.slot_count {
+    if index.entry(slot) is some(span) {
+      span.fits(block) and span.text(block) == @strings.text_in(slot)
+    }
+  } by {
+    if index.entry(slot) is some(span) { packing.entry_reads_back(@strings, parts, slot, span) }
+  }
 
   // This test lets the compiler drop Table's own check of every span, which would use only one
   // core.
@@ -120,6 +137,12 @@ pub type Table { pub readonly block: Text, grid: Grid, index: Index, added: Size
       if index.get(slot) is some(span) { span.fits(block) }
     }
 
+// The bytes of the block that a prompt's entry names.
+spec fn Table.bytes_of(self, language: Int, number: Int) -> [u8]? {
+  span = try @index.entry(try @grid.slot(language, number))
+  span.text(@block)
+}
+
 // Returns a prompt as a slice of the block, in constant time. Returns none if it was never added,
 // which includes any language or number that the table doesn't have.
 pub fn Table.get(self, language: Int, number: Int) -> Str? {
@@ -131,6 +154,8 @@ pub fn Table.get(self, language: Int, number: Int) -> Str? {
     0 <= language < @grid.language_count and 0 <= number < @grid.prompt_count
   }
 
+  claim result?.bytes == @bytes_of(language, number)
+
   slot = try @grid.slot(language, number)
   span = try @span_at(slot)
   @block[span.start..span.start + span.size]
@@ -141,6 +166,7 @@ pub fn Table.get(self, language: Int, number: Int) -> Str? {
 fn Table.span_at(self, slot: Size) -> Span? {
   require slot < @index.slot_count
   claim if result is some(span) { span.fits(@block) }
+  claim result == @index.entry(slot)
 
   @index.get(slot)
 }

@@ -223,3 +223,16 @@ pub proof fn joined_is_utf8(parts: [List<u8>]) {
     utf8_join(joined(parts[..parts.size - 1]), last)
   }
 }
+
+// A string that's held cuts none of the block's characters in two, even if it's empty.
+pub proof fn held_is_whole(parts: [List<u8>], text: [u8], start: Int) {
+  require holds_at(parts, text, start), is_utf8(text), every part in parts { is_utf8(part) }
+  claim joined(parts).is_boundary(start) and joined(parts).is_boundary(start + text.size)
+
+  count = holder(parts, text, start)
+  held_is_in_block(parts, text, start)
+  prove parts == parts[..count] + parts[count..]
+  joins(parts[..count], parts[count..])
+  joined_is_utf8(parts[count..])
+  if text.size > 0 { prove joined(parts)[start] == text[0] }
+}

@@ -14,22 +14,46 @@ pub data Checked { block: Str, index: read Index, from: Size, to: Size }
       if index.get(slot) is some(span) { span.fits(block) }
     }
 
+pub spec fn spans_fit(block: Str, index: Index, from: Int, to: Int) -> Bool {
+  every slot in from..to {
+    if index.entry(slot) is some(span) { span.fits(block) }
+  }
+}
+
 // Returns none if any span doesn't fit.
 pub fn check(block: Str, index: Index) -> Checked? {
+  claim (result is not none) == spans_fit(block, index, 0, index.slot_count)
+  claim if result is some(whole) {
+    whole.is_of(block, index) and whole.from == 0 and whole.to == index.slot_count
+  }
+
+  claim never panics
+  claim terminates
+
   count = index.slot_count
   jobs = min(count / slots_per_page + 1, most_jobs)
+  prove every job in 0..jobs + 1 { 0 <= count * job / jobs <= count } by { cases jobs }
   parts = parallel.filled_by(
     jobs,
     job => check_slots(block, index, count * job / jobs, count * (job + 1) / jobs),
   )
 
   var whole = Checked { block, index, from: 0, to: 0 }
-  for part in parts { whole = whole.joined(try part) }
+  for job, part in parts {
+    invariant whole.is_of(block, index), whole.from == 0, whole.to == count * job / jobs
+
+    whole = whole.joined(try part)
+  }
+
   whole
 }
 
 fn check_slots(block: Str, index: Index, from: Size, to: Size) -> Checked? {
   require to <= index.slot_count
+  claim (result is not none) == spans_fit(block, index, from, to)
+  claim if result is some(part) {
+    part.is_of(block, index) and part.from == from and part.to == to
+  }
 
   if all_fit(block, index, from, to) { Checked { block, index, from, to } } else { none }
 }
@@ -41,6 +65,8 @@ fn all_fit(block: Str, index: Index, from: Size, to: Size) -> Bool {
       if index.get(slot) is some(span) { span.fits(block) }
     }
   }
+
+  claim result == spans_fit(block, index, from, to)
 
   for next in from..to {
     if index.get(next) is some(span) and not span.fits(block) { return false }

@@ -169,3 +169,16 @@ proof fn filled_slot_is_reported(strings: Strings, pages: [Page], pieces: [Piece
     prove strings.text_in(slots_of(pages, bucket)[0]).size <= (piece.largest_size else -1)
   }
 }
+
+// What an entry says of the block itself.
+pub proof fn entry_reads_back(strings: Strings, parts: [List<u8>], slot: Int, span: Span) {
+  require are_from(parts, strings.texts()), is_entry_for(strings, parts, slot, span)
+  claim joined(parts).is_boundary(span.start) and joined(parts).is_boundary(span.start + span.size)
+  claim span.start + span.size <= joined(parts).size,
+    span.text(joined(parts)) == strings.text_in(slot)
+
+  texts_are_whole(strings)
+  prove strings.texts()[slot] == strings.text_in(slot)
+  blocks.held_is_in_block(parts, strings.text_in(slot), span.start)
+  blocks.held_is_whole(parts, strings.text_in(slot), span.start)
+}

@@ -4,11 +4,13 @@
 pub module
 
 import cost
+import ./internal/blocks { is_block_for, joined }
 import ./internal/buckets
 import ./internal/checked { check }
 import ./internal/index { Index, Span }
 import ./internal/packing { Packed, pack }
-import ./internal/strings { Strings }
+import ./internal/room
+import ./internal/strings { Strings, texts_are_whole }
 
 // Says which prompt `Builder.add` refused, and why.
 pub data Refused { language: Int, number: Int, reason: Reason }
@@ -43,9 +45,53 @@ pub type Builder { grid: Grid, strings: Strings }
   where strings.slot_count() == grid.language_count * grid.prompt_count
 
 // The bytes that have been added for a prompt, which is what the claims are stated in.
-spec fn Builder.bytes_of(self, language: Int, number: Int) -> [u8]? {
-  slot = try @grid.slot(language, number)
+internal spec fn Builder.bytes_of(self, language: Int, number: Int) -> [u8]? {
+  if not (0 <= language < @grid.language_count and 0 <= number < @grid.prompt_count) { return none }
+  slot = language * @grid.prompt_count + number
   if @strings.is_filled(slot) { @strings.text_in(slot) } else { none }
+}
+
+// Every prompt's bytes, language after language, with none for one that's missing.
+spec fn Builder.prompts(self) -> List<List<u8>?> {
+  count = @grid.prompt_count
+  range_list(0, @grid.language_count * count).map(at => @bytes_of(at / count, at % count))
+}
+
+// The same, with an empty text for one that's missing.
+internal spec fn Builder.texts(self) -> List<List<u8>> { @prompts().map(prompt => prompt else []) }
+
+// `texts` has every prompt's text, and no other that isn't empty.
+internal proof fn texts_are_prompts(builder: Builder) {
+  claim every text in builder.texts() {
+    text.is_empty() or any language: Int {
+      any number: Int { builder.bytes_of(language, number) == text }
+    }
+  }
+
+  claim every language: Int {
+    every number: Int {
+      if builder.bytes_of(language, number) is some(text) { builder.texts().has(text) }
+    }
+  } by {
+    count = builder.grid.prompt_count
+    index_splits(language, number, count)
+    scaling_keeps_order(language, builder.grid.language_count, count)
+    prove builder.texts()[language * count + number] == builder.bytes_of(language, number)
+  }
+}
+
+proof fn prompts_are_slots(builder: Builder) {
+  claim builder.texts() == builder.strings.texts()
+  claim builder.prompts().count(prompt => prompt is not none) == builder.strings.count
+
+  (strings, count) = (builder.strings, builder.grid.prompt_count)
+  texts_are_whole(strings)
+  prove every slot in 0..strings.slot_count() {
+    builder.prompts()[slot] == if strings.is_filled(slot) { strings.text_in(slot) } else { none }
+  } by {
+    quotient_bound(slot, count, builder.grid.language_count)
+    prove slot / count * count + slot % count == slot
+  }
 }
 
 // Makes a builder for prompts numbered 0..prompt_count, in languages numbered 0..language_count.
@@ -103,6 +149,14 @@ pub fn Builder.build(self) -> Table {
     }
   }
 
+  // A string that repeats another, or is the tail of another, takes no room.
+  claim result.block.size == room.room_needed(@texts())
+
+  // The block is just the strings that do take room, in an order that depends on nothing else.
+  claim any parts: List<List<u8>> {
+    is_block_for(parts, @texts()) and result.block.bytes == joined(parts)
+  }
+
   claim never panics
   claim terminates
 
@@ -114,6 +168,9 @@ pub fn Builder.build(self) -> Table {
   } by {
     if index.entry(slot) is some(span) { packing.entry_reads_back(@strings, parts, slot, span) }
   }
+
+  proof prompts_are_slots(self)
+  proof room.block_takes_least_room(parts, @texts())
 
   // This test lets the compiler drop Table's own check of every span, which would use only one
   // core.

@@ -25,6 +25,13 @@ pub spec fn is_tight(parts: [List<u8>]) -> Bool {
   }
 }
 
+// The parts are some of the strings, and have all of the others as their tails.
+pub spec fn is_block_for(parts: [List<u8>], texts: [List<u8>]) -> Bool {
+  is_tight(parts) and (every part in parts { texts.has(part) }) and every text in texts {
+    text.is_empty() or any part in parts { part.ends_with(text) }
+  }
+}
+
 // The string is at `start` in the block, where it ends the first `count` parts.
 spec fn ends_parts(parts: [List<u8>], count: Int, text: [u8], start: Int) -> Bool {
   0 <= count <= parts.size

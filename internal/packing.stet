@@ -29,7 +29,8 @@ type Position { base: Size, overlaps: Bool, end: Size }
 
 // The result doesn't depend on `levels`, or on the number of cores.
 pub fn pack(strings: Strings, levels: Levels) -> Packed {
-  claim are_from(result.parts, strings.texts()), result.block.bytes == joined(result.parts)
+  claim blocks.is_block_for(result.parts, strings.texts()),
+    result.block.bytes == joined(result.parts)
   claim result.index.slot_count == strings.slot_count()
   claim every slot in 0..strings.slot_count() {
     is_entry_for(strings, result.parts, slot, result.index.entry(slot))
@@ -52,6 +53,7 @@ pub fn pack(strings: Strings, levels: Levels) -> Packed {
     )
   }
 
+  proof entries_cover_all(strings, parts_of(strings, pieces, pieces.size), index)
   Packed { block, index, parts: proof_only(parts_of(strings, pieces, pieces.size)) }
 }
 

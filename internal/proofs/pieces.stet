@@ -52,7 +52,7 @@ spec fn parts_of(strings: Strings, pieces: [Piece], count: Int) -> List<List<u8>
 }
 
 // The parts are some of the strings, and share all that they can.
-pub spec fn are_from(parts: [List<u8>], texts: [List<u8>]) -> Bool {
+spec fn are_from(parts: [List<u8>], texts: [List<u8>]) -> Bool {
   is_tight(parts) and every part in parts { texts.has(part) }
 }
 

@@ -172,7 +172,7 @@ proof fn filled_slot_is_reported(strings: Strings, pages: [Page], pieces: [Piece
 
 // What an entry says of the block itself.
 pub proof fn entry_reads_back(strings: Strings, parts: [List<u8>], slot: Int, span: Span) {
-  require are_from(parts, strings.texts()), is_entry_for(strings, parts, slot, span)
+  require blocks.is_block_for(parts, strings.texts()), is_entry_for(strings, parts, slot, span)
   claim joined(parts).is_boundary(span.start) and joined(parts).is_boundary(span.start + span.size)
   claim span.start + span.size <= joined(parts).size,
     span.text(joined(parts)) == strings.text_in(slot)
@@ -181,4 +181,21 @@ pub proof fn entry_reads_back(strings: Strings, parts: [List<u8>], slot: Int, sp
   prove strings.texts()[slot] == strings.text_in(slot)
   blocks.held_is_in_block(parts, strings.text_in(slot), span.start)
   blocks.held_is_whole(parts, strings.text_in(slot), span.start)
+}
+
+proof fn entries_cover_all(strings: Strings, parts: [List<u8>], index: Index) {
+  require are_from(parts, strings.texts())
+  require every slot in 0..strings.slot_count() {
+    is_entry_for(strings, parts, slot, index.entry(slot))
+  }
+
+  claim blocks.is_block_for(parts, strings.texts())
+
+  texts_are_whole(strings)
+  prove every slot, text in strings.texts() {
+    text.is_empty() or any part in parts { part.ends_with(text) }
+  } by {
+    prove is_entry_for(strings, parts, slot, index.entry(slot))
+    if index.entry(slot) is some(span) { blocks.held_is_in_block(parts, text, span.start) }
+  }
 }

@@ -1,0 +1,72 @@
+// Rules about several calls. These functions are only here to be proved.
+import ./internal/blocks { is_block_for }
+import ./internal/room
+import ./tailtable { Builder, Refused }
+
+pub data Prompt { language: Int, number: Int, text: Text }
+
+// The same strings give the same block, whatever order they were added in. It doesn't even matter
+// which prompts have them, or how many do.
+pub fn blocks_match(
+  first: [Prompt],
+  second: [Prompt],
+  prompt_count: Size,
+  language_count: Size,
+) -> Bool fails Refused {
+  claim if succeeds and has_texts_of(first, second) and has_texts_of(second, first) { result }
+
+  a = builder_of(first, prompt_count, language_count)
+  b = builder_of(second, prompt_count, language_count)
+  prove every a_parts: List<List<u8>> {
+    every b_parts: List<List<u8>> {
+      if has_texts_of(first, second)
+          and has_texts_of(second, first)
+          and is_block_for(a_parts, a.texts())
+          and is_block_for(b_parts, b.texts()) {
+        a_parts == b_parts
+      }
+    }
+  } by {
+    room.same_strings_same_parts(a_parts, a.texts(), b_parts, b.texts())
+  }
+
+  a.build().block == b.build().block
+}
+
+spec fn has_texts_of(prompts: [Prompt], others: [Prompt]) -> Bool {
+  every other in others {
+    any prompt in prompts { prompt.text == other.text }
+  }
+}
+
+fn builder_of(prompts: [Prompt], prompt_count: Size, language_count: Size) -> Builder
+    fails Refused {
+  claim if succeeds {
+    (every prompt in prompts { result.texts().has(prompt.text.bytes) })
+      and every text in result.texts() {
+        text.is_empty() or any prompt in prompts { prompt.text.bytes == text }
+      }
+  }
+
+  var builder = Builder(prompt_count, language_count)
+  for done, prompt in prompts {
+    invariant has_just(builder, prompts[..done])
+
+    builder.add(prompt.language, prompt.number, prompt.text)
+  }
+
+  proof tailtable.texts_are_prompts(builder)
+  builder
+}
+
+spec fn has_just(builder: Builder, prompts: [Prompt]) -> Bool {
+  (every prompt in prompts {
+    builder.bytes_of(prompt.language, prompt.number) == prompt.text.bytes
+  })
+    and every language: Int {
+      every number: Int {
+        builder.bytes_of(language, number) is none
+          or any prompt in prompts { prompt.language == language and prompt.number == number }
+      }
+    }
+}

@@ -4,7 +4,7 @@
 pub module
 
 import cost
-import ./internal/blocks { is_block_for, joined }
+import ./internal/blocks { is_block_for, joined, total_size }
 import ./internal/buckets
 import ./internal/checked { check }
 import ./internal/index { Index, Span }
@@ -114,6 +114,7 @@ pub fn Builder.add(edit self, language: Int, number: Int, text: Str) fails Refus
   spec is_inside = 0 <= language < grid.language_count and 0 <= number < grid.prompt_count
   spec earlier = (old self).bytes_of(language, number)
 
+  claim never panics
   claim @grid == grid
   claim succeeds == (is_inside and (earlier is none or earlier == text.bytes))
   claim if succeeds { @bytes_of(language, number) == text.bytes } else { identical(self, old self) }
@@ -157,6 +158,12 @@ pub fn Builder.build(self) -> Table {
     is_block_for(parts, @texts()) and result.block.bytes == joined(parts)
   }
 
+  // The report counts what was added, and what it calls saved is the text that takes no room.
+  claim result.report().added == @prompts().count(prompt => prompt is not none)
+  claim result.report().missing == @prompts().count(prompt => prompt is none)
+  claim result.report().text_bytes == total_size(@texts())
+  claim result.report().saved_bytes == total_size(@texts()) - result.block.size
+
   claim never panics
   claim terminates
 
@@ -170,6 +177,8 @@ pub fn Builder.build(self) -> Table {
   }
 
   proof prompts_are_slots(self)
+  proof texts_are_whole(@strings)
+  proof blocks.tight_is_small(parts, @texts())
   proof room.block_takes_least_room(parts, @texts())
 
   // This test lets the compiler drop Table's own check of every span, which would use only one
@@ -193,6 +202,7 @@ pub type Table { pub readonly block: Text, grid: Grid, index: Index, added: Size
     every slot in 0..index.slot_count {
       if index.get(slot) is some(span) { span.fits(block) }
     }
+  claim @added <= @grid.language_count * @grid.prompt_count, @block.size <= @text_bytes
 
 // The bytes of the block that a prompt's entry names.
 spec fn Table.bytes_of(self, language: Int, number: Int) -> [u8]? {
@@ -247,6 +257,9 @@ Report is Shown {
 }
 
 pub fn Table.report(self) -> Report {
+  claim result.block_bytes == @block.size
+  claim never panics
+
   Report {
     added: @added,
     missing: @grid.language_count * @grid.prompt_count - @added,

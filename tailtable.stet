@@ -3,6 +3,8 @@
 
 pub module
 
+must only panic explicitly
+
 import cost
 import ./internal/blocks { is_block_for, joined, total_size }
 import ./internal/buckets
@@ -30,7 +32,7 @@ Refused is Shown {
 
 // Each language has a slot for each number. Both count from zero.
 type Grid { language_count: Size, prompt_count: Size }
-  where language_count * prompt_count <= 1 << 48, "no list can have a slot for every prompt"
+  where language_count * prompt_count <= 1 << 48
 
 fn Grid.slot(self, language: Int, number: Int) -> Size? {
   claim (result is not none) == (0 <= language < @language_count and 0 <= number < @prompt_count)
@@ -96,6 +98,8 @@ proof fn prompts_are_slots(builder: Builder) {
 
 // Makes a builder for prompts numbered 0..prompt_count, in languages numbered 0..language_count.
 pub fn Builder.new(prompt_count: Size, language_count: Size = 12) -> Builder {
+  require language_count * prompt_count <= 1 << 48, "no list can have a slot for every prompt"
+  claim never panics
   claim result.grid.language_count == language_count and result.grid.prompt_count == prompt_count
   claim every language: Int {
     every number: Int { result.bytes_of(language, number) is none }

@@ -20,7 +20,11 @@ pub data Span {
   size: Int where 0 <= it < (1 << widest) - 1,
 }
 
-pub fn Span.of(self, bytes: [u8]) -> [u8] { bytes[@start..@start + @size] }
+pub fn Span.of(self, bytes: [u8]) -> [u8] {
+  require @start + @size <= bytes.size
+
+  bytes[@start..@start + @size]
+}
 
 // The bytes that a span names, for claims.
 pub spec fn Span.text(self, bytes: [u8]) -> [u8] {

@@ -43,7 +43,7 @@ pub data Sorted { position: Size, may_be_tail: Bool }
 
 // Returns the positions of the spans, in ascending order of their reversed bytes. If a string is
 // the tail of any other, it's the tail of the one right after it.
-pub fn sort(bytes: [u8], spans: [Span]) -> List<Sorted> {
+internal fn sort(bytes: [u8], spans: [Span]) -> List<Sorted> {
   spec texts = texts_at(bytes, spans)
 
   proved require are_inside(bytes, spans)
@@ -164,7 +164,7 @@ inline fn sort_run(
 
 // Returns the `count` bytes before `end` as the top of a number, whose other bytes are zero. A
 // little-endian load makes the last byte the most significant, so nothing has to be reversed.
-pub inline fn key_before(bytes: [u8], end: Int, count: Int) -> u64 {
+internal inline fn key_before(bytes: [u8], end: Int, count: Int) -> u64 {
   proved require 0 <= count <= 8, count <= end <= bytes.size
   claim every k in 0..8 {
     byte_down(result, k) == if k < count { bytes[end - 1 - k] } else { 0 }

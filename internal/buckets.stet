@@ -32,7 +32,7 @@ pub fn levels_for(slot_count: Size) -> Levels {
 // then of slot.
 pub type Page { offsets: List<u16>, bounds: List<u16> }
 
-pub fn Page.offsets_in(self, bucket: Size) -> [u16] {
+internal fn Page.offsets_in(self, bucket: Size) -> [u16] {
   proved require @has_buckets(bucket + 1)
   claim result.map(offset => Int(offset)) == @held(bucket),
     result.size == @held(bucket).size <= slots_per_page

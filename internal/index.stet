@@ -105,7 +105,7 @@ pub spec fn Format.entry(self, chunk: [u8], offset: Int) -> Span? {
 }
 
 // `largest_size` is none if every slot is vacant.
-pub fn Format.new(slot_count: Size, last_start: Int, largest_size: Int?) -> Format {
+internal fn Format.new(slot_count: Size, last_start: Int, largest_size: Int?) -> Format {
   proved require slot_count <= 1 << 48, 0 <= last_start <= 1 << 56
   proved require if largest_size is some(size) { 0 <= size <= 1 << 56 }
   claim result.slot_count == slot_count, largest_size is none or result.page_bytes() > 0
@@ -133,7 +133,7 @@ pub fn Format.blank(self) -> List<u8> {
   List.filled((@slot_count * (@start_width + @size_width)).ceil_div(8) + spare_bytes, u8(0))
 }
 
-pub fn Index.new(format: Format, take bytes: List<u8>) -> Index {
+internal fn Index.new(format: Format, take bytes: List<u8>) -> Index {
   proved require bytes.size == format.byte_count()
   claim result.slot_count == format.slot_count
   claim every slot in 0..format.slot_count {
@@ -200,7 +200,7 @@ pub spec fn Format.fits_in(self, count: Int, chunk_size: Int) -> Bool {
   count * (@start_width + @size_width) <= 64 * (chunk_size / 8)
 }
 
-pub fn Format.write_page(self, edit bytes: [u8], spans: [Span?]) {
+internal fn Format.write_page(self, edit bytes: [u8], spans: [Span?]) {
   proved require @fits_in(spans.size, bytes.size), every slot in spans { @has_room_for(slot) }
   claim every offset, slot in spans { @entry(bytes, offset) == slot }
   claim never panics

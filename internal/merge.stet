@@ -28,7 +28,7 @@ spec fn picked(texts: [List<u8>], positions: [Size]) -> List<List<u8>> {
   positions.map(position => texts.get(position) else [])
 }
 
-pub fn merge(bytes: [u8], spans: [Span]) -> Merged {
+internal fn merge(bytes: [u8], spans: [Span]) -> Merged {
   spec texts = texts_at(bytes, spans)
 
   proved require are_inside(bytes, spans), total_size(texts) <= 1 << 48

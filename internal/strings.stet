@@ -110,7 +110,7 @@ pub fn Strings.place(self, slot: Size) -> Place {
 }
 
 // Returns where a string is in `text`.
-pub inline fn Strings.span_at(self, place: Place) -> Span {
+internal inline fn Strings.span_at(self, place: Place) -> Span {
   require place != 0
   proved require @has_place(place)
   claim result.start + result.size <= @text.size, result.text(@text) == @text_at(place)
@@ -144,7 +144,7 @@ pub fn Strings.get(self, slot: Size) -> Str? {
 
 pub fn Strings.put(edit self, slot: Size, string: Str) {
   require slot < @slot_count()
-  proved require not @is_filled(slot)
+  require @place(slot) == 0
   claim @slot_count() == (old self).slot_count(), @is_filled(slot), @text_in(slot) == string.bytes
   claim every other: Int {
     other == slot
@@ -190,7 +190,7 @@ fn last_byte(place: Place) -> Int { (place >> size_bits) + (place & (size_limit 
 const stride = 32
 
 // Copies the strings end to end into `out`, which has their total size.
-pub fn Strings.copy_to(self, edit out: [u8], places: [Place]) {
+internal fn Strings.copy_to(self, edit out: [u8], places: [Place]) {
   proved require every place in places { @has_place(place) }
   proved require out.size == total_size(@texts_at(places))
   claim out == joined(@texts_at(places))

@@ -76,8 +76,6 @@ internal proof fn texts_are_prompts(builder: Builder) {
     }
   } by {
     count = builder.grid.prompt_count
-    index_splits(language, number, count)
-    scaling_keeps_order(language, builder.grid.language_count, count)
     prove builder.texts()[language * count + number] == builder.bytes_of(language, number)
   }
 }
@@ -90,9 +88,6 @@ proof fn prompts_are_slots(builder: Builder) {
   texts_are_whole(strings)
   prove every slot in 0..strings.slot_count() {
     builder.prompts()[slot] == if strings.is_filled(slot) { strings.text_in(slot) } else { none }
-  } by {
-    quotient_bound(slot, count, builder.grid.language_count)
-    prove slot / count * count + slot % count == slot
   }
 }
 
@@ -182,7 +177,6 @@ pub fn Builder.build(self) -> Table {
 
   proof prompts_are_slots(self)
   proof texts_are_whole(@strings)
-  proof blocks.tight_is_small(parts, @texts())
   proof room.block_takes_least_room(parts, @texts())
 
   // This test lets the compiler drop Table's own check of every span, which would use only one

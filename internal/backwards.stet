@@ -134,7 +134,6 @@ inline fn sort_run(
 
   if items.size == 2 {
     sort_pair(edit items, layout, bytes, spans, run.depth)
-    proof unfold layout.is_split(texts, items, [], run)
     return
   }
 
@@ -147,17 +146,15 @@ inline fn sort_run(
     proof sorted_keys_are_ranked(layout, texts, items, keyed, run.depth)
     prove if items.size > 0 { run.depth <= layout.text(texts, items[0]).size <= bytes.size }
     push_ties(edit pending, items, layout, run)
+
+    // The sorted keys have settled every two items that don't tie.
     proof ties_are_left(layout, texts, items, pending[old pending.size..], run)
   } else if items.size > 1 and layout.continues(items[0]) {
     depth = run.depth + layout.key_bytes
     proof all_tie(layout, texts, items, run)
     deeper = Run { ..run, depth: depth + shared_bytes(items, layout, bytes, spans, depth) }
     pending.push(deeper)
-    prove pending[old pending.size..] == [deeper]
-    prove items[deeper.from - run.from..deeper.to - run.from] == items
-    proof unfold layout.is_split(texts, items, [deeper], run)
   } else {
-    proof all_tie(layout, texts, items, run)
     proof ties_are_left(layout, texts, items, [], run)
   }
 }
@@ -173,9 +170,7 @@ internal inline fn key_before(bytes: [u8], end: Int, count: Int) -> u64 {
   claim never panics
 
   word = if end >= 8 { bytes.load_le64(end - 8) } else { first_word(bytes[..end]) }
-  proof if end >= 8 { loaded_word_has_bytes(bytes, end - 8) }
   prove every k in 0..count { byte_down(word, k) == bytes[end - 1 - k] }
-  proof mask_keeps_top(word, count)
   word & top_bytes[count]
 }
 
@@ -195,7 +190,6 @@ fn first_word(bytes: [u8]) -> u64 {
   proved require bytes.size < 8
   claim every k in 0..bytes.size { byte_down(result, k) == bytes[bytes.size - 1 - k] }
 
-  proof rotation_raises(bytes.load_le64_padded(), bytes.size)
   bytes.load_le64_padded().rotate_right(8 * bytes.size)
 }
 
@@ -213,18 +207,8 @@ fn set_keys(edit items: [u64], layout: Layout, bytes: [u8], spans: [Span], depth
 
   var in_any: u64 = 0, in_all = u64.max_value()
   for done, edit item in items {
-    invariant every i in 0..items.size {
-      layout.position(items[i]) == layout.position((old items)[i])
-    }
-
-    invariant every i in 0..done {
-      layout.encodes(items[i], layout.text(texts, items[i]), depth)
-    }
-
     invariant every i in 0..done { in_all <= items[i] <= in_any }
 
-    prove tails.shared(layout.text(texts, (old items)[done]), layout.text(texts, (old items)[done]))
-      >= depth
     position = layout.position(item)
     span = spans[position]
     left = span.size - depth
@@ -235,15 +219,8 @@ fn set_keys(edit items: [u64], layout: Layout, bytes: [u8], spans: [Span], depth
     proof parts_read_back(layout, key, count, u64(position), item)
     prove spells(key, layout.key_bytes, span.text(bytes), depth)
     prove layout.encodes(item, span.text(bytes), depth)
-    prove in_all & item <= min(in_all, item), in_any | item >= max(in_any, item)
     in_any |= item
     in_all &= item
-  }
-
-  prove every item in items {
-    layout.continues(item) == (layout.count(item) > layout.key_bytes)
-  } by {
-    ranks_compare(layout, item, item)
   }
 
   prove every item in items {
@@ -326,7 +303,6 @@ fn shared_bytes(items: [u64], layout: Layout, bytes: [u8], spans: [Span], depth:
 
   first = spans[layout.position(items[0])]
   var common = first.of(bytes)[..first.size - depth].last_items(shared_step)
-  proof tails.shares_more(first.text(bytes), first.text(bytes), depth, common)
   for done, item in items[1..] {
     invariant first.text(bytes)[..first.size - depth].ends_with(common)
     invariant every i in 0..done + 1 {
@@ -337,7 +313,6 @@ fn shared_bytes(items: [u64], layout: Layout, bytes: [u8], spans: [Span], depth:
     span = spans[layout.position(item)]
     rest = span.of(bytes)[..span.size - depth]
     if not rest.ends_with(common) { common = common.common_suffix(rest) }
-    proof tails.shares_more(first.text(bytes), span.text(bytes), depth, common)
   }
 
   prove every x in items {

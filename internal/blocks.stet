@@ -45,13 +45,6 @@ pub spec fn holds_at(parts: [List<u8>], text: [u8], start: Int) -> Bool {
   any count in 0..parts.size + 1 { ends_parts(parts, count, text, start) }
 }
 
-proof fn is_held(parts: [List<u8>], count: Int, text: [u8], start: Int) {
-  require ends_parts(parts, count, text, start)
-  claim holds_at(parts, text, start)
-
-  unfold holds_at(parts, text, start)
-}
-
 // Counts the parts up to the one that holds the string.
 spec fn holder(parts: [List<u8>], text: [u8], start: Int) -> Int {
   opaque
@@ -65,27 +58,18 @@ spec fn holder(parts: [List<u8>], text: [u8], start: Int) -> Int {
 pub proof fn tail_is_held(parts: [List<u8>], text: [u8]) {
   require last_part(parts).ends_with(text)
   claim holds_at(parts, text, total_size(parts) - text.size)
-
-  is_held(parts, parts.size, text, total_size(parts) - text.size)
 }
 
 pub proof fn stays_held(parts: [List<u8>], more: [List<u8>], text: [u8], start: Int) {
   require holds_at(parts, text, start)
   claim holds_at(parts + more, text, start)
-
-  count = holder(parts, text, start)
-  prove (parts + more)[..count] == parts[..count]
-  is_held(parts + more, count, text, start)
 }
 
 pub proof fn joins(parts: [List<u8>], more: [List<u8>]) {
   decreases more.size
   claim joined(parts + more) == joined(parts) + joined(more)
 
-  if more.size > 0 {
-    joins(parts, more[..more.size - 1])
-    prove (parts + more)[..parts.size + more.size - 1] == parts + more[..more.size - 1]
-  }
+  if more.size > 0 { joins(parts, more[..more.size - 1]) }
 }
 
 // What's held can be read from the block.
@@ -96,12 +80,7 @@ pub proof fn held_is_in_block(parts: [List<u8>], text: [u8], start: Int) {
   claim text.is_empty() or any part in parts { part.ends_with(text) }
 
   count = holder(parts, text, start)
-  prove parts == parts[..count] + parts[count..]
   joins(parts[..count], parts[count..])
-  if count > 0 {
-    prove parts[..count][..count - 1] == parts[..count - 1]
-    prove joined(parts[..count]) == joined(parts[..count - 1]) + parts[count - 1]
-  }
 }
 
 // A string that doesn't end the one before it ends none of the earlier parts either.
@@ -110,23 +89,7 @@ pub proof fn stays_tight(parts: [List<u8>], more: [List<u8>]) {
   require parts.is_empty() or more.is_empty() or is_apart(more[0], last_part(parts))
   claim is_tight(parts + more)
 
-  prove every i in 0..parts.size { more.is_empty() or is_apart(more[0], parts[i]) } by {
-    tails.is_tail_or_apart(more[0], last_part(parts))
-    if i < parts.size - 1 {
-      tails.is_tail_or_apart(last_part(parts), parts[i])
-      tails.order_is_transitive(more[0], last_part(parts), parts[i])
-    }
-  }
-
-  prove every j in 0..more.size {
-    every i in 0..parts.size { is_apart(more[j], parts[i]) }
-  } by {
-    if j > 0 {
-      tails.is_tail_or_apart(more[j], more[0])
-      tails.is_tail_or_apart(more[0], parts[i])
-      tails.order_is_transitive(more[j], more[0], parts[i])
-    }
-  }
+  prove every i in 0..parts.size { more.is_empty() or is_apart(more[0], parts[i]) }
 }
 
 // `next` comes after `previous`, which is a tail of the last part. If it's a tail of that, it's
@@ -138,10 +101,6 @@ pub proof fn neighbor_decides(parts: [List<u8>], previous: [u8], next: [u8]) {
   } else {
     parts.is_empty() or is_apart(next, last_part(parts))
   }
-
-  tails.is_tail_or_apart(next, previous)
-  tails.is_tail_or_apart(previous, last_part(parts))
-  if not parts.is_empty() { tails.order_is_transitive(next, previous, last_part(parts)) }
 }
 
 // Different items of a list weigh no more than all of it.
@@ -156,7 +115,6 @@ pub proof fn some_weigh_less<T: Exact>(some_items: [T], all: [T], weight: fn(T) 
 
   if some_items.last() is some(last)
       and all.find_where(other => identical(other, last)) is some(at) {
-    sum_without(all, at, weight)
     some_weigh_less(some_items[..some_items.size - 1], all.without(at), weight)
   }
 }
@@ -179,14 +137,6 @@ pub proof fn chain_is_tight(parts: [List<u8>], more: [List<u8>], previous: [u8])
   claim total_size(chained(parts, more))
     == total_size(parts) + total_size(more) - overlap(parts, more) * more[0].size
 
-  neighbor_decides(parts, previous, more[0])
-  tails.is_tail_or_apart(more[0], last_part(parts))
-  if overlap(parts, more) == 1 and more.size > 1 {
-    tails.is_tail_or_apart(more[1], more[0])
-    tails.order_is_transitive(more[1], more[0], last_part(parts))
-  }
-
-  prove is_tight(more[overlap(parts, more)..])
   stays_tight(parts, more[overlap(parts, more)..])
 }
 
@@ -199,23 +149,14 @@ pub proof fn chain_holds(parts: [List<u8>], more: [List<u8>], text: [u8], start:
   claim holds_at(whole, text, total_size(whole) - total_size(more) + start)
 
   (count, skipped) = (holder(more, text, start), overlap(parts, more))
-  prove more == more[..count] + more[count..]
   prove whole[..parts.size + count - skipped] == parts + more[skipped..count]
-  prove whole == whole[..parts.size + count - skipped] + more[count..]
   prove last_part(whole[..parts.size + count - skipped]).ends_with(text)
-  is_held(whole, parts.size + count - skipped, text, total_size(whole) - total_size(more) + start)
 }
 
 // Tight parts are all different, so they're no larger than the strings that they're taken from.
 pub proof fn tight_is_small(parts: [List<u8>], texts: [List<u8>]) {
   require is_tight(parts), every part in parts { texts.has(part) }
   claim total_size(parts) <= total_size(texts)
-
-  prove every j in 0..parts.size {
-    every i in 0..j { parts[i] != parts[j] }
-  } by {
-    tails.is_tail_or_apart(parts[j], parts[i])
-  }
 
   some_weigh_less(parts, texts, text => text.size)
 }

@@ -144,8 +144,6 @@ fn search_tree(strings: Strings, levels: Levels) -> List<u64> {
   var keys: List<u64> = [0]
   if levels > 0 and strings.slot_count() > 0 {
     for i in 0..samples_per_bucket << levels {
-      invariant 1 <= keys.size <= i + 1
-
       // Steps of the golden ratio don't fall into step with any pattern of vacant slots.
       slot = Int((u64(i) *% 0x9e37_79b9_7f4a_7c15).mul_high(u64(strings.slot_count())))
       if strings.span(slot) is some(span) { keys.push(key_of(strings, span)) }
@@ -157,16 +155,7 @@ fn search_tree(strings: Strings, levels: Levels) -> List<u64> {
   for level in 0..levels {
     invariant tree.size == 1 << level
 
-    for i in 0..1 << level {
-      invariant tree.size == (1 << level) + i
-
-      prove ((2 * i + 1) * keys.size) >> (level + 1) < keys.size by {
-        scaling_keeps_order(2 * i + 1, 2 << level, keys.size)
-        cases level
-      }
-
-      tree.push(keys[((2 * i + 1) * keys.size) >> (level + 1)])
-    }
+    for i in 0..1 << level { tree.push(keys[((2 * i + 1) * keys.size) >> (level + 1)]) }
   }
 
   tree
@@ -208,14 +197,7 @@ fn deal_page(strings: Strings, page: Size, tree: [u64], levels: Levels) -> Page 
     buckets[from..from + batch_size].copy_from(buckets_of(keys, tree, levels))
   }
 
-  prove every offset in buckets.size..slots_per_page {
-    home(strings, tree, levels, first_slot + offset) == vacant
-  } by {
-    only_vacant_slots_are_homeless(strings, tree, levels, first_slot + offset)
-  }
-
   dealt = sort_offsets(buckets, vacant)
-  proof unfold dealt.is_dealt(strings, page, tree, levels)
   dealt
 }
 

@@ -180,7 +180,6 @@ pub fn Index.get(self, slot: Size) -> Span? {
     }
 
     mask_gives_field(rest, @bytes, at + @start_width, size_width, @size_mask)
-    unfold @entry(slot)
   }
 
   if size_field == 0 { return none }
@@ -215,7 +214,6 @@ internal fn Format.write_page(self, edit bytes: [u8], spans: [Span?]) {
     }
 
     spec (earlier, was) = (writer, bytes)
-    proof scaling_keeps_order(done, spans.size, width)
     (start, size_field) = if slot is some(span) {
       (u64(span.start), u64(span.size + 1))
     } else {
@@ -231,7 +229,6 @@ internal fn Format.write_page(self, edit bytes: [u8], spans: [Span?]) {
     }
 
     prove every i in 0..earlier.position() { writer.bit(bytes, i) == earlier.bit(was, i) }
-    prove writer.has_entry(bytes, done * width, start_width, size_width, slot)
   }
 
   spec was = bytes
@@ -241,7 +238,6 @@ internal fn Format.write_page(self, edit bytes: [u8], spans: [Span?]) {
   }
 
   prove every i, slot in spans { @entry(bytes, i) == slot } by {
-    unfold @entry(bytes, i)
     field_reads_back(writer, was, bytes, i * width, start_width, start_field(slot))
     field_reads_back(writer, was, bytes, i * width + start_width, size_width, size_field_of(slot))
   }
@@ -263,21 +259,12 @@ inline fn BitWriter.write(edit self, edit bytes: [u8], value: u64, width: Width)
 
   // Any bits that are shifted out here begin the next word.
   @word |= value <<% @used
-  prove every i in 0..64 {
-    has_bit(@word, i)
-      == if i < @used { has_bit(earlier.word, i) } else { has_bit(value, i - @used) }
-  } by {
-    bits_are_added(earlier.word, @used, value, i)
-  }
 
   if @used + width >= 64 {
     bytes.store_le64(@at, @word)
     proof word_is_stored(old bytes, bytes, @at, @word)
     @at += 8
     @word = value >> (64 - @used)
-    prove every i in 0..64 { has_bit(@word, i) == has_bit(value, i + 64 - @used) } by {
-      bits_are_carried(value, 64 - @used, i)
-    }
   }
 
   @used = (@used + width) % 64

@@ -53,6 +53,8 @@ internal fn merge(bytes: [u8], spans: [Span]) -> Merged {
     invariant is_tight(picked(texts, kept)), size == total_size(picked(texts, kept))
     invariant previous.start + previous.size <= bytes.size
     invariant previous.text(bytes) == if at == spans.size { [] } else { texts[order[at]] }
+
+    // So whatever ends `previous` also ends the block.
     invariant last_part(picked(texts, kept)).ends_with(previous.text(bytes))
     invariant every i in at..spans.size {
       holds_at(picked(texts, kept), texts[order[i]], starts[order[i]])
@@ -66,7 +68,6 @@ internal fn merge(bytes: [u8], spans: [Span]) -> Merged {
     prove sizes[at..].sum() == span.size + sizes[at + 1..].sum() <= sizes.sum()
     proof {
       if at + 1 < spans.size { prove in_order(text, previous.text(bytes)) }
-      tails.is_tail_or_apart(text, previous.text(bytes))
       blocks.neighbor_decides(parts, previous.text(bytes), text)
     }
 
@@ -76,7 +77,7 @@ internal fn merge(bytes: [u8], spans: [Span]) -> Merged {
       size += span.size
       prove picked(texts, kept) == parts + [text]
       proof blocks.stays_tight(parts, [text])
-      prove at + 1 == spans.size or parts.size > 0 by { tails.nothing_is_first(text) }
+      prove at + 1 == spans.size or parts.size > 0
       prove every i in at + 1..spans.size {
         holds_at(parts + [text], texts[order[i]], starts[order[i]])
       } by {
@@ -98,6 +99,4 @@ proof fn sizes_add_up(bytes: [u8], spans: [Span], order: [Int]) {
   require every position in order { 0 <= position < spans.size }
   claim order.map(position => spans[position].size).sum() == total_size(texts_at(bytes, spans))
   claim every position in 0..spans.size { order.has(position) }
-
-  permutation_sum(order, range_list(0, spans.size), position => spans.get(position)?.size else 0)
 }

@@ -115,8 +115,6 @@ inline fn slots_in_bucket(pages: [Page], bucket: Size) -> List<Size> {
 
       slots.push(number * slots_per_page + offset)
     }
-
-    prove pages[..number + 1][..number] == pages[..number]
   }
 
   slots
@@ -134,11 +132,8 @@ fn positions_of(strings: Strings, pieces: [Piece], pages: ProofOnly<List<Page>>)
   proof unfold is_joined(strings, pages, pieces, 0, [])
   for bucket, piece in pieces {
     invariant positions.size == bucket, end == total_size(parts_of(strings, pieces, bucket))
-    invariant every done, position in positions {
-      position.is_of(strings, pieces, done) and position.end <= strings.text.size
-    }
 
-    invariant previous.start + previous.size <= strings.text.size
+    // The parts so far share all that they can, and the later buckets all sort below `previous`.
     invariant is_joined(strings, pages, pieces, bucket, previous.text(strings.text))
 
     proof piece_joins(strings, pages, pieces, bucket, previous.text(strings.text))
@@ -152,10 +147,8 @@ fn positions_of(strings: Strings, pieces: [Piece], pages: ProofOnly<List<Page>>)
     overlaps = base < end
     end = base + piece.size
     positions.push(Position { base, overlaps, end })
-    prove positions[bucket].is_of(strings, pieces, bucket)
   }
 
-  proof unfold is_joined(strings, pages, pieces, pieces.size, previous.text(strings.text))
   positions
 }
 
@@ -222,19 +215,15 @@ fn index_of(strings: Strings, pages: [Page], pieces: [Piece], positions: [Positi
   earlier = earlier_counts(pages, pieces.size)
   largest_size = pieces.filter_map(piece => piece.largest_size).max()
   prove every piece in pieces { (piece.largest_size else -1) <= (largest_size else -1) }
-  prove if largest_size is some(size) { 0 <= size <= 1 << 48 }
   format = Format.new(strings.slot_count(), last_start, largest_size)
   prove every span: Span {
     if is_reported(pieces, positions, span.start, span.size) { format.has_room_for(span) }
-  } by {
-    unfold is_reported(pieces, positions, span.start, span.size)
   }
 
   var bytes = format.blank()
   page_bytes = format.page_bytes()
   if page_bytes > 0 {
     parallel.each_index(pages.size, page => {
-      invariant bytes.size == format.byte_count()
       invariant every done in 0..page {
         is_written(strings, parts, format, format.page_of(bytes, done), done)
       }
@@ -248,9 +237,7 @@ fn index_of(strings: Strings, pages: [Page], pieces: [Piece], positions: [Positi
       }
 
       proof unfold is_written(strings, parts, format, format.page_of(bytes, page), page)
-      prove every done in 0..page { format.page_of(bytes, done) == format.page_of(was, done) } by {
-        scaling_keeps_order(done, page, page_bytes)
-      }
+      prove every done in 0..page { format.page_of(bytes, done) == format.page_of(was, done) }
     })
   }
 
@@ -262,10 +249,8 @@ fn index_of(strings: Strings, pages: [Page], pieces: [Piece], positions: [Positi
       format.entry(format.page_of(bytes, slot / slots_per_page), slot % slots_per_page),
     )
   } by {
-    page = slot / slots_per_page
-    if page_bytes > 0 {
-      unfold is_written(strings, parts, format, format.page_of(bytes, page), page)
-    } else if strings.is_filled(slot) {
+    // An index with no bytes has only vacant slots.
+    if page_bytes == 0 and strings.is_filled(slot) {
       filled_slot_is_reported(strings, pages, pieces, slot)
     }
   }
@@ -284,12 +269,6 @@ fn earlier_counts(pages: [Page], bucket_count: Size) -> List<Size> {
   claim never panics
 
   var earlier = List<Size>.filled(bucket_count, 0)
-  prove every at in 0..bucket_count {
-    count_before(pages, at / bucket_count, at % bucket_count) == 0
-  } by {
-    index_splits(0, at, bucket_count)
-    unfold count_before(pages, 0, at)
-  }
 
   for number, page in pages {
     invariant are_counts(earlier, pages, bucket_count), earlier.size == (number + 1) * bucket_count
@@ -299,9 +278,7 @@ fn earlier_counts(pages: [Page], bucket_count: Size) -> List<Size> {
         earlier.size == (number + 1) * bucket_count + bucket
 
       proof {
-        index_splits(number, bucket, bucket_count)
         index_splits(number + 1, bucket, bucket_count)
-        scaling_keeps_order(number + 1, pages.size + 1, bucket_count)
         page_is_in_bucket(pages, number, bucket)
       }
 
@@ -336,7 +313,6 @@ fn spans_in(
   claim never panics
   claim terminates
 
-  proof pieces_are_small(strings, pages, pieces)
   proof unfold pages[page].has_just_filled(strings, page, pieces.size)
   first_slot = page * slots_per_page
   slot_count = min(slots_per_page, strings.slot_count() - first_slot)
@@ -350,18 +326,12 @@ fn spans_in(
     }
 
     spec (held, from) = (pages[page].held(bucket), count_before(pages, page, bucket))
-    proof {
-      index_splits(page, bucket, pieces.size)
-      scaling_keeps_order(page, pages.size, pieces.size)
-      page_is_in_bucket(pages, page, bucket)
-    }
+    proof page_is_in_bucket(pages, page, bucket)
 
-    prove earlier[page * pieces.size + bucket] == from
     starts = piece.starts[earlier[page * pieces.size + bucket]..]
     base = positions[bucket].base
     spec was = spans
     for i, offset in pages[page].offsets_in(bucket) {
-      invariant spans.size == slot_count, have_sizes(strings, first, spans)
       invariant every at in 0..slot_count {
         spans[at] == was[at] or is_final(strings, pieces, positions, first + at, spans[at])
       }
@@ -370,12 +340,10 @@ fn spans_in(
         is_final(strings, pieces, positions, first + held[done], spans[held[done]])
       }
 
-      prove held[i] == offset,
-        slots_of(pages, bucket)[from + i] == first + offset,
-        strings.is_filled(first + offset)
+      // `starts[i]` is about this very slot, and not some other in the bucket.
+      prove slots_of(pages, bucket)[from + i] == first + offset
       proof string_is_placed(strings, pages, pieces, positions, bucket, from + i)
       if edit spans[offset] is some(span) { span.start = base + starts[i] }
-      prove is_final(strings, pieces, positions, first + offset, spans[offset])
     }
   }
 

@@ -55,20 +55,6 @@ spec fn is_longest(texts: [List<u8>], text: [u8]) -> Bool {
 proof fn parts_are_the_longest(parts: [List<u8>], texts: [List<u8>], text: [u8]) {
   require is_block_for(parts, texts)
   claim parts.has(text) == is_longest(texts, text)
-
-  prove every i in 0..parts.size {
-    every j in 0..parts.size { i == j or not parts[i].ends_with(parts[j]) }
-  } by {
-    tails.is_tail_or_apart(parts[j], parts[i])
-    tails.is_tail_or_apart(parts[i], parts[j])
-    tails.order_is_total(parts[i], parts[j])
-  }
-
-  prove every other in texts {
-    every part in parts {
-      if part.ends_with(other) and other.ends_with(text) { part.ends_with(text) }
-    }
-  }
 }
 
 pub proof fn block_takes_least_room(parts: [List<u8>], texts: [List<u8>]) {
@@ -76,15 +62,8 @@ pub proof fn block_takes_least_room(parts: [List<u8>], texts: [List<u8>]) {
   claim total_size(parts) == room_needed(texts)
 
   needed = takers(texts, texts.size)
-  prove every text in needed { parts.has(text) } by {
-    parts_are_the_longest(parts, texts, text)
-    prove is_longest(texts, text)
-  }
 
-  prove every part in parts { needed.has(part) } by {
-    parts_are_the_longest(parts, texts, part)
-    if texts.find_where(text => text == part) is some(first) { prove takes_room(texts, first) }
-  }
+  prove every part in parts { needed.has(part) } by { parts_are_the_longest(parts, texts, part) }
 
   blocks.tight_is_small(parts, needed)
   blocks.some_weigh_less(needed, parts, text => text.size)
@@ -102,9 +81,7 @@ pub proof fn same_strings_same_parts(
   claim a == b
 
   prove every part in a + b { a.has(part) and b.has(part) } by {
-    parts_are_the_longest(a, a_texts, part)
     parts_are_the_longest(b, b_texts, part)
-    prove is_longest(a_texts, part) == is_longest(b_texts, part)
   }
 
   tight_is_unique(a, b)
@@ -117,15 +94,8 @@ proof fn tight_is_unique(a: [List<u8>], b: [List<u8>]) {
   claim a == b
 
   if a.size > 0 {
-    prove b.has(a[0]), a.has(b[0])
     tails.is_tail_or_apart(a[0], b[0])
     tails.is_tail_or_apart(b[0], a[0])
-    tails.order_is_total(a[0], b[0])
-    prove a[0] == b[0]
-    prove every i in 1..a.size { a[i] != a[0] and b[1..].has(a[i]) }
-    prove every i in 1..b.size { b[i] != b[0] and a[1..].has(b[i]) }
     tight_is_unique(a[1..], b[1..])
-  } else if b.size > 0 {
-    prove a.has(b[0])
   }
 }

@@ -67,24 +67,12 @@ pub spec fn Strings.texts(self) -> List<List<u8>> { @texts_at(@places) }
 
 pub proof fn texts_are_whole(strings: Strings) {
   claim strings.texts().size == strings.slot_count()
-  claim every slot, text in strings.texts() { text == strings.text_in(slot) and is_utf8(text) } by {
-    unfold strings.text_at(strings.places[slot])
-    span = span_in(strings.large, strings.places[slot])
-    utf8_part(strings.text, span.start, span.start + span.size)
-  }
+  claim every slot, text in strings.texts() { text == strings.text_in(slot) and is_utf8(text) }
 
-  claim every slot: Int { strings.is_filled(slot) or strings.text_in(slot).is_empty() } by {
-    unfold strings.text_at(0)
-  }
+  claim every slot: Int { strings.is_filled(slot) or strings.text_in(slot).is_empty() }
 
   claim total_size(strings.texts()) == strings.text.size
   claim strings.count == range_list(0, strings.slot_count()).count(slot => strings.is_filled(slot))
-
-  prove every place in strings.places {
-    strings.text_at(place).size == span_in(strings.large, place).size
-  } by {
-    unfold strings.text_at(place)
-  }
 }
 
 pub fn Strings.new(slot_count: Size) -> Strings {
@@ -203,8 +191,6 @@ internal fn Strings.copy_to(self, edit out: [u8], places: [Place]) {
 
     if places.get(i + lookahead) is some(later) { @prefetch(later) }
     span = @span_at(place)
-    spec done = out[..at]
-    prove texts[i] == span.text(@text), total_size(texts[..i + 1]) == at + span.size <= out.size
     if span.size <= 2 * stride
         and span.start + 2 * stride <= @text.size
         and at + 2 * stride <= out.size {
@@ -218,9 +204,6 @@ internal fn Strings.copy_to(self, edit out: [u8], places: [Place]) {
       out[at..at + span.size].copy_from(span.of(@text))
     }
 
-    prove out[..at] == done, out[at..at + span.size] == texts[i]
-    prove texts[..i + 1][..i] == texts[..i]
-    prove joined(texts[..i + 1]) == done + texts[i]
     at += span.size
   }
 }

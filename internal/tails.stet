@@ -44,51 +44,27 @@ pub proof fn shared_is_first_difference(a: [u8], b: [u8]) {
   claim every depth in 0..shared(a, b) { byte_back(a, depth) == byte_back(b, depth) }
   claim byte_back(a, shared(a, b)) != byte_back(b, shared(a, b))
     or (shared(a, b) == a.size and shared(a, b) == b.size)
-
-  unfold shared(a, b)
 }
 
-pub proof fn shared_is_symmetric(a: [u8], b: [u8]) {
-  claim shared(a, b) == shared(b, a)
-
-  shared_is_first_difference(a, b)
-  shared_is_first_difference(b, a)
-}
+pub proof fn shared_is_symmetric(a: [u8], b: [u8]) { claim shared(a, b) == shared(b, a) }
 
 pub proof fn shared_is_transitive(a: [u8], b: [u8], c: [u8]) {
   claim shared(a, c) >= min(shared(a, b), shared(b, c))
-
-  shared_is_first_difference(a, b)
-  shared_is_first_difference(b, c)
-  shared_is_first_difference(a, c)
 }
 
 pub proof fn tail_is_all_shared(tail: [u8], text: [u8]) {
   claim text.ends_with(tail) == (shared(tail, text) == tail.size)
-
-  shared_is_first_difference(tail, text)
-  if shared(tail, text) == tail.size {
-    prove every i in 0..tail.size { text[text.size - tail.size + i] == tail[i] } by {
-      prove byte_back(tail, tail.size - 1 - i) == byte_back(text, tail.size - 1 - i)
-    }
-  }
 }
 
 // Two strings in order are apart unless the first is a tail of the second.
 pub proof fn is_tail_or_apart(a: [u8], b: [u8]) {
   claim in_order(a, b) == (b.ends_with(a) or is_apart(a, b))
   claim not (b.ends_with(a) and is_apart(a, b))
-
-  tail_is_all_shared(a, b)
 }
 
 pub proof fn order_is_total(a: [u8], b: [u8]) {
   claim in_order(a, b) or in_order(b, a)
   claim if in_order(a, b) and in_order(b, a) { a == b }
-
-  shared_is_symmetric(a, b)
-  shared_is_first_difference(a, b)
-  tail_is_all_shared(a, b)
 }
 
 // Whatever is apart from one string is apart from all later ones. That's why a merge only has to
@@ -97,31 +73,12 @@ pub proof fn order_is_transitive(a: [u8], b: [u8], c: [u8]) {
   require in_order(a, b), in_order(b, c)
   claim in_order(a, c)
   claim if is_apart(a, b) { is_apart(a, c) }
-
-  shared_is_first_difference(a, b)
-  shared_is_first_difference(b, c)
-  shared_is_first_difference(a, c)
 }
 
 // This is std's order, of the strings reversed.
 pub proof fn order_is_of_reversed(a: [u8], b: [u8]) {
   require in_order(a, b)
   claim a.reversed() <= b.reversed()
-
-  (x, y) = (a.reversed(), b.reversed())
-  shared_is_first_difference(a, b)
-  prove every i in 0..shared(a, b) { x[i] == y[i] } by { prove byte_back(a, i) == byte_back(b, i) }
-
-  first_difference_decides(x, y, shared(a, b))
-}
-
-proof fn first_difference_decides(x: [u8], y: [u8], at: Int) {
-  require 0 <= at <= x.size, at <= y.size, every i in 0..at { x[i] == y[i] }
-  require at == x.size or (at < y.size and x[at] < y[at])
-  decreases at
-  claim not y.less(x)
-
-  if at > 0 { first_difference_decides(x[1..], y[1..], at - 1) }
 }
 
 // Strings that share `depth` bytes share any that both have just before those, too.
@@ -129,13 +86,6 @@ pub proof fn shares_more(a: [u8], b: [u8], depth: Int, more: [u8]) {
   require 0 <= depth <= shared(a, b)
   require a[..a.size - depth].ends_with(more), b[..b.size - depth].ends_with(more)
   claim shared(a, b) >= depth + more.size
-
-  shared_is_first_difference(a, b)
-  at = shared(a, b) - depth
-  if at < more.size {
-    prove byte_back(a, depth + at) == more[more.size - 1 - at]
-    prove byte_back(b, depth + at) == more[more.size - 1 - at]
-  }
 }
 
 // Only an empty string comes as early as an empty one.

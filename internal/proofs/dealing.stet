@@ -86,22 +86,11 @@ proof fn counts_add_up(buckets: [u16], bucket: Int) {
   claim count_below(buckets, bucket + 1)
     == count_below(buckets, bucket) + count_in(buckets, bucket, buckets.size)
   claim count_below(buckets, 0) == 0
-
-  unfold count_below(buckets, bucket + 1)
-  unfold count_below(buckets, bucket)
-  unfold count_below(buckets, 0)
-  prove every to in 0..buckets.size + 1 {
-    buckets[..to].count(other => other < bucket + 1)
-      == buckets[..to].count(other => other < bucket) + count_in(buckets, bucket, to)
-  }
 }
 
 proof fn counts_grow(buckets: [u16], low: Int, high: Int) {
   require low <= high
   claim count_below(buckets, low) <= count_below(buckets, high)
-
-  unfold count_below(buckets, low)
-  unfold count_below(buckets, high)
 }
 
 // Any tree will do, since a larger key never turns left where a smaller one turns right.
@@ -116,13 +105,10 @@ proof fn searches_keep_order(tree: [u64], low: u64, high: u64, levels: Int) {
 proof fn only_vacant_slots_are_homeless(strings: Strings, tree: [u64], levels: Levels, slot: Int) {
   claim (home(strings, tree, levels, slot) < 1 << levels) == strings.is_filled(slot)
 
-  unfold home(strings, tree, levels, slot)
   if strings.is_filled(slot) {
     text = strings.text_in(slot)
     texts_are_whole(strings)
-    prove text == strings.texts()[slot]
     prove text.size == 0 or text[text.size - 1] != 0xff
-    prove backwards.byte_down(last_key(text), 0) != 0xff
   }
 }
 
@@ -131,9 +117,6 @@ proof fn homes_keep_order(strings: Strings, tree: [u64], levels: Levels, a: Int,
   claim in_order(strings.text_in(b), strings.text_in(a))
 
   (a_text, b_text) = (strings.text_in(a), strings.text_in(b))
-  unfold home(strings, tree, levels, a)
-  unfold home(strings, tree, levels, b)
-  tails.order_is_total(a_text, b_text)
   if in_order(a_text, b_text) {
     backwards.keys_follow_order(last_key(a_text), last_key(b_text), a_text, b_text)
     searches_keep_order(tree, last_key(a_text), last_key(b_text), levels)
@@ -152,14 +135,11 @@ proof fn pages_are_dealt(strings: Strings, pages: [Page], tree: [u64], levels: L
   }
 
   prove every number, page in pages { page.has_just_filled(strings, number, 1 << levels) } by {
-    unfold page.is_dealt(strings, number, tree, levels)
     prove every offset in 0..slots_per_page {
       if strings.is_filled(number * slots_per_page + offset) {
         page.held(home(strings, tree, levels, number * slots_per_page + offset)).has(offset)
       }
     }
-
-    unfold page.has_just_filled(strings, number, 1 << levels)
   }
 
   prove every bucket in 0..1 << levels {
@@ -180,10 +160,7 @@ proof fn pages_are_dealt(strings: Strings, pages: [Page], tree: [u64], levels: L
 
   prove every bucket in 0..1 << levels { is_bucket(strings, pages, bucket) } by {
     slots_are_filled(strings, pages, 1 << levels, bucket)
-    unfold is_bucket(strings, pages, bucket)
   }
-
-  unfold are_in_order(strings, pages, 1 << levels)
 }
 
 proof fn slots_are_at_home(
@@ -200,7 +177,6 @@ proof fn slots_are_at_home(
 
   if pages.size > 0 {
     slots_are_at_home(strings, pages[..pages.size - 1], tree, levels, bucket)
-    unfold pages[pages.size - 1].is_dealt(strings, pages.size - 1, tree, levels)
   }
 }
 
@@ -218,7 +194,5 @@ proof fn slots_are_filled(strings: Strings, pages: [Page], count: Int, bucket: I
 
   if pages.size > 0 {
     slots_are_filled(strings, pages[..pages.size - 1], count, bucket)
-    unfold pages[pages.size - 1].has_just_filled(strings, pages.size - 1, count)
-    pigeonhole_in_range(pages[pages.size - 1].held(bucket), offset => offset, 0, slots_per_page)
   }
 }

@@ -54,11 +54,6 @@ proof fn bits_are_added(word: u64, used: Int, value: u64, i: Int) {
     == if i < used { has_bit(word, i) } else { has_bit(value, i - used) }
 }
 
-proof fn bits_are_carried(value: u64, shift: Int, i: Int) {
-  require 0 < shift < 64, 0 <= i < 64
-  claim has_bit(value >> shift, i) == has_bit(value, i + shift)
-}
-
 proof fn word_stays_clean(word: u64, used: Int, value: u64, width: Width) {
   require 0 <= used < 64, word >> used == 0, value < 1 << width
   claim if used + width < 64 {
@@ -86,8 +81,6 @@ proof fn word_is_stored(was: [u8], now: [u8], at: Int, word: u64) {
   claim every i in 0..8 * at + 64 { bit_at(now, i) == low_bits.written_bit(was, at, word, i) }
 
   low_bits.stored_word_matches(word, now, at)
-  prove every i in 8 * at..8 * at + 64 { bit_at(now, i) == Int(has_bit(word, i - 8 * at)) }
-  prove every i in 0..8 * at { bit_at(now, i) == bit_at(was, i) }
 }
 
 proof fn field_reads_back(
@@ -103,12 +96,7 @@ proof fn field_reads_back(
   require every i in 0..writer.position() { bit_at(now, i) == writer.bit(was, i) }
   claim number_at(now, at, width) == value
 
-  prove every i in 0..width { Int(has_bit(value, i)) == bit_at(now, at + i) } by {
-    prove writer.bit(was, at + i) == Int(has_bit(value, i))
-  }
-
   low_bits.field_is_number(value, now, at, 0, width)
-  prove value & low_bits.low_mask(width) == value by bits
 }
 
 proof fn mask_gives_field(word: u64, bytes: [u8], at: Int, width: Width, mask: u64) {
@@ -116,7 +104,6 @@ proof fn mask_gives_field(word: u64, bytes: [u8], at: Int, width: Width, mask: u
   claim word & mask == number_at(bytes, at, width)
 
   low_bits.field_is_number(word, bytes, at, 0, width)
-  prove low_bits.low_mask(width) == mask
 }
 
 // A page has whole words for its entries, thanks to the spare bytes if it's the last.
@@ -125,11 +112,6 @@ pub proof fn page_has_room(format: Format, bytes: [u8], page: Int) {
   require format.page_bytes() > 0, bytes.size == format.byte_count()
   claim page <= page * format.page_bytes() <= bytes.size
   claim format.fits_in(slots_in(page, format.slot_count), format.page_of(bytes, page).size)
-
-  (count, width) = (slots_in(page, format.slot_count), format.start_width + format.size_width)
-  scaling_keeps_order(page * slots_per_page, format.slot_count, width)
-  scaling_keeps_order(count, slots_per_page, width)
-  scaling_keeps_order(count, format.slot_count - page * slots_per_page, width)
 }
 
 proof fn entry_is_in_page(format: Format, index: Index, page: Int, offset: Int) {
@@ -142,13 +124,9 @@ proof fn entry_is_in_page(format: Format, index: Index, page: Int, offset: Int) 
 
   claim index.entry(page * slots_per_page + offset) == format.entry(chunk, offset)
 
-  unfold index.entry(page * slots_per_page + offset)
-  unfold format.entry(chunk, offset)
   if width > 0 {
     (from, at) = (page * format.page_bytes(), offset * width)
     page_has_room(format, index.bytes, page)
-    scaling_keeps_order(offset, slots_in(page, format.slot_count), width)
-    prove (page * slots_per_page + offset) * width == 8 * from + at
     low_bits.slice_has_same_number(index.bytes, from, from + chunk.size, at, start_width)
     low_bits.slice_has_same_number(
       index.bytes,

@@ -35,26 +35,6 @@ spec fn key_byte(text: [u8], depth: Int) -> u64 { u64(u8(max(byte_back(text, dep
 pub proof fn last_key_is_unique(word: u64, text: [u8]) {
   require spells(word, 8, text, 0)
   claim word == last_key(text)
-
-  top_bytes_decide(word, last_key(text), 8)
-}
-
-proof fn mask_keeps_top(word: u64, count: Int) {
-  require 0 <= count <= 8
-  claim every k in 0..8 {
-    byte_down(word & top_bytes[count], k) == if k < count { byte_down(word, k) } else { 0 }
-  } by {
-    cases count, k
-  }
-}
-
-proof fn rotation_raises(word: u64, count: Int) {
-  require 0 <= count < 8
-  claim every k in 0..count {
-    byte_down(word.rotate_right(8 * count), k) == byte_of(word, count - 1 - k)
-  } by {
-    cases count, k
-  }
 }
 
 proof fn top_bytes_agree(x: u64, y: u64, count: Int) {
@@ -74,11 +54,9 @@ proof fn next_byte_decides(x: u64, y: u64, count: Int) {
 
   spec agree = x & top_bytes[count] == y & top_bytes[count]
   claim (x & top_bytes[count + 1] == y & top_bytes[count + 1])
-      == (agree and byte_down(x, count) == byte_down(y, count)) by {
-    cases count
-  }
+    == (agree and byte_down(x, count) == byte_down(y, count))
 
-  claim if agree and byte_down(x, count) < byte_down(y, count) { x < y } by { cases count }
+  claim if agree and byte_down(x, count) < byte_down(y, count) { x < y }
 }
 
 proof fn top_bytes_decide(x: u64, y: u64, count: Int) {
@@ -86,7 +64,6 @@ proof fn top_bytes_decide(x: u64, y: u64, count: Int) {
   claim if count == 8 { x == y } else if byte_down(x, count) < byte_down(y, count) { x < y }
 
   top_bytes_agree(x, y, count)
-  if count < 8 { next_byte_decides(x, y, count) }
 }
 
 // The first byte at which two keys differ is in the order of their strings.
@@ -98,16 +75,7 @@ proof fn first_difference_follows_order(x: u64, y: u64, a: [u8], b: [u8], depth:
 
   if count > 0 {
     first_difference_follows_order(x, y, a, b, depth, count - 1)
-    tails.shared_is_first_difference(a, b)
-    unfold in_order(a, b)
-    if not x < y {
-      top_bytes_decide(x, y, count - 1)
-      at = tails.shared(a, b) - depth
-      if at < count { prove byte_down(x, at) <= byte_down(y, at) }
-      if at < count - 1 {
-        prove byte_down(x, at) == byte_down(y, at) and a.size == depth + at
-      }
-    }
+    if not x < y { top_bytes_decide(x, y, count - 1) }
   }
 }
 
@@ -115,9 +83,6 @@ proof fn first_difference_follows_order(x: u64, y: u64, a: [u8], b: [u8], depth:
 pub proof fn keys_follow_order(x: u64, y: u64, a: [u8], b: [u8]) {
   require spells(x, 8, a, 0), spells(y, 8, b, 0), in_order(a, b)
   claim x <= y
-
-  first_difference_follows_order(x, y, a, b, 0, 8)
-  if not x < y { top_bytes_decide(x, y, 8) }
 }
 
 spec fn Layout.key(self, item: u64) -> Int {
@@ -144,31 +109,23 @@ spec fn Layout.encodes(self, item: u64, text: [u8], depth: Int) -> Bool {
 }
 
 proof fn ranks_compare(layout: Layout, x: u64, y: u64) {
-  claim if x <= y { layout.rank(x) <= layout.rank(y) } by { cases layout.key_bytes }
-  claim layout.ties(x, y) == (layout.rank(x) == layout.rank(y)) by { cases layout.key_bytes }
+  claim if x <= y { layout.rank(x) <= layout.rank(y) }
+  claim layout.ties(x, y) == (layout.rank(x) == layout.rank(y))
   claim layout.continues(x) == (layout.count(x) > layout.key_bytes)
 }
 
 proof fn keys_compare(layout: Layout, x: u64, y: u64) {
   claim (layout.key(x) == layout.key(y))
     == (every k in 0..layout.key_bytes { byte_down(x, k) == byte_down(y, k) })
-
-  top_bytes_agree(x, y, layout.key_bytes)
-  prove (layout.key(x) == layout.key(y))
-      == (x & top_bytes[layout.key_bytes] == y & top_bytes[layout.key_bytes]) by {
-    cases layout.key_bytes
-  }
 }
 
 proof fn parts_read_back(layout: Layout, key: u64, count: u64, position: u64, item: u64) {
   require every k in layout.key_bytes..8 { byte_down(key, k) == 0 }
   require count < 8, position < 1 << layout.position_bits
   require item == key | (count <<% layout.position_bits) | position
-  claim layout.position(item) == position by { cases layout.key_bytes }
-  claim layout.count(item) == count by { cases layout.key_bytes }
-  claim every k in 0..layout.key_bytes { byte_down(item, k) == byte_down(key, k) } by {
-    cases layout.key_bytes, k
-  }
+  claim layout.position(item) == position
+  claim layout.count(item) == count
+  claim every k in 0..layout.key_bytes { byte_down(item, k) == byte_down(key, k) }
 }
 
 // Either two items tie and more bytes must decide, or their strings are in the items' order.
@@ -184,28 +141,17 @@ proof fn items_follow_order(layout: Layout, x: u64, y: u64, a: [u8], b: [u8], de
   }
 
   ranks_compare(layout, x, y)
-  ranks_compare(layout, y, x)
   keys_compare(layout, x, y)
-  tails.shared_is_first_difference(a, b)
-  tails.shared_is_symmetric(a, b)
-  tails.order_is_total(a, b)
-  unfold in_order(a, b)
-  unfold is_apart(a, b)
-  at = tails.shared(a, b) - depth
-  if layout.key(x) == layout.key(y) {
-    if at < layout.key_bytes { prove byte_down(x, at) == byte_down(y, at) }
-  } else {
+  if layout.key(x) != layout.key(y) {
     if in_order(b, a) {
       first_difference_follows_order(y, x, b, a, depth, layout.key_bytes)
     }
-
-    prove at < layout.key_bytes
   }
 }
 
 proof fn bare_position(layout: Layout, item: u64) {
   require item < 1 << layout.position_bits
-  claim layout.position(item) == item and not layout.continues(item) by { cases layout.key_bytes }
+  claim layout.position(item) == item and not layout.continues(item)
 }
 
 // The word has just these `count` bytes of the string.
@@ -219,13 +165,8 @@ proof fn full_keys_follow_order(x: u64, y: u64, a: [u8], b: [u8], depth: Int, co
   require 0 <= depth <= tails.shared(a, b), depth + count <= min(a.size, b.size)
   claim if x == y { tails.shared(a, b) >= depth + count } else if x < y { is_apart(a, b) }
 
-  tails.shared_is_first_difference(a, b)
-  tails.shared_is_symmetric(a, b)
-  tails.order_is_total(a, b)
-  unfold is_apart(a, b)
   at = tails.shared(a, b) - depth
   if at < count {
-    prove byte_down(x, at) != byte_down(y, at)
     if in_order(b, a) { first_difference_follows_order(y, x, b, a, depth, count) }
   } else {
     top_bytes_decide(x, y, 8)

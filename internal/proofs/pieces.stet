@@ -39,7 +39,6 @@ proof fn slots_are_small(strings: Strings, slots: [Int]) {
   prove every slot in slots { all[slot] == slot }
   pigeonhole_in_range(slots, slot => slot, 0, strings.slot_count())
   blocks.some_weigh_less(slots, all, slot => strings.text_in(slot).size)
-  prove all.map(slot => strings.text_in(slot)) == strings.texts()
 }
 
 // The parts of the block, as far as the first `count` pieces.
@@ -117,23 +116,9 @@ proof fn piece_joins(
       and is_joined(strings, pages, pieces, bucket + 1, blocks.last_part(own))
   }
 
-  unfold piece.is_of(strings, slots_of(pages, bucket))
-  unfold is_joined(strings, pages, pieces, bucket, previous)
   texts_are_whole(strings)
-  prove whole == blocks.chained(parts, own)
   prove every part in own { strings.texts().has(part) }
-  if own.is_empty() {
-    unfold is_joined(strings, pages, pieces, bucket + 1, previous)
-  } else {
-    blocks.chain_is_tight(parts, own, previous)
-    unfold are_in_order(strings, pages, pieces.size)
-    prove every later in bucket + 1..pieces.size {
-      every slot in slots_of(pages, later) { in_order(strings.text_in(slot), own[own.size - 1]) }
-    }
-
-    prove every part in whole { strings.texts().has(part) }
-    unfold is_joined(strings, pages, pieces, bucket + 1, blocks.last_part(own))
-  }
+  if not own.is_empty() { blocks.chain_is_tight(parts, own, previous) }
 
   blocks.tight_is_small(whole, strings.texts())
 }
@@ -149,7 +134,5 @@ proof fn piece_adds(strings: Strings, pieces: [Piece], positions: [Position], bu
   claim joined(whole) == joined(parts) + joined(strings.texts_at(kept[skipped..]))
   claim total_size(whole) == total_size(parts) + total_size(strings.texts_at(kept[skipped..]))
 
-  prove strings.texts_at(kept[skipped..]) == strings.texts_at(kept)[skipped..]
-  prove whole == parts + strings.texts_at(kept[skipped..])
   blocks.joins(parts, strings.texts_at(kept[skipped..]))
 }

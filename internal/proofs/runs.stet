@@ -126,12 +126,6 @@ proof fn start_is_under_way(layout: Layout, texts: [List<u8>], items: [u64], who
   require whole.from == 0, whole.to == items.size, whole.depth == 0
   claim layout.is_under_way(texts, items, [whole])
   claim layout.positions(items) == range_list(0, items.size)
-
-  prove every i, item in items { layout.position(item) == i and not layout.continues(item) } by {
-    bare_position(layout, item)
-  }
-
-  unfold layout.is_under_way(texts, items, [whole])
 }
 
 proof fn next_run_is_ready(layout: Layout, texts: [List<u8>], items: [u64], rest: [Run], run: Run) {
@@ -140,10 +134,6 @@ proof fn next_run_is_ready(layout: Layout, texts: [List<u8>], items: [u64], rest
   claim layout.are_valid(texts, items[run.from..run.to])
   claim layout.agree(texts, items[run.from..run.to], run.depth)
   claim next_end(rest) <= run.to
-
-  unfold layout.is_under_way(texts, items, rest + [run])
-  prove (rest + [run])[rest.size] == run
-  if rest.size > 0 { prove (rest + [run])[rest.size - 1] == rest[rest.size - 1] }
 }
 
 proof fn same_positions(layout: Layout, new: [u64], old_items: [u64]) {
@@ -151,11 +141,6 @@ proof fn same_positions(layout: Layout, new: [u64], old_items: [u64]) {
   claim new.size == old_items.size
   claim every x in new {
     any y in old_items { layout.position(x) == layout.position(y) }
-  }
-
-  permutation_size(layout.positions(new), layout.positions(old_items))
-  prove every i in 0..new.size { layout.positions(old_items).has(layout.position(new[i])) } by {
-    prove layout.positions(new)[i] == layout.position(new[i])
   }
 }
 
@@ -170,9 +155,6 @@ proof fn ties_are_left(layout: Layout, texts: [List<u8>], part: [u64], added: [R
     every i in inner.from - run.from..inner.to - run.from {
       layout.rank(part[i]) == layout.rank(part[inner.from - run.from]) and layout.continues(part[i])
     }
-  } by {
-    ranks_compare(layout, part[i], part[inner.from - run.from])
-    ranks_compare(layout, part[inner.from - run.from], part[i])
   }
 
   prove every inner in added {
@@ -206,8 +188,6 @@ proof fn ties_are_left(layout: Layout, texts: [List<u8>], part: [u64], added: [R
       run.depth,
     )
   }
-
-  unfold layout.is_split(texts, part, added, run)
 }
 
 proof fn split_is_under_way(
@@ -231,27 +211,14 @@ proof fn split_is_under_way(
   claim is_permutation(layout.positions(now), layout.positions(was))
 
   (part, pending) = (now[run.from..run.to], rest + added)
-  unfold layout.is_under_way(texts, was, rest + [run])
   unfold layout.is_split(texts, part, added, run)
   same_positions(layout, part, was[run.from..run.to])
-  prove (rest + [run])[rest.size] == run
   prove every k in 0..rest.size { (rest + [run])[k] == rest[k] and rest[k].to <= run.from }
-  prove every i in run.from..run.to { now[i] == part[i - run.from] }
   prove every i in run.from..run.to {
     any k in run.from..run.to { layout.position(now[i]) == layout.position(was[k]) }
   }
 
   prove layout.are_valid(texts, now)
-  prove are_separate(pending, 0, now.size)
-  prove every other in rest { now[other.from..other.to] == was[other.from..other.to] }
-  prove every inner in added {
-    now[inner.from..inner.to] == part[inner.from - run.from..inner.to - run.from]
-  }
-
-  prove every other in pending { layout.agree(texts, now[other.from..other.to], other.depth) }
-  prove every other in pending {
-    other.to == now.size or every i in other.from..other.to { layout.continues(now[i]) }
-  }
 
   prove every j in run.from..was.size {
     every i in 0..j {
@@ -266,18 +233,10 @@ proof fn split_is_under_way(
   } by {
     if j < run.from {
       prove layout.is_before(texts, was[i], was[j]) or is_pending(rest, i, j)
-    } else if run.from <= i and j < run.to {
-      prove layout.is_before(texts, part[i - run.from], part[j - run.from])
-        or is_pending(added, i, j)
-    } else if run.from <= i < run.to {
+    } else if run.from <= i < run.to <= j {
       prove every k in run.from..run.to {
         is_apart(layout.text(texts, was[k]), layout.text(texts, now[j]))
       }
-
-      tails.is_tail_or_apart(layout.text(texts, now[i]), layout.text(texts, now[j]))
-      prove layout.is_before(texts, now[i], now[j])
-    } else {
-      prove layout.is_before(texts, now[i], now[j])
     }
   }
 
@@ -301,13 +260,6 @@ proof fn split_makes_progress(
   require layout.is_split(texts, part, added, run), part.size == run.to - run.from
   require every text in texts { text.size <= longest }
   claim every inner in added { inner.to <= run.to and run.depth < inner.depth <= longest }
-
-  unfold layout.is_split(texts, part, added, run)
-  prove every inner in added {
-    inner.depth <= layout.text(texts, part[inner.from - run.from]).size
-  } by {
-    prove part[inner.from - run.from..inner.to - run.from][0] == part[inner.from - run.from]
-  }
 }
 
 proof fn end_is_sorted(layout: Layout, texts: [List<u8>], items: [u64]) {
@@ -318,12 +270,7 @@ proof fn end_is_sorted(layout: Layout, texts: [List<u8>], items: [u64]) {
       layout.is_before(texts, items[i], items[j])
         and in_order(layout.text(texts, items[i]), layout.text(texts, items[j]))
     }
-  } by {
-    unfold layout.is_under_way(texts, items, [])
-    tails.is_tail_or_apart(layout.text(texts, items[i]), layout.text(texts, items[j]))
   }
-
-  unfold layout.is_under_way(texts, items, [])
 }
 
 proof fn agreement_is_kept(layout: Layout, texts: [List<u8>], now: [u64], was: [u64], depth: Int) {
@@ -350,27 +297,19 @@ proof fn sorted_keys_are_ranked(
     layout.have_keys(texts, now, depth)
   claim layout.are_ranked(now), is_permutation(layout.positions(now), layout.positions(was))
 
-  permutation_map(now, was, item => layout.position(item))
-  agreement_is_kept(layout, texts, now, was, depth)
-  prove every item in now { was.has(item) }
   prove every j in 0..now.size {
     every i in 0..j { now[i] <= now[j] }
   }
 
   prove every j in 0..now.size {
     every i in 0..j { layout.rank(now[i]) <= layout.rank(now[j]) }
-  } by {
-    ranks_compare(layout, now[i], now[j])
   }
 }
 
 proof fn all_tie(layout: Layout, texts: [List<u8>], part: [u64], run: Run) {
   require layout.agree(texts, part, run.depth), layout.have_keys(texts, part, run.depth)
   require every item in part { layout.rank(item) == layout.rank(part[0]) }
-  claim every item in part { layout.continues(item) == layout.continues(part[0]) } by {
-    ranks_compare(layout, item, part[0])
-    ranks_compare(layout, part[0], item)
-  }
+  claim every item in part { layout.continues(item) == layout.continues(part[0]) }
 
   claim if part.size > 0 and layout.continues(part[0]) {
     layout.agree(texts, part, run.depth + layout.key_bytes)
@@ -383,8 +322,6 @@ proof fn all_tie(layout: Layout, texts: [List<u8>], part: [u64], run: Run) {
       }
     }
   } by {
-    ranks_compare(layout, x, part[0])
-    ranks_compare(layout, part[0], x)
     items_follow_order(layout, x, y, layout.text(texts, x), layout.text(texts, y), run.depth)
   }
 }
@@ -415,14 +352,4 @@ proof fn ties_grow(
   }
 
   claim layout.are_ties(part, now, run, to)
-
-  prove every i in from..to {
-    layout.rank(part[i]) == layout.rank(part[from])
-      and layout.continues(part[i]) == layout.continues(part[from])
-  } by {
-    ranks_compare(layout, part[i], part[from])
-    ranks_compare(layout, part[from], part[i])
-  }
-
-  prove every j in to..part.size { layout.rank(part[j]) > layout.rank(part[from]) }
 }

@@ -82,14 +82,9 @@ proof fn page_is_in_bucket(pages: [Page], page: Int, bucket: Int) {
     slots_of(pages, bucket)[from + i] == page * slots_per_page + offset
   }
 
-  unfold count_before(pages, page, bucket)
-  unfold count_before(pages, page + 1, bucket)
-  prove pages[..page + 1][..page] == pages[..page]
   if page < pages.size - 1 {
     fewer = pages[..pages.size - 1]
     page_is_in_bucket(fewer, page, bucket)
-    unfold count_before(fewer, page, bucket)
-    prove fewer[..page] == pages[..page]
   }
 }
 
@@ -107,8 +102,6 @@ proof fn later_pieces_hold(
 
   if from < to {
     later_pieces_hold(strings, pieces, from, to - 1, text, start)
-    (parts, own) = (parts_of(strings, pieces, to - 1), strings.texts_at(pieces[to - 1].kept))
-    blocks.stays_held(parts, own[blocks.overlap(parts, own)..], text, start)
   }
 }
 
@@ -133,10 +126,8 @@ proof fn string_is_placed(
   claim is_reported(pieces, positions, start, text.size)
 
   own = strings.texts_at(pieces[bucket].kept)
-  unfold pieces[bucket].is_of(strings, slots_of(pages, bucket))
   blocks.chain_holds(parts_of(strings, pieces, bucket), own, text, pieces[bucket].starts[i])
   later_pieces_hold(strings, pieces, bucket + 1, pieces.size, text, start)
-  unfold is_reported(pieces, positions, start, text.size)
 }
 
 proof fn pieces_are_small(strings: Strings, pages: [Page], pieces: [Piece]) {
@@ -146,10 +137,6 @@ proof fn pieces_are_small(strings: Strings, pages: [Page], pieces: [Piece]) {
       and (piece.last_start else 0) <= piece.size
       and 0 <= (piece.largest_size else 0) <= 1 << 48
       and every page in pages { page.has_buckets(bucket + 1) }
-  } by {
-    unfold piece.is_of(strings, slots_of(pages, bucket))
-    unfold is_bucket(strings, pages, bucket)
-    slots_are_small(strings, slots_of(pages, bucket))
   }
 }
 
@@ -158,14 +145,10 @@ proof fn filled_slot_is_reported(strings: Strings, pages: [Page], pieces: [Piece
   claim any piece in pieces { piece.largest_size is not none }
 
   (page, offset) = (slot / slots_per_page, slot % slots_per_page)
-  prove slot < strings.slot_count()
-  unfold pages[page].has_just_filled(strings, page, pieces.size)
-  prove strings.is_filled(page * slots_per_page + offset)
   prove every bucket, piece in pieces {
     if pages[page].held(bucket).size > 0 { piece.largest_size is not none }
   } by {
     page_is_in_bucket(pages, page, bucket)
-    unfold piece.is_of(strings, slots_of(pages, bucket))
     prove strings.text_in(slots_of(pages, bucket)[0]).size <= (piece.largest_size else -1)
   }
 }
@@ -178,7 +161,6 @@ pub proof fn entry_reads_back(strings: Strings, parts: [List<u8>], slot: Int, sp
     span.text(joined(parts)) == strings.text_in(slot)
 
   texts_are_whole(strings)
-  prove strings.texts()[slot] == strings.text_in(slot)
   blocks.held_is_in_block(parts, strings.text_in(slot), span.start)
   blocks.held_is_whole(parts, strings.text_in(slot), span.start)
 }
@@ -191,11 +173,9 @@ proof fn entries_cover_all(strings: Strings, parts: [List<u8>], index: Index) {
 
   claim blocks.is_block_for(parts, strings.texts())
 
-  texts_are_whole(strings)
   prove every slot, text in strings.texts() {
     text.is_empty() or any part in parts { part.ends_with(text) }
   } by {
     prove is_entry_for(strings, parts, slot, index.entry(slot))
-    if index.entry(slot) is some(span) { blocks.held_is_in_block(parts, text, span.start) }
   }
 }

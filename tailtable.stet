@@ -14,6 +14,8 @@ import ./internal/packing { Packed, pack }
 import ./internal/room
 import ./internal/strings { Strings, texts_are_whole }
 
+part proofs/prompts
+
 // Says which prompt `Builder.add` refused, and why.
 pub data Refused { language: Int, number: Int, reason: Reason }
 pub type Reason = unknown_language | unknown_number | has_other_text
@@ -61,35 +63,6 @@ spec fn Builder.prompts(self) -> List<List<u8>?> {
 
 // The same, with an empty text for one that's missing.
 internal spec fn Builder.texts(self) -> List<List<u8>> { @prompts().map(prompt => prompt else []) }
-
-// `texts` has every prompt's text, and no other that isn't empty.
-internal proof fn texts_are_prompts(builder: Builder) {
-  claim every text in builder.texts() {
-    text.is_empty() or any language: Int {
-      any number: Int { builder.bytes_of(language, number) == text }
-    }
-  }
-
-  claim every language: Int {
-    every number: Int {
-      if builder.bytes_of(language, number) is some(text) { builder.texts().has(text) }
-    }
-  } by {
-    count = builder.grid.prompt_count
-    prove builder.texts()[language * count + number] == builder.bytes_of(language, number)
-  }
-}
-
-proof fn prompts_are_slots(builder: Builder) {
-  claim builder.texts() == builder.strings.texts()
-  claim builder.prompts().count(prompt => prompt is not none) == builder.strings.count
-
-  (strings, count) = (builder.strings, builder.grid.prompt_count)
-  texts_are_whole(strings)
-  prove every slot in 0..strings.slot_count() {
-    builder.prompts()[slot] == if strings.is_filled(slot) { strings.text_in(slot) } else { none }
-  }
-}
 
 // Makes a builder for prompts numbered 0..prompt_count, in languages numbered 0..language_count.
 pub fn Builder.new(prompt_count: Size, language_count: Size = 12) -> Builder {

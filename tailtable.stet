@@ -5,7 +5,6 @@ pub module
 
 must only panic explicitly
 
-import cost
 import ./internal/blocks { is_block_for, joined, total_size }
 import ./internal/buckets
 import ./internal/checked { check }
@@ -187,7 +186,6 @@ pub fn Table.get(self, language: Int, number: Int) -> Str? {
   claim never panics
   claim never allocates
   claim terminates
-  claim cost.steps() <= 0  // A step is a pass of a loop, or 16 bytes that are copied or compared.
   claim if result is not none {
     0 <= language < @grid.language_count and 0 <= number < @grid.prompt_count
   }

@@ -65,10 +65,26 @@ demo/main.stet is a machine in twelve languages, which `stet run demo/main.stet`
 | Each a tail of the next, up to 499 bytes | 124.8 MB | all but 499 bytes | 1.1 MB | 0.9 s |
 
 ## What's proved, and what's tested
-**Proved,** for calls that return:
+**Proved,** for tables of any size, on the tuned code itself:
 - A new builder is empty. `add` refuses a prompt exactly when it's out of range or already has a different text, and then changes nothing. Otherwise the builder holds exactly its bytes, and every other prompt is as it was.
-- `get` never allocates, has no endless loop, and returns none for a language or number that's out of range.
+- After `build`, `get` returns each prompt byte for byte, under its own language and number. It returns none for every other language and number.
+- A string that repeats another, or is the tail of another, takes no room. The block's size is exactly the total of the other strings.
+- The same strings give the same block, whatever order they were added in, and whichever prompts have them.
+- The report's counts are right: the prompts that were added and are missing, and the bytes of text, of the block and saved.
+- `add`, `build`, `get` and `report` never panic. `build` and `get` always end, and `get` never allocates.
 
-**Only tested:** all that `build` does, which is dealing the strings into buckets, the sort, the merge, the copy and the index. So it's tested, against plain versions and at half a million strings, that every prompt comes back byte for byte, that tails take no room, and that order doesn't matter. That a missing prompt stays missing, that `get` doesn't panic and that the report is right are tested on smaller tables. `get` takes constant time by its design, which is one read of the index, or two for a very wide entry, and no search.
+Those claims are at the top of each function in tailtable.stet, and the one about order is in proved.stet. `room_needed` in internal/room.stet says what "no room" means. The rest of the proof is there for the prover, and `stet prove --thorough` checks it all.
 
-**Checked at run time:** each `build` checks that the block is UTF-8, and that every entry of the index names whole characters inside it, so that `get` doesn't have to. Other indexes, sums and character boundaries that aren't proved safe keep a check, which panics rather than return the wrong bytes. `Builder` panics if its two counts multiply to more than 2^48, which no list can hold.
+**Where the proofs stop.** They're about the source, so they trust the compiler, and the claims of Stet's own libraries, such as its sort of integers. They assume that memory doesn't run out, and that a parallel loop gives a plain loop's result. They say nothing about time.
+
+**Only tested:**
+- That the table is the same on any number of cores. test/cores.sh builds three tables with 1 to 16 cores allowed, and compares their blocks, lookups and reports. It gets no more threads than the machine has CPUs.
+- That half a million strings are packed in seconds, for the five shapes above.
+- That the index takes only the bits that it needs, and the report's count of its bytes.
+- The reason that a refusal gives, and the wording of a refusal and of a report.
+
+The tests also compare whole tables with a plain version, from no prompts to half a million, which covers the compiled code.
+
+**Neither:** `get` takes constant time and copies nothing by its design, which is one read of the index, or two for a very wide entry, and no search.
+
+**Checked at run time:** `Builder` panics if its two counts multiply to more than 2^48, which no list can hold. Every other check in the package is proved never to fail, though many still run. For example, each `build` checks that the block is UTF-8 and that every entry of the index names whole characters of it, which lets the compiler leave all such checks out of `get`. `stet add` doesn't use the claims, so it still counts some panics, and the sort's loop as one that may not end.

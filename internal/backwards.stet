@@ -46,7 +46,7 @@ pub data Sorted { position: Size, may_be_tail: Bool }
 internal fn sort(bytes: [u8], spans: [Span]) -> List<Sorted> {
   spec texts = texts_at(bytes, spans)
 
-  proved require are_inside(bytes, spans)
+  require spans.all(span => span.start + span.size <= bytes.size)
   claim is_permutation(result.map(item => item.position), range_list(0, spans.size))
   claim result.size == spans.size, every item in result { item.position < spans.size }
   claim every j in 0..result.size {

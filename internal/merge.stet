@@ -31,7 +31,8 @@ spec fn picked(texts: [List<u8>], positions: [Size]) -> List<List<u8>> {
 internal fn merge(bytes: [u8], spans: [Span]) -> Merged {
   spec texts = texts_at(bytes, spans)
 
-  proved require are_inside(bytes, spans), total_size(texts) <= 1 << 48
+  require spans.all(span => span.start + span.size <= bytes.size)
+  proved require total_size(texts) <= 1 << 48
   claim result.holds(texts)
   claim never panics
   claim terminates

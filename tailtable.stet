@@ -167,12 +167,16 @@ pub fn Builder.build(self) -> Table {
 }
 
 // Packed prompts, which nothing can change. The block has no separators or terminators.
+//
+// Its rules and its parts' are `where`s, and not claims. A caller's release would have to prove a
+// claim afresh for a constant table, and can't for a large one.
 pub type Table { pub readonly block: Text, grid: Grid, index: Index, added: Size, text_bytes: Size }
   where index.slot_count == grid.language_count * grid.prompt_count,
     every slot in 0..index.slot_count {
       if index.get(slot) is some(span) { span.fits(block) }
-    }
-  claim @added <= @grid.language_count * @grid.prompt_count, @block.size <= @text_bytes
+    },
+    added <= grid.language_count * grid.prompt_count,
+    block.size <= text_bytes
 
 // The bytes of the block that a prompt's entry names.
 spec fn Table.bytes_of(self, language: Int, number: Int) -> [u8]? {

@@ -57,10 +57,10 @@ pub type Index {
 }
   where slot_count <= 1 << 48,
     start_width <= entry_width,
-    slot_count * entry_width <= (bytes.size - spare_bytes) * 8
-  claim @entry_width - @start_width <= widest
-  claim @start_mask == (1 << @start_width) - 1,
-    @size_mask == (1 << (@entry_width - @start_width)) - 1
+    slot_count * entry_width <= (bytes.size - spare_bytes) * 8,
+    entry_width - start_width <= widest,
+    start_mask == (1 << start_width) - 1,
+    size_mask == (1 << (entry_width - start_width)) - 1
 
 // What the bits of a slot's entry say.
 pub spec fn Index.entry(self, slot: Int) -> Span? {

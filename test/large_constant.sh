@@ -1,0 +1,44 @@
+#!/bin/sh
+# Checks that half a million prompts can be packed as a constant, which is the only way that
+# firmware without a heap gets a table. Stet gives up on a constant after a billion steps.
+set -eu
+
+mkdir -p tmp
+work=$(mktemp -d tmp/large_constant_XXXXXX)
+trap 'rm -rf "$work"' EXIT
+
+# Takes an expression for a prompt's text.
+check() {
+  cat > "$work/main.stet" <<END
+import tailtable { Builder, Table }
+
+const prompt_count = 41_667
+
+fn made_up(language: Int, number: Int) -> Text { $1 }
+
+fn pack() -> Table {
+  var builder = Builder(prompt_count)
+  for language in 0..12 {
+    for number in 0..prompt_count { builder.add(language, number, made_up(language, number)) }
+  }
+
+  builder.build()
+}
+
+const prompts = pack() catch refused { panic("{refused}") }
+
+fn main() {
+  packed_now = pack()
+  if prompts.block != packed_now.block { panic("the constant has another block") }
+  if prompts.report() != packed_now.report() { panic("the constant has another report") }
+  for language in 0..12 {
+    for number in 0..prompt_count {
+      if prompts.get(language, number) != made_up(language, number) { panic("a prompt changed") }
+    }
+  }
+}
+END
+  stet run "$work/main.stet"
+}
+
+check '"Please insert {language} coins for {number * 7919 % 100_003}"'

@@ -42,3 +42,11 @@ END
 }
 
 check '"Please insert {language} coins for {number * 7919 % 100_003}"'
+
+# They all end alike, so they're sorted in one bucket, and many are tails.
+check '"{number} {language} is sold out"'
+
+# All the same, nothing in common, and each a tail of the next.
+check '"Please insert a coin or a card"'
+check '(u64(12 * number + language) *% 0x9e37_79b9_7f4a_7c15).hex(16)'
+check '"é".repeat(number % 16)'

@@ -7,7 +7,6 @@ must only panic explicitly
 
 import ./internal/blocks { is_block_for, joined, total_size }
 import ./internal/buckets
-import ./internal/checked { check }
 import ./internal/index { Index, Span }
 import ./internal/packing { Packed, pack }
 import ./internal/room
@@ -151,18 +150,6 @@ pub fn Builder.build(self) -> Table {
   proof texts_are_whole(@strings)
   proof room.block_takes_least_room(parts, @texts())
 
-  // This test lets the compiler drop Table's own check of every span, which would use only one
-  // core.
-  evidence = check(block, index) else panic("every prompt is whole characters of the block")
-  slot_count = @grid.language_count * @grid.prompt_count
-  if not (evidence.is_of(block, index)
-      and evidence.from == 0
-      and evidence.to == slot_count
-      and index.slot_count == slot_count) {
-    panic("every slot has been checked")
-  }
-
-  index.prefetch()  // Other cores wrote most of it.
   Table { block, grid: @grid, index, added: @strings.count, text_bytes: @strings.text.size }
 }
 

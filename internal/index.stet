@@ -188,12 +188,6 @@ pub fn Index.get(self, slot: Size) -> Span? {
 
 pub fn Index.byte_count(self) -> Size { @bytes.size - spare_bytes }
 
-// Asks for the whole index in this core's cache. In order, that's far quicker than by random
-// lookups.
-pub fn Index.prefetch(self) {
-  for at in 0..@bytes.size by 64 { @bytes.prefetch(at) }
-}
-
 // Says whether a chunk has whole words for this many entries.
 pub spec fn Format.fits_in(self, count: Int, chunk_size: Int) -> Bool {
   count * (@start_width + @size_width) <= 64 * (chunk_size / 8)

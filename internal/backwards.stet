@@ -142,7 +142,7 @@ inline fn sort_run(
   prove layout.positions(items) == layout.positions(old items)
   proof agreement_is_kept(layout, texts, items, old items, run.depth)
   if differ {
-    numbers.sort_u64s(edit items)
+    sort_items(edit items)
     proof sorted_keys_are_ranked(layout, texts, items, keyed, run.depth)
     prove if items.size > 0 { run.depth <= layout.text(texts, items[0]).size <= bytes.size }
     push_ties(edit pending, items, layout, run)
@@ -156,6 +156,21 @@ inline fn sort_run(
     pending.push(deeper)
   } else {
     proof ties_are_left(layout, texts, items, [], run)
+  }
+}
+
+// A constant is computed without vectors, and within a limit on its steps. A radix sort takes far
+// fewer of those than the sort that `sort_u64s` falls back on.
+fn sort_items(edit items: [u64]) {
+  claim is_permutation(items, old items), every i in 1..items.size { items[i - 1] <= items[i] }
+  claim items == numbers.sorted_copy(old items)
+  claim never panics
+  claim terminates
+
+  if has_vectors() {
+    numbers.sort_u64s(edit items)
+  } else {
+    items.sort_by_int(item => Int(i128(item) + Int.min_value()))
   }
 }
 

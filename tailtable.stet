@@ -89,6 +89,15 @@ pub fn Builder.add(edit self, language: Int, number: Int, text: Str) fails Refus
   claim succeeds == (is_inside and (earlier is none or earlier == text.bytes))
   claim if succeeds { @bytes_of(language, number) == text.bytes } else { identical(self, old self) }
 
+  // A refusal names the prompt, and gives a reason that's true of it.
+  claim if fails Refused(refused) {
+    refused.language == language and refused.number == number and match refused.reason {
+      :unknown_language => not (0 <= language < grid.language_count)
+      :unknown_number => not (0 <= number < grid.prompt_count)
+      :has_other_text => earlier is not none and earlier != text.bytes
+    }
+  }
+
   claim every other_language: Int {
     every other_number: Int {
       (other_language == language and other_number == number)

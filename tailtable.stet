@@ -3,7 +3,7 @@
 
 pub module
 
-must only panic explicitly
+must not panic
 
 import ./internal/blocks { is_block_for, joined, total_size }
 import ./internal/buckets

@@ -9,12 +9,16 @@ const language_count = 12
 // anything quadratic would still miss it by far.
 const time_limit = 20s
 
+// Reading every prompt back takes milliseconds. Lookups that scanned the table would take minutes.
+const lookups_time_limit = 5s
+
 table Workload | title: Str {
   phrases      | "phrases"
   unrelated    | "nothing in common"
   identical    | "all the same"
   long_tail    | "one 200-byte tail"
   nested       | "each a tail of the next"
+  strays       | "the same but for a few"
 }
 
 const words: List<Text> = [
@@ -30,6 +34,8 @@ fn made_up(workload: Workload, position: Int, edit rng: random.Rng) -> Text {
     :identical => "Please insert a coin, or hold your card to the reader."
     :long_tail => "{position}:{"0123456789".repeat(20)}"
     :nested => "a".repeat(position % 500)
+    // One string parts from the rest at every depth, so the sort can never skip ahead.
+    :strays => if position < 120 { "b{"a".repeat(position)}" } else { "a".repeat(120) }
   }
 }
 
@@ -98,6 +104,7 @@ fn run(workload: Workload) {
   Console.print("  {prompts.report()}")
 
   if built - started > time_limit { panic("the build was too slow") }
+  if read_back - built > lookups_time_limit { panic("the lookups were too slow") }
   if prompts.block.size != room_needed(texts) { panic("the block has the wrong size") }
   if prompts.block != plain_block(texts) { panic("the block isn't the plain version's") }
   check_the_rest(prompts, texts)

@@ -45,16 +45,22 @@ The index has an entry for every language and number, filled or not, so number y
 
 demo/main.stet is a machine in twelve languages, which `stet run demo/main.stet` builds and runs.
 
+## In firmware
+Make the table a constant, and build with `--lib c --freestanding`, as test/firmware.sh does. The firmware then holds the block, the index and about 1 KB more.
+- Stet gives up on a constant after a billion steps. Half a million prompts of up to about 30 bytes fit. More, or longer ones that end alike, may have to be packed as the program runs.
+- Your own code can say `must only panic explicitly`, but not `must not panic`, since Stet doesn't use a package's claims to meet that line. Nor can it say `must terminate` if it calls `build` as it runs.
+- If your code has claims, its first release also proves some of this package's, which takes about a minute.
+
 ## Speed
 `stet build bench/load.stet -o tmp/load && tmp/load` adds half a million prompts in shuffled order (15 MB of text), builds the table and looks up a million prompts at random, thirty times over. On a server with four cores, it peaks at 95 MB, counting the caller's own copy of the prompts, and each table takes:
 
 | Adding | Building | Building on one core | Looking up |
 |-:|-:|-:|-:|
-| 17 ms | 20 ms | 63 ms | 40 ms, or 11 ms if the caller doesn't read the text |
+| 17 ms | 24 ms | 63 ms | 40 ms, or 11 ms if the caller doesn't read the text |
 
-`build` uses every core once a table has 4,096 entries, and the table is the same on any number of them. A native program that uses this package therefore links Stet's runtime for threads, about 0.9 MB, even if its table is a constant. Firmware that's built with `--lib c --freestanding` doesn't.
+`build` uses several cores once a table has 4,096 entries, and more as it grows. The table is the same on any number of them. A native program that uses this package therefore links Stet's runtime for threads, about 0.9 MB, even if its table is a constant. Firmware that's built with `--lib c --freestanding` doesn't.
 
-`stet build test/half_million.stet -o tmp/half_million && tmp/half_million` makes these tables of 500,000 strings each. The times include adding the strings. Strings that share their last eight bytes are sorted on one core.
+`stet build test/half_million.stet -o tmp/half_million && tmp/half_million` makes these tables of 500,000 strings each. The times include adding the strings. Strings that share their last eight bytes are sorted on one core, in a time that grows with their total size. The worst that we found, half a million nearly identical strings of 1,000 bytes, takes 9 s.
 
 | The strings | Text | Saved | Index | Time to build |
 |-|-:|-:|-:|-:|
@@ -63,10 +69,11 @@ demo/main.stet is a machine in twelve languages, which `stet run demo/main.stet`
 | All the same | 27.0 MB | all but 54 bytes | 0.4 MB | 0.06 s |
 | All ending in the same 200 bytes | 103.4 MB | 20.6 MB | 2.2 MB | 0.22 s |
 | Each a tail of the next, up to 499 bytes | 124.8 MB | all but 499 bytes | 1.1 MB | 0.9 s |
+| The same 120 bytes, but for a few | 60.0 MB | all but 7,380 bytes | 1.3 MB | 0.45 s |
 
 ## What's proved, and what's tested
 **Proved,** for tables of any size, on the tuned code itself:
-- A new builder is empty. `add` refuses a prompt exactly when it's out of range or already has a different text, and then changes nothing. Otherwise the builder holds exactly its bytes, and every other prompt is as it was.
+- A new builder is empty. `add` refuses a prompt exactly when it's out of range or already has a different text, and then changes nothing, names that prompt and gives a reason that's true of it. Otherwise the builder holds exactly its bytes, and every other prompt is as it was.
 - After `build`, `get` returns each prompt byte for byte, under its own language and number. It returns none for every other language and number.
 - A string that repeats another, or is the tail of another, takes no room. The block's size is exactly the total of the other strings.
 - The same strings give the same block, whatever order they were added in, and whichever prompts have them.
@@ -79,12 +86,13 @@ Those claims are at the top of each function in tailtable.stet, and the one abou
 
 **Only tested:**
 - That the table is the same on any number of cores. test/cores.sh builds three tables with 1 to 16 cores allowed, and compares their blocks, lookups and reports. It gets no more threads than the machine has CPUs.
-- That half a million strings are packed in seconds, for the five shapes above.
+- That half a million strings are packed in seconds, for the six shapes above, and that five shapes of short ones fit in a constant.
+- That a lookup is quick at half a million prompts, and returns a pointer into the block. Its constant time is by design: one read of the index, or two for a very wide entry, and no search.
+- That firmware holds little more than the report counts.
+- That a project with claims of its own and a large constant table can be released. The gate doesn't run that test, which is slow/importer.sh.
 - That the index takes only the bits that it needs, and the report's count of its bytes.
-- The reason that a refusal gives, and the wording of a refusal and of a report.
+- The wording of a refusal and of a report.
 
 The tests also compare whole tables with a plain version, from no prompts to half a million, which covers the compiled code.
 
-**Neither:** `get` takes constant time and copies nothing by its design, which is one read of the index, or two for a very wide entry, and no search.
-
-**Checked at run time:** `Builder` panics if its two counts multiply to more than 2^48, which no list can hold. Every other check in the package is proved never to fail, though many still run. For example, each `build` checks that the block is UTF-8 and that every entry of the index names whole characters of it, which lets the compiler leave all such checks out of `get`. `stet add` doesn't use the claims, so it still counts some panics, and the sort's loop as one that may not end.
+**Checked at run time:** `Builder` panics if a count is negative, or the two multiply to more than 2^48, which no list can hold. Every other check in the package is proved never to fail, though many still run. For example, each `build` checks that the block is UTF-8 and that every entry of the index names whole characters of it, which lets the compiler leave all such checks out of `get`. `stet add` doesn't use the claims, so it still counts the sort's loop as one that may not end.

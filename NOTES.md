@@ -5,7 +5,7 @@
 - **Are prompts always UTF-8?** We assume so, which lets a lookup return text without checking its bytes. A display that wants another encoding has to convert it.
 - **Is a faster build worth a larger program?** The tuning ticket puts time first, so `build` uses every core, which makes it nearly three times as fast on four. That adds about 0.9 MB to a native program, even one whose table is a constant, though nothing to freestanding firmware.
 - **Should the bytes saved allow for the index?** They don't, since the spec only speaks of the block. So a small table can report a saving that its index outweighs: the demo saves 79 bytes, and its index takes 105, plus 8 spare ones that the report leaves out.
-- **Does firmware need a table that's too large to be a constant?** We assume not. It would take a way to save a built table and embed it, which would also give firmware a way to avoid calling the builder.
+- **Does firmware need a table that's too large to be a constant?** The limit is around half a million prompts, and a little under that for some texts. We assume that's enough. More would take a way to save a built table and embed it.
 - **Does the machine have a 64-bit processor?** Stet has no target yet for a microcontroller, and the index is private, so only code that Stet compiles can look a prompt up.
 
 ## Rules that must always hold

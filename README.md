@@ -47,7 +47,7 @@ demo/main.stet is a machine in twelve languages, which `stet run demo/main.stet`
 
 ## In firmware
 Make the table a constant, and build with `--lib c --freestanding`, as test/firmware.sh does. The firmware then holds the block, the index and about 1 KB more.
-- Stet gives up on a constant after a billion steps. Half a million short prompts fit, in each shape that test/large_constant.sh tries, but with little to spare, and your own code's steps count too. A table that doesn't fit has to be packed as the program runs.
+- Stet gives up on a constant after a billion steps. Half a million short prompts fit, in each shape that test/large_constant.sh tries, but with little to spare, and your own code's steps count too. Half a million phrases that are joined from a dozen words just miss. A table that doesn't fit has to be packed as the program runs.
 - Your own code can say `must only panic explicitly`, but not `must not panic`, since Stet doesn't use a package's claims to meet that line. Nor can it say `must terminate` if it calls `build` as it runs.
 - If your code has claims, its first release also proves some of this package's, which takes about a minute.
 

@@ -5,6 +5,7 @@
 // that many strings share is read once for each of them, and not once for each comparison.
 import sorted/numbers
 import ./index { Span, are_inside, texts_at }
+import ./quicksort
 import ./tails { byte_back, in_order, is_apart }
 
 part proofs/keys, proofs/runs
@@ -142,7 +143,7 @@ inline fn sort_run(
   prove layout.positions(items) == layout.positions(old items)
   proof agreement_is_kept(layout, texts, items, old items, run.depth)
   if differ {
-    sort_items(edit items)
+    sort_items(edit items, layout)
     proof sorted_keys_are_ranked(layout, texts, items, keyed, run.depth)
     prove if items.size > 0 { run.depth <= layout.text(texts, items[0]).size <= bytes.size }
     push_ties(edit pending, items, layout, run)
@@ -159,9 +160,9 @@ inline fn sort_run(
   }
 }
 
-// A constant is computed without vectors, and within a limit on its steps. A radix sort takes far
-// fewer of those than the sort that `sort_u64s` falls back on.
-fn sort_items(edit items: [u64]) {
+// A constant is computed without vectors, and within a limit on its steps. The quicksort takes few
+// of those, since a run's items come to it in order of position.
+fn sort_items(edit items: [u64], layout: Layout) {
   claim is_permutation(items, old items), every i in 1..items.size { items[i - 1] <= items[i] }
   claim items == numbers.sorted_copy(old items)
   claim never panics
@@ -170,7 +171,8 @@ fn sort_items(edit items: [u64]) {
   if has_vectors() {
     numbers.sort_u64s(edit items)
   } else {
-    items.sort_by_int(item => Int(i128(item) + Int.min_value()))
+    quicksort.sort(edit items, (u64(1) << layout.position_bits) - 1)
+    proof permutation_sorted(items, numbers.sorted_copy(old items), (a, b) => a < b)
   }
 }
 

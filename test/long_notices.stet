@@ -11,7 +11,9 @@ const time_limit = 40s
 const wanted_report = "500,000 added, 4 missing; bytes: 499,500,500 of text, 501,500 in the block, "
   + "498,999,000 saved, 1,812,515 in the index"
 
-fn notice(n: Int) -> Text { if n < size { "b{"a".repeat(n)}" } else { "a".repeat(size) } }
+fn notice(n: Int) -> Text {
+  if n < size { "b{"a".repeat(n)}" } else { "a".repeat(size) }
+}
 
 fn main() {
   var builder = Builder(41_667)

@@ -1,7 +1,7 @@
 # tailtable
 Packs a vending machine's prompts, in twelve languages, into one read-only block. A string that repeats another, or is the tail of another, takes no room of its own: "coffee" is stored inside "iced coffee".
 
-Add it to your project with `stet add PATH_TO_THIS_FOLDER vending/tailtable`, and then:
+Add it to your project with `stet add PATH_TO_THIS_FOLDER vending/tailtable`, which takes about 7 seconds on four cores with an empty cache. It doesn't run the package's proofs, so it reports a `panic`, some guards and a loop that those rule out. `stet prove deps` runs them, in about a minute. Then write:
 
 ```stet
 import vending/tailtable { Builder, Table }
@@ -95,4 +95,4 @@ Those claims are at the top of each function in tailtable.stet, and the one abou
 
 The tests also compare whole tables with a plain version, from no prompts to half a million, which covers the compiled code.
 
-**Checked at run time:** `Builder` panics if a count is negative, or the two multiply to more than 2^48, which no list can hold. Every other check in the package is proved never to fail, though many still run. For example, each `build` checks that the block is UTF-8 and that every entry of the index names whole characters of it, which lets the compiler leave all such checks out of `get`. `stet add` doesn't use the claims, so it still counts the sort's loop as one that may not end.
+**Checked at run time:** `Builder` panics if a count is negative, or the two multiply to more than 2^48, which no list can hold. Every other check in the package is proved never to fail, though many still run. For example, each `build` checks that the block is UTF-8 and that every entry of the index names whole characters of it, which lets the compiler leave all such checks out of `get`.

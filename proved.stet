@@ -1,4 +1,9 @@
 // Rules about several calls. These functions are only here to be proved.
+
+// This covers the whole package, since this file imports it. In tailtable.stet, the same line would
+// have every user's `stet add` prove it again, which takes over a minute.
+must not panic
+
 import ./internal/blocks { is_block_for }
 import ./internal/room
 import ./tailtable { Builder, Refused }
@@ -13,6 +18,7 @@ pub fn blocks_match(
   prompt_count: Size,
   language_count: Size,
 ) -> Bool fails Refused {
+  require language_count * prompt_count <= 1 << 48
   claim if succeeds and has_texts_of(first, second) and has_texts_of(second, first) { result }
 
   a = builder_of(first, prompt_count, language_count)
@@ -41,6 +47,7 @@ spec fn has_texts_of(prompts: [Prompt], others: [Prompt]) -> Bool {
 
 fn builder_of(prompts: [Prompt], prompt_count: Size, language_count: Size) -> Builder
     fails Refused {
+  require language_count * prompt_count <= 1 << 48
   claim if succeeds {
     (every prompt in prompts { result.texts().has(prompt.text.bytes) })
       and every text in result.texts() {

@@ -3,8 +3,6 @@
 
 pub module
 
-must not panic
-
 import ./internal/blocks { is_block_for, joined, total_size }
 import ./internal/buckets
 import ./internal/index { Index, Span }

@@ -1,5 +1,5 @@
 # tailtable
-Packs a vending machine's prompts, in twelve languages, into one read-only block. A string that repeats another, or is the tail of another, takes no room of its own: "coffee" is stored inside "iced coffee".
+Packs a vending machine's prompts, in twelve languages, into one read-only block. A string that repeats another, or is the tail of another, takes no room of its own: "coffee" is stored inside "iced coffee". Prompts are UTF-8, and the machine must have a 64-bit processor.
 
 Add it to your project with `stet add PATH_TO_THIS_FOLDER vending/tailtable`, which takes about 7 seconds on four cores with an empty cache. It doesn't run the package's proofs, so it reports a `panic`, some guards and a loop that those rule out. `stet prove deps` runs them, in about a minute. Then write:
 
@@ -47,9 +47,9 @@ demo/main.stet is a machine in twelve languages, which `stet run demo/main.stet`
 
 ## In firmware
 Make the table a constant, and build with `--lib c --freestanding`, as test/firmware.sh does. The firmware then holds the block, the index and about 1 KB more.
-- Stet gives up on a constant after a billion steps. Half a million short prompts fit, in each shape that test/large_constant.sh tries, but with little to spare, and your own code's steps count too. Half a million phrases that are joined from a dozen words just miss. A table that doesn't fit has to be packed as the program runs.
+- Stet gives up on a constant after a billion steps. Half a million prompts of up to about 40 bytes took 400 to 730 million in the two dozen shapes that we measured, including the steps that made their texts. Phrases of five words (32 bytes on average) fit up to about 790,000 prompts, and those of six (38 bytes) up to about 700,000. Longer prompts take more steps, and your own code's count too. A table that doesn't fit has to be packed as the program runs.
 - Your own code can say `must only panic explicitly`, but not `must not panic`, since Stet doesn't use a package's claims to meet that line. Nor can it say `must terminate` if it calls `build` as it runs.
-- If your code has claims, its first release also proves some of this package's, which takes about a minute.
+- Your first release also proves some of this package's claims, which takes up to a minute.
 
 ## Speed
 `stet build bench/load.stet -o tmp/load && tmp/load` adds half a million prompts in shuffled order (15 MB of text), builds the table and looks up a million prompts at random, thirty times over. On a server with four cores, it peaks at 95 MB, counting the caller's own copy of the prompts, and each table takes:
@@ -60,7 +60,7 @@ Make the table a constant, and build with `--lib c --freestanding`, as test/firm
 
 `build` uses several cores once a table has 4,096 entries, and more as it grows. The table is the same on any number of them. A native program that uses this package therefore links Stet's runtime for threads, about 0.9 MB, even if its table is a constant. Firmware that's built with `--lib c --freestanding` doesn't.
 
-`stet build test/half_million.stet -o tmp/half_million && tmp/half_million` makes these tables of 500,000 strings each. The times include adding the strings. Strings that share their last eight bytes are sorted on one core, in a time that grows with their total size. The worst that we found, half a million nearly identical strings of 1,000 bytes, takes 9 s.
+`stet build test/half_million.stet -o tmp/half_million && tmp/half_million` makes these tables of 500,000 strings each. The times include adding the strings. Strings that share their last eight bytes are sorted on one core, in a time that grows with their total size. Half a million nearly identical notices of 1,000 bytes take about 4 s (test/long_notices.stet), and twice that at 2,000 bytes. The worst that we've seen at 1,000 bytes is 9 s.
 
 | The strings | Text | Saved | Index | Time to build |
 |-|-:|-:|-:|-:|
@@ -80,13 +80,15 @@ Make the table a constant, and build with `--lib c --freestanding`, as test/firm
 - The report's counts are right: the prompts that were added and are missing, and the bytes of text, of the block and saved.
 - `add`, `build`, `get` and `report` never panic. `build` and `get` always end, and `get` never allocates.
 
-Those claims are at the top of each function in tailtable.stet, and the one about order is in proved.stet. `room_needed` in internal/room.stet says what "no room" means. The rest of the proof is there for the prover, and `stet prove --thorough` checks it all.
+Those claims are at the top of each function in tailtable.stet, and the one about order is in proved.stet. `room_needed` in internal/room.stet says what "no room" means. So is the line `must not panic`, which covers the whole package. The rest of the proof is there for the prover, and `stet prove --thorough` checks it all.
 
 **Where the proofs stop.** They're about the source, so they trust the compiler, and the claims of Stet's own libraries, such as its sort of integers. They assume that memory doesn't run out, and that a parallel loop gives a plain loop's result. They say nothing about time.
 
 **Only tested:**
 - That the table is the same on any number of cores. test/cores.sh builds three tables with 1 to 16 cores allowed, and compares their blocks, lookups and reports. It gets no more threads than the machine has CPUs.
-- That half a million strings are packed in seconds, for the six shapes above, and that five shapes of short ones fit in a constant.
+- That half a million strings are packed in seconds, for the six shapes above and the long notices.
+- That half a million short prompts fit in a constant, and that it's the same table as one that's packed as the program runs. The tests try seven fixed shapes, and five drawn ones that have to leave a tenth of the steps unused.
+- That `stet add` is quick with an empty cache.
 - That a lookup is quick at half a million prompts, and returns a pointer into the block. Its constant time is by design: one read of the index, or two for a very wide entry, and no search.
 - That firmware holds little more than the report counts.
 - That a project with claims of its own and a large constant table can be released. The gate doesn't run that test, which is slow/importer.sh.

@@ -79,6 +79,7 @@ pub proof fn held_is_in_block(parts: [List<u8>], text: [u8], start: Int) {
   claim joined(parts)[start..start + text.size] == text
   claim text.is_empty() or any part in parts { part.ends_with(text) }
 
+  // The text ends the first few parts, and the block begins with those.
   count = holder(parts, text, start)
   joins(parts[..count], parts[count..])
 }
@@ -88,8 +89,6 @@ pub proof fn stays_tight(parts: [List<u8>], more: [List<u8>]) {
   require is_tight(parts), is_tight(more)
   require parts.is_empty() or more.is_empty() or is_apart(more[0], last_part(parts))
   claim is_tight(parts + more)
-
-  prove every i in 0..parts.size { more.is_empty() or is_apart(more[0], parts[i]) }
 }
 
 // `next` comes after `previous`, which is a tail of the last part. If it's a tail of that, it's

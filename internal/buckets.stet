@@ -153,8 +153,6 @@ fn search_tree(strings: Strings, levels: Levels) -> List<u64> {
   keys.sort()
   var tree: List<u64> = [0]
   for level in 0..levels {
-    invariant tree.size == 1 << level
-
     for i in 0..1 << level { tree.push(keys[((2 * i + 1) * keys.size) >> (level + 1)]) }
   }
 

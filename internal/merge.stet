@@ -52,7 +52,6 @@ internal fn merge(bytes: [u8], spans: [Span]) -> Merged {
     invariant starts.size == spans.size, kept.size <= spans.size - at, size <= sizes[at..].sum()
     invariant every position in kept { position < spans.size }
     invariant is_tight(picked(texts, kept)), size == total_size(picked(texts, kept))
-    invariant previous.start + previous.size <= bytes.size
     invariant previous.text(bytes) == if at == spans.size { [] } else { texts[order[at]] }
 
     // So whatever ends `previous` also ends the block.

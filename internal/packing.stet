@@ -129,7 +129,6 @@ fn positions_of(strings: Strings, pieces: [Piece], pages: ProofOnly<List<Page>>)
 
   var positions = List<Position>(), end = 0, previous = Span { start: 0, size: 0 }
   positions.reserve(pieces.size)
-  proof unfold is_joined(strings, pages, pieces, 0, [])
   for bucket, piece in pieces {
     invariant positions.size == bucket, end == total_size(parts_of(strings, pieces, bucket))
 
@@ -274,13 +273,7 @@ fn earlier_counts(pages: [Page], bucket_count: Size) -> List<Size> {
     invariant are_counts(earlier, pages, bucket_count), earlier.size == (number + 1) * bucket_count
 
     for bucket in 0..bucket_count {
-      invariant are_counts(earlier, pages, bucket_count),
-        earlier.size == (number + 1) * bucket_count + bucket
-
-      proof {
-        index_splits(number + 1, bucket, bucket_count)
-        page_is_in_bucket(pages, number, bucket)
-      }
+      proof { page_is_in_bucket(pages, number, bucket) }
 
       earlier.push(earlier[earlier.size - bucket_count] + page.offsets_in(bucket).size)
     }

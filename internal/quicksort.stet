@@ -43,6 +43,7 @@ fn split(edit words: [u64], low_bits: u64, budget: Int) {
   var scratch = Scratch { ties: copy words, above: copy words }, left = budget
   var pending: List<Stretch> = [Stretch { from: 0, to: words.size }]
   while pending.pop() is some(Stretch { from, to }) {
+    // A pass only moves words about within its own stretch.
     invariant is_permutation(words, old words), scratch.room() == words.size
     invariant every stretch in pending { stretch.from <= stretch.to <= words.size }
     decreases (max(left, 0), pending.size)

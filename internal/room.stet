@@ -94,6 +94,7 @@ proof fn tight_is_unique(a: [List<u8>], b: [List<u8>]) {
   claim a == b
 
   if a.size > 0 {
+    // The first parts can't be apart, so each is a tail of the other.
     tails.is_tail_or_apart(a[0], b[0])
     tails.is_tail_or_apart(b[0], a[0])
     tight_is_unique(a[1..], b[1..])

@@ -24,7 +24,6 @@ proof fn prompts_are_slots(builder: Builder) {
   claim builder.prompts().count(prompt => prompt is not none) == builder.strings.count
 
   (strings, count) = (builder.strings, builder.grid.prompt_count)
-  texts_are_whole(strings)
   prove every slot in 0..strings.slot_count() {
     builder.prompts()[slot] == if strings.is_filled(slot) { strings.text_in(slot) } else { none }
   }

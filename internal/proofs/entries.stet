@@ -126,7 +126,6 @@ proof fn entry_is_in_page(format: Format, index: Index, page: Int, offset: Int) 
 
   if width > 0 {
     (from, at) = (page * format.page_bytes(), offset * width)
-    page_has_room(format, index.bytes, page)
     low_bits.slice_has_same_number(index.bytes, from, from + chunk.size, at, start_width)
     low_bits.slice_has_same_number(
       index.bytes,

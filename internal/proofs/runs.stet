@@ -211,8 +211,6 @@ proof fn split_is_under_way(
   claim is_permutation(layout.positions(now), layout.positions(was))
 
   (part, pending) = (now[run.from..run.to], rest + added)
-  unfold layout.is_split(texts, part, added, run)
-  same_positions(layout, part, was[run.from..run.to])
   prove every k in 0..rest.size { (rest + [run])[k] == rest[k] and rest[k].to <= run.from }
   prove every i in run.from..run.to {
     any k in run.from..run.to { layout.position(now[i]) == layout.position(was[k]) }
@@ -240,7 +238,6 @@ proof fn split_is_under_way(
     }
   }
 
-  unfold layout.is_under_way(texts, now, pending)
   prove layout.positions(now)
     == layout.positions(was[..run.from]) + layout.positions(part) + layout.positions(was[run.to..])
   prove layout.positions(was)

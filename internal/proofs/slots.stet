@@ -172,10 +172,4 @@ proof fn entries_cover_all(strings: Strings, parts: [List<u8>], index: Index) {
   }
 
   claim blocks.is_block_for(parts, strings.texts())
-
-  prove every slot, text in strings.texts() {
-    text.is_empty() or any part in parts { part.ends_with(text) }
-  } by {
-    prove is_entry_for(strings, parts, slot, index.entry(slot))
-  }
 }

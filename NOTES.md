@@ -9,7 +9,13 @@
 6. The bytes that the report calls saved really were saved.
 7. Half a million strings are packed in seconds, however alike they are. The time may grow in step with their total size.
 8. A table is the same whether it's packed as a constant or as the program runs.
-9. Freestanding firmware never links the runtime for threads. A native program that calls `build` may, even for a constant.
+9. Freestanding firmware never links the runtime for threads. A native program that calls `build` may, even for a constant. No program that only opens images and looks prompts up does.
+10. An image that a table gave opens, and gives back exactly that table's prompts, block and report.
+11. An image that's cut short, or has any one byte changed, is refused.
+12. No bytes whatever can crash or hang the machine, at opening or in a lookup. Opening needs no heap, copies neither the block nor the index, and takes a time that grows only in step with the image's size.
+13. The same counts, edition and prompts give the same image, in any order of adding, on any number of cores, and as a constant or as the program runs.
+14. An image is at most 64 bytes larger than its block and its index.
+15. Freestanding firmware that only opens images and looks prompts up holds at most 20 KB of code and data for that.
 
 ## Other rules
 - Half a million prompts of up to about 40 bytes fit in a constant, if the caller spends few steps on making them. A constant needn't hold more.
@@ -21,3 +27,7 @@
 - Only whole strings are shared. Two that merely end alike, such as "hot tea" and "iced tea", each take their full size.
 - The bytes saved are the texts' total size less the block's. The index is reported separately, and isn't subtracted.
 - A builder can be added to and built again, which doesn't change the tables that it has already built.
+- An image ends where its header says that it does. So if wear makes that size reach past the bytes that were handed over, the reason is "cut short", and an update that stopped early in a padded partition is usually "damaged".
+- Bytes that end inside the mark aren't an image. Those that have just the mark are cut short.
+- An image is damaged if it claims counts that no table could have, or texts that total more than 2^56 bytes, which a report can't hold.
+- An empty prompt in an image has to be inside the block and between characters, like any other.

@@ -3,14 +3,16 @@
 
 pub module
 
+import crc
 import ./internal/blocks { is_block_for, joined, total_size }
 import ./internal/buckets
+import ./internal/header { Header, checksum_size, header_size }
 import ./internal/index { Index, Span }
 import ./internal/packing { Packed, pack }
 import ./internal/room
 import ./internal/strings { Strings, texts_are_whole }
 
-part proofs/prompts
+part image, proofs/prompts
 
 // Says which prompt `Builder.add` refused, and why.
 pub data Refused { language: Int, number: Int, reason: Reason }

@@ -3,8 +3,8 @@ import ./internal/samples { Sample, crowd, plainly_merged, room_needed }
 
 data Prompt { language: Int, number: Int, text: Text }
 
-fn table_of(prompts: [Prompt], prompt_count: Size) -> Table {
-  var builder = Builder(prompt_count)
+fn table_of(prompts: [Prompt], prompt_count: Size, language_count: Size = 12) -> Table {
+  var builder = Builder(prompt_count, language_count)
   for prompt in prompts { builder.add(prompt.language, prompt.number, prompt.text) }
   builder.build()
 }

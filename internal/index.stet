@@ -48,7 +48,7 @@ pub fn Span.fits(self, text: Str) -> Bool {
 const spare_bytes = 8
 
 pub type Index {
-  bytes: List<u8>,
+  pub readonly bytes: List<u8>,
   pub readonly slot_count: Size,
   start_width: Width,
   entry_width: Int where 0 <= it <= 2 * widest,
@@ -78,7 +78,11 @@ pub spec fn slots_in(page: Int, slot_count: Int) -> Int {
 
 // The shape of an index. To make one, write each page in its chunk of `blank()`, and pass that to
 // `Index.new`. If a page has no bytes, there's nothing to write.
-pub type Format { pub readonly slot_count: Size, start_width: Width, size_width: Width }
+pub type Format {
+  pub readonly slot_count: Size,
+  pub readonly start_width: Width,
+  pub readonly size_width: Width,
+}
   claim @slot_count <= 1 << 48
 
 pub spec fn Format.has_room_for(self, slot: Span?) -> Bool {
@@ -184,6 +188,14 @@ pub fn Index.get(self, slot: Size) -> Span? {
 
   if size_field == 0 { return none }
   Span { start: Int(entry & @start_mask), size: size_field - 1 }
+}
+
+pub fn Index.format(self) -> Format {
+  Format {
+    slot_count: @slot_count,
+    start_width: @start_width,
+    size_width: @entry_width - @start_width,
+  }
 }
 
 pub fn Index.byte_count(self) -> Size { @bytes.size - spare_bytes }

@@ -1,0 +1,34 @@
+// The header of an image. The block follows it, then the index with its spare bytes, and last a
+// checksum of all that. README.md gives the layout for other readers, so any change to it needs a
+// new version.
+
+pub const mark = "TAILTABLE"
+pub const version: u8 = 1
+
+pub const header_size = 48
+pub const checksum_size = 4
+
+// The fields that follow the mark and the version.
+pub data Header {
+  start_width: u8,
+  size_width: u8,
+  edition: u32,
+
+  // The other fields imply this. It's stored so that a changed byte can't move the checksum
+  // unnoticed, to a place where it might happen to match.
+  image_size: u64,
+  language_count: u64,
+  prompt_count: u64,
+  block_size: u64,
+}
+
+pub fn Header.bytes(self) -> List<u8> {
+  var bytes = copy mark.bytes
+  bytes.extend([version, @start_width, @size_width])
+  bytes.put_le32(@edition)
+  bytes.put_le64(@image_size)
+  bytes.put_le64(@language_count)
+  bytes.put_le64(@prompt_count)
+  bytes.put_le64(@block_size)
+  bytes
+}

@@ -33,3 +33,112 @@ fn Table.header(self, edition: u32) -> Header {
     block_size: u64(@block.size),
   }
 }
+
+// Says why `Image.open` refused some bytes. It gives the first of these that applies.
+pub type Unusable = not_an_image | unknown_version | cut_short | damaged | another_edition(u32)
+
+Unusable is Shown {
+  fn text(self) -> Text {
+    match self {
+      :not_an_image => "the bytes aren't an image of prompts"
+      :unknown_version => "the image's layout is of an unknown version"
+      :cut_short => "the image is cut short"
+      :damaged => "the image is damaged"
+      :another_edition(edition) => "the image is of another edition, {edition}"
+    }
+  }
+}
+
+// Says where an image's parts are.
+type Directory { grid: Grid, format: Format, block_size: Size }
+  where format.slot_count == grid.language_count * grid.prompt_count
+
+// Returns none if no table could have the header's counts, or its sizes don't add up.
+fn Directory.of(header: Header) -> Directory? {
+  language_count = try Size.of(header.language_count)
+  prompt_count = try Size.of(header.prompt_count)
+  slot_count = try Size.of(try language_count.checked_mul(prompt_count))
+  format = try Format.of(slot_count, header.start_width, header.size_width)
+  block_size = try Size.of(header.block_size)
+  directory = Directory { grid: Grid { language_count, prompt_count }, format, block_size }
+  if directory.image_size() != header.image_size { return none }
+  directory
+}
+
+fn Directory.index_at(self) -> Int { header_size + @block_size }
+fn Directory.checksum_at(self) -> Int { @index_at() + @format.entry_bytes() + spare_bytes }
+fn Directory.image_size(self) -> Int { @checksum_at() + checksum_size }
+
+// An image that has been checked. It borrows the bytes that it was opened in.
+pub type Image { pub readonly block: Str, index: [u8], directory: Directory, totals: Totals }
+  where index.size == directory.format.entry_bytes() + spare_bytes,
+    totals.added <= directory.format.slot_count,
+    block.size <= totals.text_bytes
+
+// An image doesn't store these, so they can't disagree with its lookups.
+type Totals { added: Size, text_bytes: Size }
+
+// Checks the image that the bytes begin with, and ignores whatever follows it. It copies nothing.
+pub fn Image.open(bytes: [u8], edition: u32) -> Image fails Unusable {
+  if not bytes.starts_with(mark) { fail :not_an_image }
+  if bytes.get(mark.size) is some(named) and named != version { fail :unknown_version }
+  if bytes.size < header_size { fail :cut_short }
+  header = Header.read(bytes)
+  if bytes.size < header.image_size { fail :cut_short }
+
+  directory = Directory.of(header) else fail :damaged
+  (index_at, checksum_at) = (directory.index_at(), directory.checksum_at())
+  if small_crc32(bytes[..checksum_at]) != bytes.load_le32(checksum_at) { fail :damaged }
+  block = bytes[header_size..index_at].utf8() else fail :damaged
+  index = bytes[index_at..checksum_at]
+  totals = Totals.of(directory.format, index, block) else fail :damaged
+  if block.size > totals.text_bytes { fail :damaged }
+
+  if header.edition != edition { fail :another_edition(header.edition) }
+  Image { block, index, directory, totals }
+}
+
+// Returns none if an entry doesn't fit the block, or the texts are too large for a report.
+fn Totals.of(format: Format, index: [u8], block: Str) -> Totals? {
+  require index.size == format.entry_bytes() + spare_bytes
+
+  var totals = Totals { added: 0, text_bytes: 0 }
+
+  // Entries with no bits take no room, so a tiny image can have 2^48 of them. They're all vacant.
+  if format.size_width == 0 { return totals }
+
+  for slot in 0..format.slot_count {
+    span = format.get(index, slot) else continue
+    if not span.fits(block) { return none }
+    totals.added += 1
+    totals.text_bytes = try Size.of(totals.text_bytes + span.size)
+  }
+
+  totals
+}
+
+// Does what `Table.get` does. The prompt is a slice of the bytes that the image was opened in.
+pub fn Image.get(self, language: Int, number: Int) -> Str? {
+  slot = try @directory.grid.slot(language, number)
+  span = try @directory.format.get(@index, slot)
+
+  // `open` found that every span fits. A `where` that said so would go through even 2^48 slots.
+  @block.slice(span.start, span.start + span.size)
+}
+
+pub fn Image.report(self) -> Report {
+  Report {
+    added: @totals.added,
+    missing: @directory.format.slot_count - @totals.added,
+    text_bytes: @totals.text_bytes,
+    block_bytes: @block.size,
+    saved_bytes: @totals.text_bytes - @block.size,
+    index_bytes: @directory.format.entry_bytes(),
+  }
+}
+
+// The image's own size, without whatever followed it.
+pub fn Image.size(self) -> Size { header_size + @block.size + @index.size + checksum_size }
+
+pub fn Image.language_count(self) -> Size { @directory.grid.language_count }
+pub fn Image.prompt_count(self) -> Size { @directory.grid.prompt_count }

@@ -6,8 +6,9 @@ pub module
 import crc
 import ./internal/blocks { is_block_for, joined, total_size }
 import ./internal/buckets
-import ./internal/header { Header, checksum_size, header_size }
-import ./internal/index { Index, Span }
+import ./internal/checksum { small_crc32 }
+import ./internal/header { Header, checksum_size, header_size, mark, version }
+import ./internal/index { Format, Index, Span, spare_bytes }
 import ./internal/packing { Packed, pack }
 import ./internal/room
 import ./internal/strings { Strings, texts_are_whole }

@@ -32,3 +32,17 @@ pub fn Header.bytes(self) -> List<u8> {
   bytes.put_le64(@block_size)
   bytes
 }
+
+pub fn Header.read(bytes: [u8]) -> Header {
+  require bytes.size >= header_size
+
+  Header {
+    start_width: bytes[10],
+    size_width: bytes[11],
+    edition: bytes.load_le32(12),
+    image_size: bytes.load_le64(16),
+    language_count: bytes.load_le64(24),
+    prompt_count: bytes.load_le64(32),
+    block_size: bytes.load_le64(40),
+  }
+}

@@ -45,7 +45,7 @@ pub fn Span.fits(self, text: Str) -> Bool {
 }
 
 // The spare bytes let the last fields be read and written as whole words, like the others.
-const spare_bytes = 8
+pub const spare_bytes = 8
 
 pub type Index {
   pub readonly bytes: List<u8>,
@@ -128,13 +128,32 @@ internal fn Format.new(slot_count: Size, last_start: Int, largest_size: Int?) ->
   }
 }
 
+// The format that an image names, or none if no index can have it.
+pub fn Format.of(slot_count: Size, start_width: u8, size_width: u8) -> Format? {
+  if slot_count > 1 << 48 or start_width > widest or size_width > widest { return none }
+  Format { slot_count, start_width, size_width }
+}
+
+// The bytes that the entries take.
+pub fn Format.entry_bytes(self) -> Size { (@slot_count * (@start_width + @size_width)).ceil_div(8) }
+
+// Does what `Index.get` does, for an index that lies in someone else's bytes.
+pub fn Format.get(self, bytes: [u8], slot: Size) -> Span? {
+  require slot < @slot_count, bytes.size == @entry_bytes() + spare_bytes
+
+  at = slot * (@start_width + @size_width)
+  size_field = field_at(bytes, at + @start_width, @size_width)
+  if size_field == 0 { return none }
+  Span { start: field_at(bytes, at, @start_width), size: size_field - 1 }
+}
+
 pub fn Format.page_bytes(self) -> Size { slots_per_page / 8 * (@start_width + @size_width) }
 
 pub fn Format.blank(self) -> List<u8> {
   claim result.size == @byte_count()
   claim never panics
 
-  List.filled((@slot_count * (@start_width + @size_width)).ceil_div(8) + spare_bytes, u8(0))
+  List.filled(@entry_bytes() + spare_bytes, u8(0))
 }
 
 internal fn Index.new(format: Format, take bytes: List<u8>) -> Index {
@@ -274,6 +293,12 @@ inline fn BitWriter.write(edit self, edit bytes: [u8], value: u64, width: Width)
   }
 
   @used = (@used + width) % 64
+}
+
+fn field_at(bytes: [u8], bit: Size, width: Width) -> Int {
+  require bit / 8 + 8 <= bytes.size
+
+  Int(bits_from(bytes, bit) & ((u64(1) << width) - 1))
 }
 
 // Returns at least `widest` bits, with the given one lowest.

@@ -2,7 +2,10 @@ import ./samples { index_of }
 
 fn expect_read_back(slots: [Span?]) {
   index = index_of(slots)
-  for position, slot in slots { expect index.get(position) == slot }
+  for position, slot in slots {
+    expect index.get(position) == slot
+    expect index.format().get(index.bytes, position) == slot
+  }
 }
 
 test "every slot reads back as it was written" (slots: List<Span?>) { expect_read_back(slots) }

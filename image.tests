@@ -167,3 +167,140 @@ test "so is each byte changed to each other value, with or without padding" {
     }
   }
 }
+
+// An image as another tool might write it, from README.md's layout and with a right checksum.
+data Foreign {
+  language_count: u64 = 12,
+  prompt_count: u64 = 2,
+  start_width: u8 = 4,
+  size_width: u8 = 4,
+  block: List<u8> = copy "caféiced coffee".bytes,
+  entries: List<(Int, Int)> = [(10, 7), (5, 12), (0, 6)],  // The two fields. The rest are zero.
+  index_size: Size = 24,
+}
+
+fn Foreign.bytes(self) -> List<u8> {
+  var index = List.filled(@index_size + 8, u8(0)), at = 0
+  for (start, size_field) in @entries {
+    for (field, width) in [(start, @start_width), (size_field, @size_width)] {
+      for bit in 0..Int(width) {
+        if bit < 63 and (field >> bit) & 1 == 1 { index[at / 8] |= u8(1) << (at % 8) }
+        at += 1
+      }
+    }
+  }
+
+  var bytes = concat(["TAILTABLE", [1, @start_width, @size_width, 7, 0, 0, 0]])
+  size = 48 + @block.size + index.size + 4
+  for field in [u64(size), @language_count, @prompt_count, u64(@block.size)] {
+    bytes.put_le64(field)
+  }
+
+  resealed(concat([bytes, @block, index, [0, 0, 0, 0]]))
+}
+
+fn resealed(take bytes: List<u8>) -> List<u8> {
+  bytes.store_le32(bytes.size - 4, crc.crc32(0, bytes[..bytes.size - 4]))
+  bytes
+}
+
+expect Foreign {}.bytes() == small.image(7)
+
+test "a right checksum isn't enough" {
+  altered = each(
+    Foreign { entries: [(10, 7), (5, 13), (0, 6)] },          // "iced coffee" ends past the block.
+    Foreign { entries: [(10, 7), (5, 12), (0, 5)] },          // "café" ends inside its "é".
+    Foreign { entries: [(10, 7), (5, 12), (4, 2)] },          // This begins inside it.
+    Foreign { entries: [(10, 7), (5, 12), (0, 6), (4, 1)] },  // So does an empty prompt.
+    Foreign { entries: [(10, 7), (5, 12), (0, 6), (17, 1)], start_width: 5, index_size: 27 },
+    Foreign { entries: [(10, 7), (0, 6)] },  // The block is larger than the texts.
+    Foreign { entries: [], start_width: 0, size_width: 0, index_size: 0 },
+    Foreign { block: changed(Foreign {}.block, each(0, 4, 15), 0xff) },
+    Foreign { index_size: each(23, 25) },
+    Foreign { start_width: 58, index_size: 186 },
+    Foreign { size_width: 58, index_size: 186 },
+  )
+
+  expect Image.open(altered.bytes(), each(u32(7), 8)) fails :damaged
+}
+
+test "a corrected text opens, once its checksum is right" {
+  bytes = resealed(changed(small.image(7), coffee_at, 't'))
+  image = Image.open(bytes, 7)
+  expect image.get(0, 0) == "toffee" and image.get(0, 1) == "iced toffee"
+}
+
+test "an image needn't be packed as tightly as ours" {
+  bytes = Foreign {
+    start_width: 57,
+    size_width: 57,
+    block: copy "coffeecaféiced coffee".bytes,
+    entries: [(0, 7), (11, 12), (6, 6), (999, 0)],
+    index_size: 342,
+  }.bytes()
+
+  image = Image.open(bytes, 7)
+  expect image.get(0, 0) == "coffee" and image.get(0, 1) == "iced coffee"
+  expect image.get(1, 0) == "café" and image.get(1, 1) is none
+  expect "{image.report()}"
+    == "3 added, 21 missing; bytes: 22 of text, 22 in the block, 0 saved, 342 in the index"
+}
+
+const nothing = Foreign { start_width: 0, size_width: 0, block: [], entries: [], index_size: 0 }
+
+test "huge counts are opened or refused at once" {
+  vast = Foreign { ..nothing, language_count: 1 << 24, prompt_count: 1 << 24 }
+  bytes = vast.bytes()
+  image = Image.open(bytes, 7)
+  expect image.report().missing == 1 << 48 and image.get((1 << 24) - 1, (1 << 24) - 1) is none
+
+  most = u64.max_value()
+  impossible = each(
+    Foreign { ..vast, prompt_count: (1 << 24) + 1 },
+    Foreign { ..vast, start_width: 1 },
+    Foreign { ..vast, size_width: 1 },
+    Foreign { ..nothing, language_count: 1 << 32, prompt_count: 1 << 32 },
+    Foreign { ..nothing, language_count: most, prompt_count: each(0, most) },
+  )
+
+  expect Image.open(impossible.bytes(), 7) fails :damaged
+}
+
+// Few enough values that many drawn images hold together, and many just fail to.
+type Field = Int where 0 <= it < 8
+type Slack = u8 where it <= 54
+
+test "it opens just the images that hold together" (
+  sample: Sample,
+  entries: List<(Field, Field)>,
+  start_slack: Slack,
+  size_slack: Slack,
+) {
+  block = copy sample.text().bytes.first_items(6)
+  (start_width, size_width) = (3 + start_slack, 3 + size_slack)
+  index_size = (entries.size * (start_width + size_width)).ceil_div(8)
+  bytes = Foreign {
+    language_count: 1,
+    prompt_count: u64(entries.size),
+    start_width,
+    size_width,
+    block,
+    entries: entries.map(((start, size_field)) => (Int(start), Int(size_field))),
+    index_size,
+  }.bytes()
+
+  spans = entries.filter(entry => entry.1 > 0).map(((start, field)) => (start, start + field - 1))
+  text_bytes = spans.sum(((start, end)) => end - start)
+  cuts = [block.size] + spans.flat_map(((start, end)) => [Int(start), end])
+  if block.size > text_bytes or cuts.any(at => block.slice(0, at)?.utf8() is none) {
+    expect Image.open(bytes, 7) fails :damaged
+    return
+  }
+
+  image = Image.open(bytes, 7)
+  expect image.report().added == spans.size and image.report().text_bytes == text_bytes
+  for number, (start, field) in entries {
+    wanted = if field == 0 { none } else { block.slice(start, start + field - 1) }
+    expect image.get(0, number)?.bytes == wanted
+  }
+}

@@ -50,29 +50,41 @@ Unusable is Shown {
 }
 
 // Says where an image's parts are.
-type Directory { grid: Grid, format: Format, block_size: Size }
+type Layout { grid: Grid, format: Format, block_size: Size }
   where format.slot_count == grid.language_count * grid.prompt_count
 
 // Returns none if no table could have the header's counts, or its sizes don't add up.
-fn Directory.of(header: Header) -> Directory? {
+fn Layout.of(header: Header) -> Layout? {
   language_count = try Size.of(header.language_count)
   prompt_count = try Size.of(header.prompt_count)
   slot_count = try Size.of(try language_count.checked_mul(prompt_count))
   format = try Format.of(slot_count, header.start_width, header.size_width)
   block_size = try Size.of(header.block_size)
-  directory = Directory { grid: Grid { language_count, prompt_count }, format, block_size }
-  if directory.image_size() != header.image_size { return none }
-  directory
+  layout = Layout { grid: Grid { language_count, prompt_count }, format, block_size }
+  if layout.image_size() != header.image_size { return none }
+  layout
 }
 
-fn Directory.index_at(self) -> Int { header_size + @block_size }
-fn Directory.checksum_at(self) -> Int { @index_at() + @format.entry_bytes() + spare_bytes }
-fn Directory.image_size(self) -> Int { @checksum_at() + checksum_size }
+fn Layout.index_at(self) -> Int { header_size + @block_size }
+fn Layout.checksum_at(self) -> Int { @index_at() + @format.entry_bytes() + spare_bytes }
+fn Layout.image_size(self) -> Int { @checksum_at() + checksum_size }
+
+fn Layout.span(self, index: [u8], language: Int, number: Int) -> Span? {
+  require index.size == @format.entry_bytes() + spare_bytes
+
+  @format.get(index, try @grid.slot(language, number))
+}
 
 // An image that has been checked. It borrows the bytes that it was opened in.
-pub type Image { pub readonly block: Str, index: [u8], directory: Directory, totals: Totals }
-  where index.size == directory.format.entry_bytes() + spare_bytes,
-    totals.added <= directory.format.slot_count,
+pub type Image {
+  pub readonly block: Str,
+  index: [u8],
+  layout: Layout,
+  checksum: u32,
+  totals: Totals,
+}
+  where index.size == layout.format.entry_bytes() + spare_bytes,
+    totals.added <= layout.format.slot_count,
     block.size <= totals.text_bytes
 
 // An image doesn't store these, so they can't disagree with its lookups.
@@ -86,16 +98,17 @@ pub fn Image.open(bytes: [u8], edition: u32) -> Image fails Unusable {
   header = Header.read(bytes)
   if bytes.size < header.image_size { fail :cut_short }
 
-  directory = Directory.of(header) else fail :damaged
-  (index_at, checksum_at) = (directory.index_at(), directory.checksum_at())
-  if small_crc32(bytes[..checksum_at]) != bytes.load_le32(checksum_at) { fail :damaged }
+  layout = Layout.of(header) else fail :damaged
+  (index_at, checksum_at) = (layout.index_at(), layout.checksum_at())
+  checksum = bytes.load_le32(checksum_at)
+  if small_crc32(bytes[..checksum_at]) != checksum { fail :damaged }
   block = bytes[header_size..index_at].utf8() else fail :damaged
   index = bytes[index_at..checksum_at]
-  totals = Totals.of(directory.format, index, block) else fail :damaged
+  totals = Totals.of(layout.format, index, block) else fail :damaged
   if block.size > totals.text_bytes { fail :damaged }
 
   if header.edition != edition { fail :another_edition(header.edition) }
-  Image { block, index, directory, totals }
+  Image { block, index, layout, checksum, totals }
 }
 
 // Returns none if an entry doesn't fit the block, or the texts are too large for a report.
@@ -119,8 +132,7 @@ fn Totals.of(format: Format, index: [u8], block: Str) -> Totals? {
 
 // Does what `Table.get` does. The prompt is a slice of the bytes that the image was opened in.
 pub fn Image.get(self, language: Int, number: Int) -> Str? {
-  slot = try @directory.grid.slot(language, number)
-  span = try @directory.format.get(@index, slot)
+  span = try @layout.span(@index, language, number)
 
   // `open` found that every span fits. A `where` that said so would go through even 2^48 slots.
   @block.slice(span.start, span.start + span.size)
@@ -129,16 +141,36 @@ pub fn Image.get(self, language: Int, number: Int) -> Str? {
 pub fn Image.report(self) -> Report {
   Report {
     added: @totals.added,
-    missing: @directory.format.slot_count - @totals.added,
+    missing: @layout.format.slot_count - @totals.added,
     text_bytes: @totals.text_bytes,
     block_bytes: @block.size,
     saved_bytes: @totals.text_bytes - @block.size,
-    index_bytes: @directory.format.entry_bytes(),
+    index_bytes: @layout.format.entry_bytes(),
   }
 }
 
 // The image's own size, without whatever followed it.
 pub fn Image.size(self) -> Size { header_size + @block.size + @index.size + checksum_size }
 
-pub fn Image.language_count(self) -> Size { @directory.grid.language_count }
-pub fn Image.prompt_count(self) -> Size { @directory.grid.prompt_count }
+pub fn Image.language_count(self) -> Size { @layout.grid.language_count }
+pub fn Image.prompt_count(self) -> Size { @layout.grid.prompt_count }
+
+// Finds prompts in an image that was opened earlier. Unlike an Image, it borrows nothing, so a host
+// can keep it between calls.
+pub type Directory { layout: Layout, checksum: u32 }
+
+pub fn Image.directory(self) -> Directory { Directory { layout: @layout, checksum: @checksum } }
+
+// Returns a prompt as a slice of the image's bytes, in constant time. It's none if the prompt is
+// missing, or if the bytes are too few or are plainly another image's.
+//
+// The result isn't a Str, since the bytes may have changed, and checking that they're still UTF-8
+// would take longer for a longer prompt.
+pub fn Directory.get(self, bytes: [u8], language: Int, number: Int) -> [u8]? {
+  from bytes
+
+  (index_at, checksum_at) = (@layout.index_at(), @layout.checksum_at())
+  if bytes.le32(checksum_at) != @checksum { return none }
+  span = try @layout.span(bytes[index_at..checksum_at], language, number)
+  bytes[header_size..index_at].slice(span.start, span.start + span.size)
+}

@@ -54,12 +54,14 @@ test "a table with nothing added has a tiny image" {
   expect empty.image(7).size == empty.image_size() <= 64
 }
 
-fn expect_same_answers(image: Image, packed: Table) {
+fn expect_same_answers(bytes: [u8], edition: u32, packed: Table) {
+  image = Image.open(bytes, edition)
   expect image.block == packed.block and image.report() == packed.report()
   expect image.size() == packed.image_size()
   for language in -1..=image.language_count() {
     for number in -1..=image.prompt_count() {
       expect image.get(language, number) == packed.get(language, number)
+      expect image.directory().get(bytes, language, number) == packed.get(language, number)?.bytes
     }
   }
 }
@@ -74,7 +76,7 @@ test "the small table's image opens at any address, whatever follows it, in any 
   expect image.get(Int.max_value(), Int.max_value()) is none
   expect "{image.report()}"
     == "3 added, 21 missing; bytes: 22 of text, 16 in the block, 6 saved, 24 in the index"
-  expect_same_answers(image, small)
+  expect_same_answers(flash[offset..], edition, small)
   expect Image.open(flash[offset..], 8) fails Unusable.another_edition(edition)
 }
 
@@ -92,14 +94,12 @@ test "an image answers as its table did" (samples: List<Sample?>, edition: u32, 
   }
 
   packed = builder.build()
-  flash = packed.image(edition) + padding
-  expect_same_answers(Image.open(flash, edition), packed)
+  expect_same_answers(packed.image(edition) + padding, edition, packed)
 }
 
 test "so does one whose index has several pages" {
   packed = table_of(dealt(crowd(1, 20_000)), 3000)
-  bytes = packed.image(7)
-  expect_same_answers(Image.open(bytes, 7), packed)
+  expect_same_answers(packed.image(7), 7, packed)
 }
 
 test "an image with nothing added opens, and has nothing" {
@@ -303,4 +303,12 @@ test "it opens just the images that hold together" (
     wanted = if field == 0 { none } else { block.slice(start, start + field - 1) }
     expect image.get(0, number)?.bytes == wanted
   }
+}
+
+test "a directory finds nothing in fewer bytes, or in another image" {
+  bytes = small.image(7)
+  directory = Image.open(bytes, 7).directory()
+  for size in 0..bytes.size { expect directory.get(bytes[..size], 0, 0) is none }
+  expect directory.get(small.image(8), 0, 0) is none
+  expect directory.get(tea_image + bytes, 0, 0) is none
 }

@@ -1,5 +1,5 @@
-// Builds large tables, and prints a hash of all that a caller can see of each: its block, every
-// lookup and its report. test/cores.sh compares these on different numbers of cores.
+// Builds large tables, and prints a hash of all that a caller can see of each: its block, its
+// image, every lookup and its report. test/cores.sh compares these on different numbers of cores.
 import codec
 import cores
 import random
@@ -26,6 +26,7 @@ fn made_up_table(prompt_count: Size) -> Table {
 fn fingerprint(prompts: Table, prompt_count: Size) -> Text {
   var hash = Sha256.new()
   hash.add(prompts.block)
+  hash.add(prompts.image(7))
   for language in 0..language_count {
     for number in 0..prompt_count {
       hash.add(if prompts.get(language, number) is some(text) { "{text.size}:{text}" } else { "-" })

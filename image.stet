@@ -55,6 +55,8 @@ type Layout { grid: Grid, format: Format, block_size: Size }
 
 // Returns none if no table could have the header's counts, or its sizes don't add up.
 fn Layout.of(header: Header) -> Layout? {
+  claim if result is some(layout) { layout.image_size() == header.image_size }
+
   language_count = try Size.of(header.language_count)
   prompt_count = try Size.of(header.prompt_count)
   slot_count = try Size.of(try language_count.checked_mul(prompt_count))
@@ -92,6 +94,12 @@ type Totals { added: Size, text_bytes: Size }
 
 // Checks the image that the bytes begin with, and ignores whatever follows it. It copies nothing.
 pub fn Image.open(bytes: [u8], edition: u32) -> Image fails Unusable {
+  claim never panics
+  claim never allocates
+
+  // Its work is in step with the image's size, whatever the bytes claim and whatever follows it.
+  claim cost.steps() <= 12 * min(bytes.size, bytes.le64(16) else 0) + 100
+
   if not bytes.starts_with(mark) { fail :not_an_image }
   if bytes.get(mark.size) is some(named) and named != version { fail :unknown_version }
   if bytes.size < header_size { fail :cut_short }
@@ -114,6 +122,7 @@ pub fn Image.open(bytes: [u8], edition: u32) -> Image fails Unusable {
 // Returns none if an entry doesn't fit the block, or the texts are too large for a report.
 fn Totals.of(format: Format, index: [u8], block: Str) -> Totals? {
   require index.size == format.entry_bytes() + spare_bytes
+  claim if result is some(totals) { totals.added <= format.slot_count }
 
   var totals = Totals { added: 0, text_bytes: 0 }
 
@@ -132,6 +141,10 @@ fn Totals.of(format: Format, index: [u8], block: Str) -> Totals? {
 
 // Does what `Table.get` does. The prompt is a slice of the bytes that the image was opened in.
 pub fn Image.get(self, language: Int, number: Int) -> Str? {
+  claim never panics
+  claim never allocates
+  claim cost.steps() <= 10
+
   span = try @layout.span(@index, language, number)
 
   // `open` found that every span fits. A `where` that said so would go through even 2^48 slots.
@@ -168,6 +181,9 @@ pub fn Image.directory(self) -> Directory { Directory { layout: @layout, checksu
 // would take longer for a longer prompt.
 pub fn Directory.get(self, bytes: [u8], language: Int, number: Int) -> [u8]? {
   from bytes
+  claim never panics
+  claim never allocates
+  claim cost.steps() <= 10
 
   (index_at, checksum_at) = (@layout.index_at(), @layout.checksum_at())
   if bytes.le32(checksum_at) != @checksum { return none }

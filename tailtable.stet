@@ -3,6 +3,7 @@
 
 pub module
 
+import cost
 import crc
 import ./internal/blocks { is_block_for, joined, total_size }
 import ./internal/buckets

@@ -82,8 +82,7 @@ pub type Format {
   pub readonly slot_count: Size,
   pub readonly start_width: Width,
   pub readonly size_width: Width,
-}
-  claim @slot_count <= 1 << 48
+} where slot_count <= 1 << 48
 
 pub spec fn Format.has_room_for(self, slot: Span?) -> Bool {
   start_field(slot) < 1 << @start_width and size_field_of(slot) < 1 << @size_width

@@ -56,6 +56,8 @@ type Layout { grid: Grid, format: Format, block_size: Size }
 // Returns none if no table could have the header's counts, or its sizes don't add up.
 fn Layout.of(header: Header) -> Layout? {
   claim if result is some(layout) { layout.image_size() == header.image_size }
+  claim if result is some(layout) { layout.is_of(header) and header.adds_up() }
+  claim if header.adds_up() and header.image_size <= 1 << 56 { result is not none }
 
   language_count = try Size.of(header.language_count)
   prompt_count = try Size.of(header.prompt_count)
@@ -94,6 +96,15 @@ type Totals { added: Size, text_bytes: Size }
 
 // Checks the image that the bytes begin with, and ignores whatever follows it. It copies nothing.
 pub fn Image.open(bytes: [u8], edition: u32) -> Image fails Unusable {
+  // It gives the first reason that applies, and opens any image that has none.
+  claim if refusal_of(bytes, edition) is some(reason) {
+    fails Unusable(given) and given == reason
+  } else {
+    succeeds
+  }
+
+  claim if succeeds { result.lies_in(bytes) and result.is_sound() }
+
   claim never panics
   claim never allocates
 
@@ -123,6 +134,9 @@ pub fn Image.open(bytes: [u8], edition: u32) -> Image fails Unusable {
 fn Totals.of(format: Format, index: [u8], block: Str) -> Totals? {
   require index.size == format.entry_bytes() + spare_bytes
   claim if result is some(totals) { totals.added <= format.slot_count }
+  claim (result is not none) == are_sound(format.entries(index), block)
+  claim if result is some(totals) { totals.are_of(format.entries(index)) }
+  claim cost.steps() <= 8 * index.size
 
   var totals = Totals { added: 0, text_bytes: 0 }
 
@@ -130,6 +144,9 @@ fn Totals.of(format: Format, index: [u8], block: Str) -> Totals? {
   if format.size_width == 0 { return totals }
 
   for slot in 0..format.slot_count {
+    invariant are_sound(format.entries(index)[..slot], block)
+    invariant totals.are_of(format.entries(index)[..slot]), totals.added <= slot
+
     span = format.get(index, slot) else continue
     if not span.fits(block) { return none }
     totals.added += 1
@@ -141,6 +158,7 @@ fn Totals.of(format: Format, index: [u8], block: Str) -> Totals? {
 
 // Does what `Table.get` does. The prompt is a slice of the bytes that the image was opened in.
 pub fn Image.get(self, language: Int, number: Int) -> Str? {
+  claim if @is_sound() { result?.bytes == @bytes_of(language, number) }
   claim never panics
   claim never allocates
   claim cost.steps() <= 10
@@ -152,6 +170,17 @@ pub fn Image.get(self, language: Int, number: Int) -> Str? {
 }
 
 pub fn Image.report(self) -> Report {
+  // It's true of the lookups, whoever wrote the image.
+  claim if @is_sound() {
+    result.added == @prompts().count(prompt => prompt is not none)
+      and result.missing == @prompts().count(prompt => prompt is none)
+      and result.text_bytes == @prompts().sum(prompt => prompt?.size else 0)
+  } by {
+    prompts_are_entries(self)
+  }
+
+  claim result.block_bytes == @block.size, result.saved_bytes == result.text_bytes - @block.size
+
   Report {
     added: @totals.added,
     missing: @layout.format.slot_count - @totals.added,

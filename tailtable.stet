@@ -9,12 +9,12 @@ import ./internal/blocks { is_block_for, joined, total_size }
 import ./internal/buckets
 import ./internal/checksum { small_crc32 }
 import ./internal/header { Header, checksum_size, header_size, mark, version }
-import ./internal/index { Format, Index, Span, spare_bytes }
+import ./internal/index { Format, Index, Span, entries_in, spare_bytes }
 import ./internal/packing { Packed, pack }
 import ./internal/room
 import ./internal/strings { Strings, texts_are_whole }
 
-part image, proofs/prompts
+part image, proofs/images, proofs/prompts
 
 // Says which prompt `Builder.add` refused, and why.
 pub data Refused { language: Int, number: Int, reason: Reason }

@@ -46,3 +46,20 @@ pub fn Header.read(bytes: [u8]) -> Header {
     block_size: bytes.load_le64(40),
   }
 }
+
+// What the fields imply, in README.md's words. These are for claims, and their arithmetic is exact.
+pub spec fn Header.slot_count(self) -> Int { @language_count * @prompt_count }
+pub spec fn Header.index_at(self) -> Int { 48 + @block_size }
+
+pub spec fn Header.checksum_at(self) -> Int {
+  @index_at() + (@slot_count() * (@start_width + @size_width)).ceil_div(8) + 8
+}
+
+pub spec fn Header.adds_up(self) -> Bool {
+  @language_count <= 1 << 56
+    and @prompt_count <= 1 << 56
+    and @slot_count() <= 1 << 48
+    and @start_width <= 57
+    and @size_width <= 57
+    and @image_size == @checksum_at() + 4
+}

@@ -68,6 +68,21 @@ pub spec fn Index.entry(self, slot: Int) -> Span? {
   entry_at(@bytes, slot * @entry_width, @start_width, @entry_width - @start_width)
 }
 
+// What the bits of all of an index's entries say.
+pub spec fn entries_in(
+  bytes: [u8],
+  slot_count: Int,
+  start_width: Int,
+  size_width: Int,
+) -> List<Span?> {
+  range_list(0, slot_count)
+    .map(slot => entry_at(bytes, slot * (start_width + size_width), start_width, size_width))
+}
+
+pub spec fn Format.entries(self, bytes: [u8]) -> List<Span?> {
+  entries_in(bytes, @slot_count, @start_width, @size_width)
+}
+
 // An index is written a page at a time, on several cores. A page's entries fill whole words.
 pub const slots_per_page = 1 << 14
 
@@ -139,6 +154,7 @@ pub fn Format.entry_bytes(self) -> Size { (@slot_count * (@start_width + @size_w
 // Does what `Index.get` does, for an index that lies in someone else's bytes.
 pub fn Format.get(self, bytes: [u8], slot: Size) -> Span? {
   require slot < @slot_count, bytes.size == @entry_bytes() + spare_bytes
+  claim result == @entries(bytes)[slot]
 
   at = slot * (@start_width + @size_width)
   size_field = field_at(bytes, at + @start_width, @size_width)
@@ -296,7 +312,10 @@ inline fn BitWriter.write(edit self, edit bytes: [u8], value: u64, width: Width)
 
 fn field_at(bytes: [u8], bit: Size, width: Width) -> Int {
   require bit / 8 + 8 <= bytes.size
+  claim result == number_at(bytes, bit, width)
 
+  proof low_bits.shifted_load_matches(bytes, bit)
+  proof mask_gives_field(bits_from(bytes, bit), bytes, bit, width, (u64(1) << width) - 1)
   Int(bits_from(bytes, bit) & ((u64(1) << width) - 1))
 }
 

@@ -6,7 +6,7 @@ must not panic
 
 import ./internal/blocks { is_block_for }
 import ./internal/room
-import ./tailtable { Builder, Refused }
+import ./tailtable { Builder, Image, Refused, Unusable }
 
 pub data Prompt { language: Int, number: Int, text: Text }
 
@@ -76,4 +76,30 @@ spec fn has_just(builder: Builder, prompts: [Prompt]) -> Bool {
           or any prompt in prompts { prompt.language == language and prompt.number == number }
       }
     }
+}
+
+// An image that a table gave opens, whatever follows it, and answers just as the table does.
+pub fn image_answers_alike(
+  builder: Builder,
+  edition: u32,
+  padding: [u8],
+  language: Int,
+  number: Int,
+) -> Bool fails Unusable {
+  claim succeeds and result
+
+  packed = builder.build()
+  flash = packed.image(edition) + padding
+  proof tailtable.built_table_is_sound(builder, packed)
+  proof tailtable.padding_is_ignored(packed, packed.image(edition), padding, edition)
+  proof tailtable.own_image_is_intact(packed, flash, edition)
+
+  image = Image.open(flash, edition)
+  proof tailtable.image_agrees(image, packed, flash, edition, language, number)
+  proof tailtable.directory_agrees(image, flash, language, number)
+  image.get(language, number) == packed.get(language, number)
+    and image.directory().get(flash, language, number) == packed.get(language, number)?.bytes
+    and image.block == packed.block
+    and image.report() == packed.report()
+    and image.size() == packed.image_size()
 }

@@ -145,6 +145,7 @@ pub fn Builder.build(self) -> Table {
   claim result.report().text_bytes == total_size(@texts())
   claim result.report().saved_bytes == total_size(@texts()) - result.block.size
 
+  claim result.grid == @grid
   claim never panics
   claim terminates
 

@@ -23,6 +23,9 @@ pub data Header {
 }
 
 pub fn Header.bytes(self) -> List<u8> {
+  claim result.size == header_size, result.starts_with(mark), result[mark.size] == version
+  claim Header.read(result) == self
+
   var bytes = copy mark.bytes
   bytes.extend([version, @start_width, @size_width])
   bytes.put_le32(@edition)

@@ -57,7 +57,7 @@ pub type Index {
 }
   where slot_count <= 1 << 48,
     start_width <= entry_width,
-    slot_count * entry_width <= (bytes.size - spare_bytes) * 8,
+    slot_count * entry_width <= (bytes.size - spare_bytes) * 8 < slot_count * entry_width + 8,
     entry_width - start_width <= widest,
     start_mask == (1 << start_width) - 1,
     size_mask == (1 << (entry_width - start_width)) - 1
@@ -225,6 +225,9 @@ pub fn Index.get(self, slot: Size) -> Span? {
 }
 
 pub fn Index.format(self) -> Format {
+  claim result.slot_count == @slot_count, result.entry_bytes() == @byte_count()
+  claim every slot in 0..@slot_count { result.entries(@bytes)[slot] == @entry(slot) }
+
   Format {
     slot_count: @slot_count,
     start_width: @start_width,

@@ -91,3 +91,84 @@ proof fn prompts_are_entries(image: Image) {
   claim image.prompts().size == image.entries().size
   claim every slot, entry in image.entries() { image.prompts()[slot]?.size == entry?.size }
 }
+
+// The bytes begin with this table's image.
+internal spec fn Table.is_written_in(self, bytes: [u8], edition: u32) -> Bool {
+  header = @header(edition)
+  bytes.size >= 48
+    and bytes.starts_with("TAILTABLE")
+    and bytes[9] == 1
+    and header_of(bytes) == header
+    and is_sealed(bytes, header)
+    and bytes[48..header.index_at()] == @block.bytes
+    and bytes[header.index_at()..header.checksum_at()] == @index.bytes
+}
+
+spec fn Table.entries(self) -> List<Span?> { @index.format().entries(@index.bytes) }
+
+spec fn Table.is_sound(self) -> Bool {
+  are_sound(@entries(), @block)
+    and Totals { added: @added, text_bytes: @text_bytes }.are_of(@entries())
+}
+
+// What `build` claims of a table makes it sound.
+internal proof fn built_table_is_sound(builder: Builder, packed: Table) {
+  require packed.grid == builder.grid
+  require every language: Int {
+    every number: Int {
+      packed.get(language, number)?.bytes == builder.bytes_of(language, number)
+    }
+  }
+
+  require packed.added == builder.prompts().count(prompt => prompt is not none)
+  require packed.text_bytes == total_size(builder.texts())
+  claim packed.is_sound()
+
+  count = builder.grid.prompt_count
+  prove every slot, entry in packed.entries() {
+    (builder.prompts()[slot] is none) == (entry is none)
+      and builder.texts()[slot].size == (entry?.size else 0)
+      and if entry is some(span) { span.fits(packed.block) }
+  } by {
+    prove packed.get(slot / count, slot % count)?.bytes == builder.prompts()[slot]
+    prove packed.grid.slot(slot / count, slot % count) == slot
+    prove packed.index.get(slot) == entry
+  }
+}
+
+internal proof fn own_image_is_intact(packed: Table, bytes: [u8], edition: u32) {
+  require packed.is_sound(), packed.is_written_in(bytes, edition)
+  claim refusal_of(bytes, edition) is none
+}
+
+internal proof fn padding_is_ignored(packed: Table, bytes: [u8], padding: [u8], edition: u32) {
+  require packed.is_written_in(bytes, edition)
+  claim packed.is_written_in(bytes + padding, edition)
+}
+
+internal proof fn directory_agrees(image: Image, bytes: [u8], language: Int, number: Int) {
+  require image.lies_in(bytes), image.is_sound()
+  claim image.directory().get(bytes, language, number) == image.bytes_of(language, number)
+}
+
+internal proof fn image_agrees(
+  image: Image,
+  packed: Table,
+  bytes: [u8],
+  edition: u32,
+  language: Int,
+  number: Int,
+) {
+  require image.lies_in(bytes),
+    image.is_sound(),
+    packed.is_written_in(bytes, edition),
+    packed.is_sound()
+  claim image.bytes_of(language, number) == packed.bytes_of(language, number)
+  claim image.block == packed.block,
+    image.report() == packed.report(),
+    image.size() == packed.image_size()
+  claim image.language_count() == packed.grid.language_count,
+    image.prompt_count() == packed.grid.prompt_count
+
+  prove image.entries() == packed.entries()
+}

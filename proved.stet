@@ -103,3 +103,30 @@ pub fn image_answers_alike(
     and image.report() == packed.report()
     and image.size() == packed.image_size()
 }
+
+// An image that's cut short is refused, whoever wrote it and whichever edition is expected.
+pub fn cut_image_is_refused(bytes: [u8], edition: u32, expected: u32, size: Size) -> Bool
+    fails Unusable {
+  claim if succeeds { result }
+
+  image = Image.open(bytes, edition)
+  size >= image.size() or is_refused(bytes[..size], expected)
+}
+
+// So is one that has any one byte changed, whatever follows it.
+pub fn worn_image_is_refused(bytes: [u8], edition: u32, expected: u32, at: Size, byte: u8) -> Bool
+    fails Unusable {
+  claim if succeeds { result }
+
+  image = Image.open(bytes, edition)
+  if at >= image.size() or bytes[at] == byte { return true }
+  var worn = copy bytes
+  worn[at] = byte
+  proof tailtable.change_breaks_seal(image, bytes, worn, at)
+  is_refused(worn, expected)
+}
+
+fn is_refused(bytes: [u8], edition: u32) -> Bool {
+  _ = Image.open(bytes, edition) catch _ { return true }
+  false
+}

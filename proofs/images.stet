@@ -172,3 +172,23 @@ internal proof fn image_agrees(
 
   prove image.entries() == packed.entries()
 }
+
+// The checksum can't move unless the size changes along with a field that implies it. Where it
+// stays, a CRC catches any one changed byte.
+internal proof fn change_breaks_seal(image: Image, bytes: [u8], worn: [u8], at: Int) {
+  require image.lies_in(bytes), 0 <= at < image.size(), worn.size == bytes.size
+  require worn == bytes.with_item_at(at, worn[at]), worn[at] != bytes[at]
+  claim not is_sealed(worn, header_of(worn))
+
+  (header, other) = (header_of(bytes), header_of(worn))
+  end = header.checksum_at()
+  if is_sealed(worn, other) {
+    prove other.checksum_at() == end by { cases 16 <= at < 24 }
+    if at < end {
+      prove worn[..end] == bytes[..end].with_item_at(at, worn[at])
+      crc.crc32_shows_change(0, bytes[..end], at, worn[at])
+    } else {
+      prove worn[..end] == bytes[..end]
+    }
+  }
+}

@@ -45,7 +45,110 @@ The index has an entry for every language and number, filled or not, so number y
 
 demo/main.stet is a machine in twelve languages, which `stet run demo/main.stet` builds and runs.
 
-## In firmware
+## Images
+A table's *image* is one run of bytes that you can flash to a partition of its own, and that the machine uses where it lies. So correcting a translation needs no new firmware.
+
+```stet
+import io
+import vending/tailtable { Builder, Image, Table }
+
+const edition = 7  // Change this whenever you renumber the prompts.
+const french = 1
+
+fn pack(coffee: Str) -> Table {
+  var builder = Builder(2)
+  builder.add(french, 0, coffee)
+  builder.build()
+}
+
+const built_in = pack("cafe") catch refused { panic("{refused}") }
+
+fn run_machine(flash: [u8]) {
+  image = Image.open(flash, edition) catch unusable {
+    Console.print("{built_in.get(french, 0) else "?"} (built in, since {unusable})")
+    return
+  }
+
+  Console.print(image.get(french, 0) else "?")
+}
+
+fn main() {
+  // At your desk.
+  io.save("prompts.bin", pack("café").image(edition))
+
+  // In the machine, and then after an update that didn't finish.
+  flash = io.read("prompts.bin")
+  run_machine(flash)
+  run_machine(flash[..flash.size - 1])
+}
+```
+```text
+café
+cafe (built in, since the image is cut short)
+```
+
+| Call | What it does |
+|-|-|
+| `table.image(edition)` | Returns the image, which is 60 bytes larger than the block and the index. The edition is a u32. The same counts, edition and prompts give the same bytes. |
+| `table.image_size()` | Returns its exact size, without making it. |
+| `Image.open(bytes, edition)` | Checks the image that the bytes begin with, at any address, and ignores what follows it. It returns an `Image` that borrows them, and needs no heap. |
+| `image.get(language, number)`, `image.block`, `image.report()` | Answer as the table did. A prompt is a slice of the bytes, found in constant time. |
+| `image.size()`, `image.language_count()`, `image.prompt_count()` | Return its size without any padding, and the counts that its builder had. |
+| `image.directory()` | Returns a `Directory`, which borrows nothing, so a host can keep it between calls. |
+| `directory.get(bytes, language, number)` | Looks a prompt up in the image's bytes, in constant time, without opening it again. |
+
+`open` fails with an `Unusable`, which can be printed. It's the first of these that applies:
+
+| Reason | The bytes |
+|-|-|
+| `:not_an_image` | don't begin with the whole mark. |
+| `:unknown_version` | name a version other than 1. |
+| `:cut_short` | end inside the header, or before the size that it gives. |
+| `:damaged` | break any other rule of the layout, below. An update that stopped early in a padded partition usually gets this. |
+| `:another_edition(n)` | are a good image of edition n. |
+
+### Firmware that's called afresh for each prompt
+A C host can't keep an `Image`, so it keeps a `Directory`, and hands over the bytes again:
+
+```stet
+import vending/tailtable { Directory, Image, Unusable }
+
+export fn open(flash: [u8], edition: u32) -> Directory fails Unusable {
+  Image.open(flash, edition).directory()
+}
+
+export fn prompt(directory: Directory, flash: [u8], language: Int, number: Int) -> [u8]? {
+  directory.get(flash, language, number)
+}
+```
+Built with `--lib c --freestanding`, that's about 16 KB on x86-64, most of it Stet's check of UTF-8. test/image_firmware.sh has a host for it.
+
+`directory.get` reads nothing outside the bytes that it's given. It returns none if they're too few, or don't have the opened image's checksum in its place, so open the image again after an update. It can't notice other changes in constant time, which is why it returns bytes and not a Str.
+
+### The layout
+Numbers are unsigned and little-endian, and nothing is aligned.
+
+| Offset | Bytes | Contents |
+|-:|-:|-|
+| 0 | 9 | The mark, `TAILTABLE` in ASCII |
+| 9 | 1 | The layout's version, 1 |
+| 10 | 1 | S, the bits in an entry's first field, at most 57 |
+| 11 | 1 | Z, the bits in its second field, at most 57 |
+| 12 | 4 | The edition |
+| 16 | 8 | The image's size, which must be 60 + B + I |
+| 24 | 8 | L, the count of languages, at most 2^56 |
+| 32 | 8 | P, the count of prompts in each, at most 2^56. L × P is at most 2^48 |
+| 40 | 8 | B, the block's size |
+| 48 | B | The block, which must be UTF-8 |
+| 48 + B | I | The index. I is L × P × (S + Z) ÷ 8, rounded up |
+| 48 + B + I | 8 | Spare bytes, so that any field can be read by one 64-bit load |
+| 56 + B + I | 4 | The CRC-32 of all the bytes before it, as in zip and PNG (0xCBF43926 for `123456789`) |
+
+Bit k of the index is bit k mod 8 of its byte k ÷ 8, where bit 0 is the lowest. A prompt's entry begins at bit (language × P + number) × (S + Z), and has two fields, each with its lowest bit first: the prompt's start in the block, and then its size plus one. If the second field is zero the prompt is missing, and the first is ignored. A field of no bits is zero. We write zeros in ignored fields, after the last entry and in the spare bytes, but only the checksum covers those.
+
+Every prompt, even an empty one, must start and end at the start of one of the block's characters, or at the block's end. The prompts' sizes must total at least B, and at most 2^56. The report isn't stored, and is counted from the entries.
+
+## A built-in table in firmware
 Make the table a constant, and build with `--lib c --freestanding`, as test/firmware.sh does. The firmware then holds the block, the index and about 1 KB more.
 - Stet gives up on a constant after a billion steps. Half a million prompts of up to about 40 bytes took 400 to 730 million in the two dozen shapes that we measured, including the steps that made their texts. Phrases of five words (32 bytes on average) fit up to about 790,000 prompts, and those of six (38 bytes) up to about 700,000. Longer prompts take more steps, and your own code's count too. A table that doesn't fit has to be packed as the program runs.
 - Your own code can say `must only panic explicitly`, but not `must not panic`, since Stet doesn't use a package's claims to meet that line. Nor can it say `must terminate` if it calls `build` as it runs.
@@ -58,7 +161,7 @@ Make the table a constant, and build with `--lib c --freestanding`, as test/firm
 |-:|-:|-:|-:|
 | 17 ms | 24 ms | 63 ms | 40 ms, or 11 ms if the caller doesn't read the text |
 
-`build` uses several cores once a table has 4,096 entries, and more as it grows. The table is the same on any number of them. A native program that uses this package therefore links Stet's runtime for threads, about 0.9 MB, even if its table is a constant. Firmware that's built with `--lib c --freestanding` doesn't.
+`build` uses several cores once a table has 4,096 entries, and more as it grows. The table is the same on any number of them. A native program that calls `build` therefore links Stet's runtime for threads, about 0.9 MB, even if its table is a constant. One that only opens images doesn't, and nor does firmware that's built with `--lib c --freestanding`.
 
 `stet build test/half_million.stet -o tmp/half_million && tmp/half_million` makes these tables of 500,000 strings each. The times include adding the strings. Strings that share their last eight bytes are sorted on one core, in a time that grows with their total size. Half a million nearly identical notices of 1,000 bytes take about 4 s (test/long_notices.stet), and twice that at 2,000 bytes. The worst that we've seen at 1,000 bytes is 9 s.
 

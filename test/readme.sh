@@ -1,14 +1,23 @@
 #!/bin/sh
-# Checks that README.md's example prints what README.md says it does.
+# Checks that README.md's examples print what README.md says they do, and that its firmware builds.
 set -eu
 
 mkdir -p tmp
 work=$(mktemp -d tmp/readme_XXXXXX)
 trap 'rm -rf "$work"' EXIT
 
-# Prints what's inside the fence for one language.
-fenced() { sed -n '/^```'"$1"'$/,/^```$/p' README.md | grep -v '^```'; }
+# Prints what's inside the nth fence for one language.
+fenced() {
+  awk -v start='```'"$1" -v n="$2" '/^```/ { is_in = $0 == start && ++seen == n; next } is_in' README.md
+}
 
-fenced stet | sed 's,vending/tailtable,tailtable,' > "$work/main.stet"
-stet run "$work/main.stet" > "$work/printed"
-fenced text | diff - "$work/printed"
+example() { fenced stet "$1" | sed 's,vending/tailtable,tailtable,' > "$work/main.stet"; }
+
+for n in 1 2; do
+  example $n
+  (cd "$work" && stet run main.stet > printed)
+  fenced text $n | diff - "$work/printed"
+done
+
+example 3
+stet build "$work/main.stet" --lib c --freestanding --name machine -o "$work/out"

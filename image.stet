@@ -11,7 +11,7 @@ pub fn Table.image_size(self) -> Size {
 // Returns all that's needed for lookups and the report, stamped with an edition. Change the edition
 // whenever you renumber the prompts.
 pub fn Table.image(self, edition: u32) -> List<u8> {
-  claim result.size == @image_size(), @is_written_in(result, edition)
+  claim result.size == @image_size(), if @index.is_snug() { @is_written_in(result, edition) }
 
   var bytes = @header(edition).bytes()
   bytes.reserve(@image_size() - header_size)

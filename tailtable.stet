@@ -145,7 +145,7 @@ pub fn Builder.build(self) -> Table {
   claim result.report().text_bytes == total_size(@texts())
   claim result.report().saved_bytes == total_size(@texts()) - result.block.size
 
-  claim result.grid == @grid
+  claim result.grid == @grid, result.index.is_snug()
   claim never panics
   claim terminates
 

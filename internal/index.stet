@@ -57,7 +57,7 @@ pub type Index {
 }
   where slot_count <= 1 << 48,
     start_width <= entry_width,
-    slot_count * entry_width <= (bytes.size - spare_bytes) * 8 < slot_count * entry_width + 8,
+    slot_count * entry_width <= (bytes.size - spare_bytes) * 8,
     entry_width - start_width <= widest,
     start_mask == (1 << start_width) - 1,
     size_mask == (1 << (entry_width - start_width)) - 1
@@ -66,6 +66,11 @@ pub type Index {
 pub spec fn Index.entry(self, slot: Int) -> Span? {
   opaque
   entry_at(@bytes, slot * @entry_width, @start_width, @entry_width - @start_width)
+}
+
+// It has no more bytes than its entries need. As a `where`, this would add a test to every `build`.
+pub spec fn Index.is_snug(self) -> Bool {
+  @bytes.size == (@slot_count * @entry_width).ceil_div(8) + spare_bytes
 }
 
 // What the bits of all of an index's entries say.
@@ -173,7 +178,7 @@ pub fn Format.blank(self) -> List<u8> {
 
 internal fn Index.new(format: Format, take bytes: List<u8>) -> Index {
   proved require bytes.size == format.byte_count()
-  claim result.slot_count == format.slot_count
+  claim result.slot_count == format.slot_count, result.is_snug()
   claim every slot in 0..format.slot_count {
     result.entry(slot)
       == format.entry(format.page_of(bytes, slot / slots_per_page), slot % slots_per_page)
@@ -225,7 +230,7 @@ pub fn Index.get(self, slot: Size) -> Span? {
 }
 
 pub fn Index.format(self) -> Format {
-  claim result.slot_count == @slot_count, result.entry_bytes() == @byte_count()
+  claim result.slot_count == @slot_count, if @is_snug() { result.entry_bytes() == @byte_count() }
   claim every slot in 0..@slot_count { result.entries(@bytes)[slot] == @entry(slot) }
 
   Format {

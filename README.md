@@ -183,12 +183,19 @@ Make the table a constant, and build with `--lib c --freestanding`, as test/firm
 - The report's counts are right: the prompts that were added and are missing, and the bytes of text, of the block and saved.
 - `add`, `build`, `get` and `report` never panic. `build` and `get` always end, and `get` never allocates.
 
-Those claims are at the top of each function in tailtable.stet, and the one about order is in proved.stet. `room_needed` in internal/room.stet says what "no room" means. So is the line `must not panic`, which covers the whole package. The rest of the proof is there for the prover, and `stet prove --thorough` checks it all.
+And of images:
+- A built table's image opens, whatever follows it, and has the table's prompts, missing ones, block and report. Its directory finds the same prompts in the same bytes.
+- An image is just the size that its table told, and at most 64 bytes larger than the block and the index.
+- Any image that opens is refused once it's cut short, or has any one byte changed.
+- `open` accepts exactly the bytes that keep the layout's rules and have the expected edition, and otherwise gives the first reason that applies. An opened image's counts of prompts and of text are true of its lookups, whoever wrote it.
+- Whatever the bytes, `open` and both lookups never panic or allocate. `open` takes a number of steps that's in proportion to the image's size, and a lookup at most a fixed number. A step is about one pass of a loop.
 
-**Where the proofs stop.** They're about the source, so they trust the compiler, and the claims of Stet's own libraries, such as its sort of integers. They assume that memory doesn't run out, and that a parallel loop gives a plain loop's result. They say nothing about time.
+Those claims are at the top of each function in tailtable.stet and image.stet. The ones about several calls are in proved.stet, and so is the line `must not panic`, which covers the whole package. `room_needed` in internal/room.stet says what "no room" means, and `refusal_of` in proofs/images.stet gives the layout's rules. The rest of the proof is there for the prover, and `stet prove --thorough` checks it all.
+
+**Where the proofs stop.** They're about the source, so they trust the compiler, and the claims of Stet's own libraries, such as its sort of integers. They assume that memory doesn't run out, and that a parallel loop gives a plain loop's result. They say nothing about time, apart from those counts of steps, which trust Stet's model of them.
 
 **Only tested:**
-- That the table is the same on any number of cores. test/cores.sh builds three tables with 1 to 16 cores allowed, and compares their blocks, lookups and reports. It gets no more threads than the machine has CPUs.
+- That the table is the same on any number of cores. test/cores.sh builds three tables with 1 to 16 cores allowed, and compares their blocks, images, lookups and reports. It gets no more threads than the machine has CPUs.
 - That half a million strings are packed in seconds, for the six shapes above and the long notices.
 - That half a million short prompts fit in a constant, and that it's the same table as one that's packed as the program runs. The tests try seven fixed shapes, and five drawn ones that have to leave a tenth of the steps unused.
 - That `stet add` is quick with an empty cache.
@@ -196,6 +203,11 @@ Those claims are at the top of each function in tailtable.stet, and the one abou
 - That firmware holds little more than the report counts.
 - That a project with claims of its own and a large constant table can be released. The gate doesn't run that test, which is slow/importer.sh.
 - That the index takes only the bits that it needs, and the report's count of its bytes.
+- That an image is the same in any order of adding, and as a constant.
+- That the header's fields are at the offsets above. The proofs only show that they're read as they were written.
+- That the image of half a million prompts (21 MB) opens in under a second, in a program that has no runtime for threads. It takes about 0.1 s (test/large_image.sh).
+- That firmware for images takes at most 20 KB, and that its prompts are pointers into the host's bytes.
+- That a directory finds nothing in fewer bytes, or in another image.
 - The wording of a refusal and of a report.
 
 The tests also compare whole tables with a plain version, from no prompts to half a million, which covers the compiled code.

@@ -92,6 +92,8 @@ pub fn image_answers_alike(
   flash = packed.image(edition) + padding
   proof tailtable.built_table_is_sound(builder, packed)
   proof tailtable.padding_is_ignored(packed, packed.image(edition), padding, edition)
+
+  // So none of the reasons for refusing it applies.
   proof tailtable.own_image_is_intact(packed, flash, edition)
 
   image = Image.open(flash, edition)

@@ -24,6 +24,7 @@ pub fn small_crc32(bytes: [u8]) -> u32 {
   for done, byte in bytes {
     invariant register == Crc.register_after(~u32(0), polynomial, bytes, done)
 
+    // Only the low byte meets the polynomial, so one table does for all eight shifts.
     proof crc.shift_byte_splits(register ^ u32(byte), polynomial)
     register = (register >> 8) ^ shifted_bytes[u8.wrap(register ^ u32(byte))]
   }

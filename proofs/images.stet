@@ -183,12 +183,7 @@ internal proof fn change_breaks_seal(image: Image, bytes: [u8], worn: [u8], at: 
   (header, other) = (header_of(bytes), header_of(worn))
   end = header.checksum_at()
   if is_sealed(worn, other) {
-    prove other.checksum_at() == end by { cases 16 <= at < 24 }
-    if at < end {
-      prove worn[..end] == bytes[..end].with_item_at(at, worn[at])
-      crc.crc32_shows_change(0, bytes[..end], at, worn[at])
-    } else {
-      prove worn[..end] == bytes[..end]
-    }
+    prove other.checksum_at() == end
+    if at < end { crc.crc32_shows_change(0, bytes[..end], at, worn[at]) }
   }
 }

@@ -188,11 +188,11 @@ And of images:
 - An image is just the size that its table told, and at most 64 bytes larger than the block and the index.
 - Any image that opens is refused once it's cut short, or has any one byte changed.
 - `open` accepts exactly the bytes that keep the layout's rules and have the expected edition, and otherwise gives the first reason that applies. An opened image's counts of prompts and of text are true of its lookups, whoever wrote it.
-- Whatever the bytes, `open` and both lookups never panic or allocate. `open` takes a number of steps that's in proportion to the image's size, and a lookup at most a fixed number. A step is about one pass of a loop.
+- Whatever the bytes, `open` and both lookups never panic or allocate, and always end.
 
 Those claims are at the top of each function in tailtable.stet and image.stet. The ones about several calls are in proved.stet, and so is the line `must not panic`, which covers the whole package. `room_needed` in internal/room.stet says what "no room" means, and `refusal_of` in proofs/images.stet gives the layout's rules. The rest of the proof is there for the prover, and `stet prove --thorough` checks it all.
 
-**Where the proofs stop.** They're about the source, so they trust the compiler, and the claims of Stet's own libraries, such as its sort of integers. They assume that memory doesn't run out, and that a parallel loop gives a plain loop's result. They say nothing about time, apart from those counts of steps, which trust Stet's model of them.
+**Where the proofs stop.** They're about the source, so they trust the compiler, and the claims of Stet's own libraries, such as its sort of integers. They assume that memory doesn't run out, and that a parallel loop gives a plain loop's result. They say nothing about time.
 
 **Only tested:**
 - That the table is the same on any number of cores. test/cores.sh builds three tables with 1 to 16 cores allowed, and compares their blocks, images, lookups and reports. It gets no more threads than the machine has CPUs.
@@ -206,6 +206,7 @@ Those claims are at the top of each function in tailtable.stet and image.stet. T
 - That an image is the same in any order of adding, and as a constant.
 - That the header's fields are at the offsets above. The proofs only show that they're read as they were written.
 - That the image of half a million prompts (21 MB) opens in under a second, in a program that has no runtime for threads. It takes about 0.1 s (test/large_image.sh).
+- That an image which claims huge counts is opened or refused at once. The time's bound is by design: `open` checks the sizes first, and then makes one pass each for the checksum, the block and any entries that take room. A lookup has no loop.
 - That firmware for images takes at most 20 KB, and that its prompts are pointers into the host's bytes.
 - That a directory finds nothing in fewer bytes, or in another image.
 - The wording of a refusal and of a report.

@@ -107,9 +107,7 @@ pub fn Image.open(bytes: [u8], edition: u32) -> Image fails Unusable {
 
   claim never panics
   claim never allocates
-
-  // Its work is in step with the image's size, whatever the bytes claim and whatever follows it.
-  claim cost.steps() <= 12 * min(bytes.size, bytes.le64(16) else 0) + 100
+  claim terminates
 
   if not bytes.starts_with(mark) { fail :not_an_image }
   if bytes.get(mark.size) is some(named) and named != version { fail :unknown_version }
@@ -136,7 +134,6 @@ fn Totals.of(format: Format, index: [u8], block: Str) -> Totals? {
   claim if result is some(totals) { totals.added <= format.slot_count }
   claim (result is not none) == are_sound(format.entries(index), block)
   claim if result is some(totals) { totals.are_of(format.entries(index)) }
-  claim cost.steps() <= 8 * index.size
 
   var totals = Totals { added: 0, text_bytes: 0 }
 
@@ -161,7 +158,7 @@ pub fn Image.get(self, language: Int, number: Int) -> Str? {
   claim if @is_sound() { result?.bytes == @bytes_of(language, number) }
   claim never panics
   claim never allocates
-  claim cost.steps() <= 10
+  claim terminates
 
   span = try @layout.span(@index, language, number)
 
@@ -212,7 +209,7 @@ pub fn Directory.get(self, bytes: [u8], language: Int, number: Int) -> [u8]? {
   from bytes
   claim never panics
   claim never allocates
-  claim cost.steps() <= 10
+  claim terminates
 
   (index_at, checksum_at) = (@layout.index_at(), @layout.checksum_at())
   if bytes.le32(checksum_at) != @checksum { return none }

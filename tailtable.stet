@@ -3,7 +3,6 @@
 
 pub module
 
-import cost
 import crc
 import ./internal/blocks { is_block_for, joined, total_size }
 import ./internal/buckets

@@ -46,7 +46,7 @@ The index has an entry for every language and number, filled or not, so number y
 demo/main.stet is a machine in twelve languages, which `stet run demo/main.stet` builds and runs.
 
 ## Images
-A table's *image* is one run of bytes that you can flash to a partition of its own, and that the machine uses where it lies. So correcting a translation needs no new firmware.
+A table's *image* is one run of bytes that you can flash to a partition of its own, and that the machine uses where it lies. So correcting a translation needs no new firmware. This example writes and reads prompts.bin, which your package.stet has to allow if it sets limits.
 
 ```stet
 import io
@@ -108,17 +108,20 @@ cafe (built in, since the image is cut short)
 | `:another_edition(n)` | are a good image of edition n. |
 
 ### Firmware that's called afresh for each prompt
-A C host can't keep an `Image`, so it keeps a `Directory`, and hands over the bytes again:
+A C host can't keep an `Image`, so it keeps a `Directory` inside a type of yours, and hands over the bytes again:
 
 ```stet
 import vending/tailtable { Directory, Image, Unusable }
 
-export fn open(flash: [u8], edition: u32) -> Directory fails Unusable {
-  Image.open(flash, edition).directory()
+// The host gets this as a handle, which it can store anywhere.
+pub type Prompts { directory: Directory }
+
+export fn open(flash: [u8], edition: u32) -> Prompts fails Unusable {
+  Prompts { directory: Image.open(flash, edition).directory() }
 }
 
-export fn prompt(directory: Directory, flash: [u8], language: Int, number: Int) -> [u8]? {
-  directory.get(flash, language, number)
+export fn prompt(prompts: Prompts, flash: [u8], language: Int, number: Int) -> [u8]? {
+  prompts.directory.get(flash, language, number)
 }
 ```
 Built with `--lib c --freestanding`, that's about 16 KB on x86-64, most of it Stet's check of UTF-8. test/image_firmware.sh has a host for it.

@@ -1,6 +1,6 @@
 #!/bin/sh
-# Checks, from C, firmware that only opens an image and looks prompts up: it needs no heap, takes at
-# most 20 KB, returns pointers into its host's bytes, and never reads outside them.
+# Checks, from C, README.md's firmware that only opens images: it needs no heap, takes at most
+# 20 KB, returns pointers into its host's bytes, and never reads outside them.
 set -eu
 
 if ! command -v cc > /dev/null || ! command -v size > /dev/null; then
@@ -8,37 +8,31 @@ if ! command -v cc > /dev/null || ! command -v size > /dev/null; then
   exit 0
 fi
 
-mkdir -p tmp
-work=$(mktemp -d tmp/image_firmware_XXXXXX)
+# It's a project of its own, since what an export may pass depends on whose type it is.
+package=$PWD
+work=$(mktemp -d)
 trap 'rm -rf "$work"' EXIT
+stet new "$work" tool empty
+cd "$work"
+stet add "$package" vending/tailtable
 
-cat > "$work/desk.stet" <<'END'
-import io
-import tailtable { Builder }
+cat > src/main.stet <<'END'
+import vending/tailtable { Builder }
 
 fn main() {
-  [path] = Env.args() else panic("it needs a path")
   var builder = Builder(2)
   builder.add(0, 0, "coffee")
   builder.add(0, 1, "iced coffee")
   builder.add(1, 0, "café")
-  io.save("{path}", builder.build().image(7))
+  Stdout.write(builder.build().image(7))
 }
 END
 
-cat > "$work/machine.stet" <<'END'
-import tailtable { Directory, Image, Unusable }
+# The third example.
+awk '/^```/ { is_in = $0 == "```stet" && ++seen == 3; next } is_in' "$package/README.md" \
+  > src/machine.stet
 
-export fn open(flash: [u8], edition: u32) -> Directory fails Unusable {
-  Image.open(flash, edition).directory()
-}
-
-export fn prompt(directory: Directory, flash: [u8], language: Int, number: Int) -> [u8]? {
-  directory.get(flash, language, number)
-}
-END
-
-cat > "$work/host.c" <<'END'
+cat > host.c <<'END'
 #include "machine.h"
 #include <assert.h>
 #include <stdio.h>
@@ -54,10 +48,10 @@ static uint8_t *placed(size_t size, int is_at_end) {
   return memcpy(is_at_end ? page + page_size - size : page, image, size);
 }
 
-static void look_everything_up(const machine_Directory *directory, machine_Bytes flash) {
+static void look_everything_up(const machine_Prompts *prompts, machine_Bytes flash) {
   for (int language = -1; language <= 12; language++) {
     for (int number = -1; number <= 2; number++) {
-      machine_BytesOrNone found = machine_prompt(directory, flash, language, number);
+      machine_BytesOrNone found = machine_prompt(prompts, flash, language, number);
       if (!found.is_some) continue;
       assert(flash.data <= found.value.data);
       assert(found.value.data + found.value.size <= flash.data + flash.size);
@@ -74,11 +68,11 @@ int main(void) {
   // It's at an odd address, and padded.
   memset(page, 0xff, page_size);
   machine_Bytes flash = {memcpy(page + 1, image, size), page_size - 1};
-  machine_DirectoryOrUnusable other = machine_open(flash, 8), opened = machine_open(flash, 7);
-  assert(other.kind == machine_DirectoryOrUnusable_failed);
+  machine_PromptsOrUnusable other = machine_open(flash, 8), opened = machine_open(flash, 7);
+  assert(other.kind == machine_PromptsOrUnusable_failed);
   assert(other.failed.kind == machine_Unusable_another_edition);
   assert(other.failed.another_edition == 7);
-  assert(opened.kind == machine_DirectoryOrUnusable_ok);
+  assert(opened.kind == machine_PromptsOrUnusable_ok);
 
   machine_BytesOrNone coffee = machine_prompt(&opened.ok, flash, 0, 0);
   assert(coffee.is_some && coffee.value.size == 6 && memcmp(coffee.value.data, "coffee", 6) == 0);
@@ -88,7 +82,7 @@ int main(void) {
   for (int is_at_end = 0; is_at_end <= 1; is_at_end++) {
     for (size_t fewer = 0; fewer <= size; fewer++) {
       flash = (machine_Bytes){placed(fewer, is_at_end), fewer};
-      assert((machine_open(flash, 7).kind == machine_DirectoryOrUnusable_ok) == (fewer == size));
+      assert((machine_open(flash, 7).kind == machine_PromptsOrUnusable_ok) == (fewer == size));
       look_everything_up(&opened.ok, flash);
     }
 
@@ -97,7 +91,7 @@ int main(void) {
         uint8_t *worn = placed(size, is_at_end);
         worn[at] ^= flipped;
         flash = (machine_Bytes){worn, size};
-        assert(machine_open(flash, 7).kind == machine_DirectoryOrUnusable_failed);
+        assert(machine_open(flash, 7).kind == machine_PromptsOrUnusable_failed);
         look_everything_up(&opened.ok, flash);
       }
     }
@@ -105,12 +99,12 @@ int main(void) {
 }
 END
 
-stet run "$work/desk.stet" -- "$work/prompts.bin"
-stet build "$work/machine.stet" --lib c --freestanding -o "$work/out"
-cc -O2 -ffreestanding -c "$work/out/machine_rt.c" -o "$work/runtime.o"
-cc -O2 -iquote "$work/out" "$work/host.c" "$work/runtime.o" "$work/out/libmachine.a" -o "$work/host"
-"$work/host" < "$work/prompts.bin"
+stet run src/main.stet > prompts.bin
+stet build src/machine.stet --lib c --freestanding -o out
+cc -O2 -ffreestanding -c out/machine_rt.c -o runtime.o
+cc -O2 -iquote out host.c runtime.o out/libmachine.a -o host
+./host < prompts.bin
 
-total=$(size -t "$work/out/libmachine.a" "$work/runtime.o" | awk 'END { print $4 }')
+total=$(size -t out/libmachine.a runtime.o | awk 'END { print $4 }')
 echo "$total bytes in the firmware"
 [ "$total" -le 20000 ]

@@ -1,5 +1,6 @@
 #!/bin/sh
-# Checks that README.md's examples print what README.md says they do, and that its firmware builds.
+# Checks that README.md's examples print what README.md says they do.
+# test/image_firmware.sh runs the third, which is firmware.
 set -eu
 
 mkdir -p tmp
@@ -11,13 +12,8 @@ fenced() {
   awk -v start='```'"$1" -v n="$2" '/^```/ { is_in = $0 == start && ++seen == n; next } is_in' README.md
 }
 
-example() { fenced stet "$1" | sed 's,vending/tailtable,tailtable,' > "$work/main.stet"; }
-
 for n in 1 2; do
-  example $n
+  fenced stet $n | sed 's,vending/tailtable,tailtable,' > "$work/main.stet"
   (cd "$work" && stet run main.stet > printed)
   fenced text $n | diff - "$work/printed"
 done
-
-example 3
-stet build "$work/main.stet" --lib c --freestanding --name machine -o "$work/out"

@@ -53,10 +53,9 @@ Unusable is Shown {
 type Layout { grid: Grid, format: Format, block_size: Size }
   where format.slot_count == grid.language_count * grid.prompt_count
 
-// Returns none if no table could have the header's counts, or its sizes don't add up.
+// Returns none if no table could have the header's counts or widths.
 fn Layout.of(header: Header) -> Layout? {
-  claim if result is some(layout) { layout.image_size() == header.image_size }
-  claim if result is some(layout) { layout.is_of(header) and header.adds_up() }
+  claim if result is some(layout) { layout.is_of(header) }
   claim if header.adds_up() and header.image_size <= 1 << 56 { result is not none }
 
   language_count = try Size.of(header.language_count)
@@ -64,9 +63,7 @@ fn Layout.of(header: Header) -> Layout? {
   slot_count = try Size.of(try language_count.checked_mul(prompt_count))
   format = try Format.of(slot_count, header.start_width, header.size_width)
   block_size = try Size.of(header.block_size)
-  layout = Layout { grid: Grid { language_count, prompt_count }, format, block_size }
-  if layout.image_size() != header.image_size { return none }
-  layout
+  Layout { grid: Grid { language_count, prompt_count }, format, block_size }
 }
 
 fn Layout.index_at(self) -> Int { header_size + @block_size }
@@ -116,6 +113,7 @@ pub fn Image.open(bytes: [u8], edition: u32) -> Image fails Unusable {
   if bytes.size < header.image_size { fail :cut_short }
 
   layout = Layout.of(header) else fail :damaged
+  if layout.image_size() != header.image_size { fail :damaged }
   (index_at, checksum_at) = (layout.index_at(), layout.checksum_at())
   checksum = bytes.load_le32(checksum_at)
   if small_crc32(bytes[..checksum_at]) != checksum { fail :damaged }

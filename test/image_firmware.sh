@@ -105,6 +105,10 @@ cc -O2 -ffreestanding -c out/machine_rt.c -o runtime.o
 cc -O2 -iquote out host.c runtime.o out/libmachine.a -o host
 ./host < prompts.bin
 
+# The header has these lines only if neither call can stop, recurse or use a heap.
+grep -q machine_stet_finishes_open out/machine.h
+grep -q machine_stet_finishes_prompt out/machine.h
+
 total=$(size -t out/libmachine.a runtime.o | awk 'END { print $4 }')
 echo "$total bytes in the firmware"
 [ "$total" -le 20000 ]

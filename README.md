@@ -124,7 +124,7 @@ export fn prompt(prompts: Prompts, flash: [u8], language: Int, number: Int) -> [
   prompts.directory.get(flash, language, number)
 }
 ```
-Built with `--lib c --freestanding`, that's about 16 KB on x86-64, most of it Stet's check of UTF-8. test/image_firmware.sh has a host for it.
+Built with `--lib c --freestanding`, that's about 15 KB on x86-64, most of it Stet's check of UTF-8. test/image_firmware.sh has a host for it.
 
 `directory.get` reads nothing outside the bytes that it's given. It returns none if they're too few, or don't have the opened image's checksum in its place, so open the image again after an update. It can't notice other changes in constant time, which is why it returns bytes and not a Str.
 

@@ -2,7 +2,7 @@
 
 ## Rules that must always hold
 1. Every prompt comes back byte for byte, under its own language and number, even if it's empty or has multibyte characters.
-2. A prompt that was never added comes back as missing, and never as an empty or somebody else's prompt.
+2. A prompt that was never added, or has been withdrawn, comes back as missing, and never as an empty or somebody else's prompt.
 3. A string that repeats another, or is the tail of another, takes no room in the block.
 4. The same strings give the same block, whatever order they were added in.
 5. A lookup takes constant time, copies nothing, and can't crash the machine, whatever it's asked for.
@@ -16,6 +16,8 @@
 13. The same counts, edition and prompts give the same image, in any order of adding, on any number of cores, and as a constant or as the program runs.
 14. An image is at most 64 bytes larger than its block and its index.
 15. Freestanding firmware that only opens images and looks prompts up holds at most 20 KB of code and data for that.
+16. A replaced prompt comes back as its latest text.
+17. Replacing or withdrawing a prompt changes no other prompt, and if it's refused, it changes nothing.
 
 ## Other rules
 - Half a million prompts of up to about 40 bytes fit in a constant, if the caller spends few steps on making them. A constant needn't hold more.
@@ -26,7 +28,9 @@
 - Strings are compared as bytes. Case isn't folded and Unicode isn't normalized, and a prompt may hold zero bytes.
 - Only whole strings are shared. Two that merely end alike, such as "hot tea" and "iced tea", each take their full size.
 - The bytes saved are the texts' total size less the block's. The index is reported separately, and isn't subtracted.
-- A builder can be added to and built again, which doesn't change the tables that it has already built.
+- A builder's prompts can be added to, replaced or withdrawn and then built again, which doesn't change the tables that it has already built.
+- A text that was replaced or withdrawn leaves no trace. The block, the report and the image are those of a builder that was only ever given the prompts that stand.
+- A builder's memory doesn't grow with the number of times that its prompts are replaced, or withdrawn and added again.
 - An image ends where its header says that it does. So if wear makes that size reach past the bytes that were handed over, the reason is "cut short", and an update that stopped early in a padded partition is usually "damaged".
 - Bytes that end inside the mark aren't an image. Those that have just the mark are cut short.
 - An image is damaged if it claims counts that no table could have, or texts that total more than 2^56 bytes, which a report can't hold.

@@ -19,15 +19,35 @@ part image, proofs/images, proofs/prompts
 pub data Refused { language: Int, number: Int, reason: Reason }
 pub type Reason = unknown_language | unknown_number | has_other_text
 
+const no_such_language = "the table has no such language"
+const no_such_number = "the table has no such number"
+
 Refused is Shown {
   fn text(self) -> Text {
     why = match @reason {
-      :unknown_language => "the table has no such language"
-      :unknown_number => "the table has no such number"
+      :unknown_language => no_such_language
+      :unknown_number => no_such_number
       :has_other_text => "it already has a different text"
     }
 
     "can't add prompt {@number} in language {@language}: {why}"
+  }
+}
+
+// Says which change to which prompt a builder refused, and why.
+pub data ChangeRefused { change: Change, language: Int, number: Int, reason: ChangeReason }
+pub type Change = withdraw
+pub type ChangeReason = unknown_language | unknown_number | has_no_text
+
+ChangeRefused is Shown {
+  fn text(self) -> Text {
+    why = match @reason {
+      :unknown_language => no_such_language
+      :unknown_number => no_such_number
+      :has_no_text => "it has no text"
+    }
+
+    "can't {@change.name} prompt {@number} in language {@language}: {why}"
   }
 }
 
@@ -47,7 +67,7 @@ fn Grid.slot(self, language: Int, number: Int) -> Size? {
 pub type Builder { grid: Grid, strings: Strings }
   where strings.slot_count() == grid.language_count * grid.prompt_count
 
-// The bytes that have been added for a prompt, which is what the claims are stated in.
+// The bytes that a prompt has now, which is what the claims are stated in.
 internal spec fn Builder.bytes_of(self, language: Int, number: Int) -> [u8]? {
   if not (0 <= language < @grid.language_count and 0 <= number < @grid.prompt_count) { return none }
   slot = language * @grid.prompt_count + number
@@ -121,9 +141,60 @@ pub fn Builder.add(edit self, language: Int, number: Int, text: Str) fails Refus
   @strings.put(slot, text)
 }
 
-// Packs the prompts that have been added so far. The table doesn't depend on the builder afterward.
+// Makes a prompt missing, or fails and changes nothing. It can then be added again with any text.
+pub fn Builder.withdraw(edit self, language: Int, number: Int) fails ChangeRefused {
+  claim never panics
+  claim succeeds == ((old self).bytes_of(language, number) is not none)
+  claim if succeeds { @bytes_of(language, number) is none } else { identical(self, old self) }
+  claim if fails ChangeRefused(refused) { refused == @refusal(:withdraw, language, number) }
+  claim @keeps_others(old self, language, number)
+
+  slot = @slot_to_change(:withdraw, language, number)
+  @strings.remove(slot)
+}
+
+// The counts are the same as in `earlier`, and so is every prompt but this one.
+spec fn Builder.keeps_others(self, earlier: Builder, language: Int, number: Int) -> Bool {
+  @grid == earlier.grid and every other_language: Int {
+    every other_number: Int {
+      (other_language == language and other_number == number)
+        or @bytes_of(other_language, other_number) == earlier.bytes_of(other_language, other_number)
+    }
+  }
+}
+
+// The refusal to change a missing prompt, which gives the first reason that applies.
+spec fn Builder.refusal(self, change: Change, language: Int, number: Int) -> ChangeRefused {
+  reason: ChangeReason = if not (0 <= language < @grid.language_count) {
+    :unknown_language
+  } else if not (0 <= number < @grid.prompt_count) {
+    :unknown_number
+  } else {
+    :has_no_text
+  }
+
+  ChangeRefused { change, language, number, reason }
+}
+
+// A prompt that has no text is refused, since that's most likely a mistyped number.
+fn Builder.slot_to_change(self, change: Change, language: Int, number: Int) -> Size
+    fails ChangeRefused {
+  slot = @grid.slot(language, number) else {
+    is_known = 0 <= language < @grid.language_count
+    reason: ChangeReason = if is_known { :unknown_number } else { :unknown_language }
+    fail ChangeRefused { change, language, number, reason }
+  }
+
+  if @strings.span(slot) is none {
+    fail ChangeRefused { change, language, number, reason: :has_no_text }
+  }
+
+  slot
+}
+
+// Packs the prompts as they stand. The table doesn't depend on the builder afterward.
 pub fn Builder.build(self) -> Table {
-  // Every prompt comes back byte for byte, and one that was never added is missing.
+  // Every prompt comes back byte for byte, and one that has no text is missing.
   claim every language: Int {
     every number: Int {
       result.get(language, number)?.bytes == @bytes_of(language, number)
@@ -138,7 +209,8 @@ pub fn Builder.build(self) -> Table {
     is_block_for(parts, @texts()) and result.block.bytes == joined(parts)
   }
 
-  // The report counts what was added, and what it calls saved is the text that takes no room.
+  // The report counts the prompts that stand, and what it calls saved is the text that takes no
+  // room.
   claim result.report().added == @prompts().count(prompt => prompt is not none)
   claim result.report().missing == @prompts().count(prompt => prompt is none)
   claim result.report().text_bytes == total_size(@texts())
@@ -161,7 +233,7 @@ pub fn Builder.build(self) -> Table {
   proof texts_are_whole(@strings)
   proof room.block_takes_least_room(parts, @texts())
 
-  Table { block, grid: @grid, index, added: @strings.count, text_bytes: @strings.text.size }
+  Table { block, grid: @grid, index, added: @strings.count, text_bytes: @strings.text_bytes() }
 }
 
 // Packed prompts, which nothing can change. The block has no separators or terminators.
@@ -182,8 +254,8 @@ spec fn Table.bytes_of(self, language: Int, number: Int) -> [u8]? {
   span.text(@block)
 }
 
-// Returns a prompt as a slice of the block, in constant time. Returns none if it was never added,
-// which includes any language or number that the table doesn't have.
+// Returns a prompt as a slice of the block, in constant time. Returns none if it was never added
+// or was withdrawn, and for any language or number that the table doesn't have.
 pub fn Table.get(self, language: Int, number: Int) -> Str? {
   claim never panics
   claim never allocates

@@ -175,3 +175,54 @@ const large_early = table_of(numbered(600), 2000) catch _ { panic("all are in ra
 test "so can one with several buckets and pages" {
   expect large_early == table_of(numbered(600), 2000)
 }
+
+// The set that each operator starts from. Language 1 has no third prompt.
+fn standard() -> Builder {
+  var builder = Builder(3, 2)
+  for number, text in ["tea", "pay by card", "sold out"] { builder.add(0, number, text) }
+  for number, text in ["thé", "payez par carte"] { builder.add(1, number, text) }
+  builder
+}
+
+// One language's three prompts, with a dash for one that's missing.
+fn listed(prompts: Table, language: Int) -> Text {
+  List<Text>.filled_by(3, number => prompts.get(language, number) else "-").join("|")
+}
+
+fn refusal_from(action: fn() fails Refused | ChangeRefused) -> Text {
+  action() catch refused { return "{refused}" }
+  "accepted"
+}
+
+test "a withdrawn prompt is missing, and can be added again with any text" {
+  var builder = standard()
+  builder.withdraw(0, 1)
+  prompts = builder.build()
+  expect listed(prompts, 0) == "tea|-|sold out" and listed(prompts, 1) == "thé|payez par carte|-"
+  expect prompts.report().added == 4 and prompts.report().missing == 2
+  expect refusal_from(() => builder.withdraw(0, 1))
+    == "can't withdraw prompt 1 in language 0: it has no text"
+
+  builder.add(0, 1, "coins only")
+  expect builder.build().get(0, 1) == "coins only"
+}
+
+test "an empty text can be withdrawn" {
+  var builder = standard()
+  builder.add(1, 2, "")
+  builder.withdraw(1, 2)
+  expect builder.build().get(1, 2) is none
+}
+
+test "a tail outlives the prompt that held it, which is neither stored nor counted as saved" {
+  var builder = Builder(2, 1)
+  builder.add(0, 0, "iced tea")
+  builder.add(0, 1, "tea")
+  first = builder.build()
+  builder.withdraw(0, 0)
+  second = builder.build()
+  expect first.get(0, 0) == "iced tea"
+  expect second.block == "tea" and second.get(0, 1) == "tea"
+  expect "{second.report()}"
+    == "1 added, 1 missing; bytes: 3 of text, 3 in the block, 0 saved, 1 in the index"
+}

@@ -18,12 +18,13 @@ pub const lookahead = 24
 pub type Strings {
   pub readonly text: Text,
   pub readonly count: Size,  // The slots that are filled.
+  unused: Size,              // The bytes of `text` that removed strings have left behind.
   places: List<Place>,
   large: List<Span>,
 }
   claim every place in @places { place == 0 or names_text(@text, @large, place) }
   claim @count == @places.count(place => place != 0)
-  claim @text.size == @places.sum(place => span_in(@large, place).size)
+  claim @text.size == @places.sum(place => span_in(@large, place).size) + @unused
 
 // The span that a place stands for, which is empty if there's none.
 spec fn span_in(large: [Span], place: Place) -> Span {
@@ -71,14 +72,14 @@ pub proof fn texts_are_whole(strings: Strings) {
 
   claim every slot: Int { strings.is_filled(slot) or strings.text_in(slot).is_empty() }
 
-  claim total_size(strings.texts()) == strings.text.size
+  claim total_size(strings.texts()) == strings.text_bytes() <= strings.text.size
   claim strings.count == range_list(0, strings.slot_count()).count(slot => strings.is_filled(slot))
 }
 
 pub fn Strings.new(slot_count: Size) -> Strings {
   claim result.slot_count() == slot_count, every slot: Int { not result.is_filled(slot) }
 
-  Strings { text: "", count: 0, places: List.filled(slot_count, 0), large: [] }
+  Strings { text: "", count: 0, unused: 0, places: List.filled(slot_count, 0), large: [] }
 }
 
 pub fn Strings.slot_count(self) -> Size {
@@ -89,6 +90,9 @@ pub fn Strings.slot_count(self) -> Size {
 
   @places.size
 }
+
+// The total size of the strings that the slots hold.
+pub fn Strings.text_bytes(self) -> Size { @text.size - @unused }
 
 pub fn Strings.place(self, slot: Size) -> Place {
   require slot < @slot_count()
@@ -152,13 +156,31 @@ pub fn Strings.put(edit self, slot: Size, string: Str) {
   @text.add(string)
   @count += 1
   prove every place in old @places { span_in(@large, place) == span_in(old @large, place) }
-  prove (old @places).sum(place => span_in(@large, place).size) == old @text.size
+  prove (old @places).sum(place => span_in(@large, place).size) == old @text.size - @unused
   prove span_in(@large, @places[slot]) == Span { start: old @text.size, size: string.size }
   prove every at in 0..=old @text.size {
     if (old @text).is_boundary(at) { @text.is_boundary(at) }
   }
 
   prove every place in old @places { place == 0 or names_text(@text, @large, place) }
+}
+
+// Leaves a slot vacant. Its string's bytes stay in `text`, so that no other string has to move.
+pub fn Strings.remove(edit self, slot: Size) {
+  require slot < @slot_count()
+  require @place(slot) != 0
+  claim @slot_count() == (old self).slot_count(), not @is_filled(slot)
+  claim every other: Int {
+    other == slot
+      or (@is_filled(other) == (old self).is_filled(other)
+        and @text_in(other) == (old self).text_in(other))
+  }
+
+  claim never panics
+
+  @unused += @span_at(@places[slot]).size
+  @places[slot] = 0
+  @count -= 1
 }
 
 // Asks for both ends of a string, which will soon be read. It's only a hint, so it does no harm

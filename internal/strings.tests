@@ -21,3 +21,11 @@ test "strings of every size are copied exactly, even near the end of the text or
   strings.copy_to(edit out, strings.places)
   expect out == texts.join("").bytes
 }
+
+test "a removed string isn't counted, whether or not its size fits in a place" {
+  var strings = Strings.new(3)
+  for slot, text in ["tea", "a".repeat(each(0, 1, size_limit)), "thé"] { strings.put(slot, text) }
+  strings.remove(1)
+  expect strings.get(0) == "tea" and strings.get(1) is none and strings.get(2) == "thé"
+  expect strings.count == 2 and strings.text_bytes() == 7
+}

@@ -36,7 +36,7 @@ Refused is Shown {
 
 // Says which change to which prompt a builder refused, and why.
 pub data ChangeRefused { change: Change, language: Int, number: Int, reason: ChangeReason }
-pub type Change = withdraw
+pub type Change = replace | withdraw
 pub type ChangeReason = unknown_language | unknown_number | has_no_text
 
 ChangeRefused is Shown {
@@ -138,6 +138,19 @@ pub fn Builder.add(edit self, language: Int, number: Int, text: Str) fails Refus
     return
   }
 
+  @strings.put(slot, text)
+}
+
+// Gives a prompt another text in place of the one that it has, or fails and changes nothing.
+pub fn Builder.replace(edit self, language: Int, number: Int, text: Str) fails ChangeRefused {
+  claim never panics
+  claim succeeds == ((old self).bytes_of(language, number) is not none)
+  claim if succeeds { @bytes_of(language, number) == text.bytes } else { identical(self, old self) }
+  claim if fails ChangeRefused(refused) { refused == @refusal(:replace, language, number) }
+  claim @keeps_others(old self, language, number)
+
+  slot = @slot_to_change(:replace, language, number)
+  @strings.remove(slot)
   @strings.put(slot, text)
 }
 

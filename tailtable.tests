@@ -226,3 +226,122 @@ test "a tail outlives the prompt that held it, which is neither stored nor count
   expect "{second.report()}"
     == "1 added, 1 missing; bytes: 3 of text, 3 in the block, 0 saved, 1 in the index"
 }
+
+test "a replaced prompt has its new text, and the others keep theirs" {
+  var builder = standard()
+  builder.replace(0, 0, "cocoa")
+  builder.replace(1, 0, "chocolat chaud à emporter")
+  prompts = builder.build()
+  expect listed(prompts, 0) == "cocoa|pay by card|sold out"
+  expect listed(prompts, 1) == "chocolat chaud à emporter|payez par carte|-"
+  expect prompts.report().added == 5 and prompts.report().missing == 1
+}
+
+test "the latest text stands, and earlier tables keep theirs" {
+  var builder = standard(), tables = List<Table>()
+  for text in ["sold out", "", "売り切れ"] {
+    builder.replace(0, 2, text)
+    tables.push(builder.build())
+  }
+
+  expect tables[0].get(0, 2) == "sold out"
+  expect tables[1].get(0, 2) == ""
+  expect tables[2].get(0, 2) == "売り切れ"
+}
+
+test "a change that's refused names the prompt and the first reason, and changes nothing" {
+  var builder = standard()
+  expect refusal_from(() => builder.replace(1, 2, "épuisé"))
+    == "can't replace prompt 2 in language 1: it has no text"
+  expect refusal_from(() => builder.replace(2, 3, "épuisé"))
+    == "can't replace prompt 3 in language 2: the table has no such language"
+  expect refusal_from(() => builder.withdraw(0, -1))
+    == "can't withdraw prompt -1 in language 0: the table has no such number"
+
+  prompts = builder.build()
+  expect listed(prompts, 0) == "tea|pay by card|sold out"
+  expect listed(prompts, 1) == "thé|payez par carte|-"
+}
+
+test "a change that's far out of range never reaches a neighbor's prompt" {
+  var builder = standard()
+  outside = each(Int.min_value(), -1, 3, Int.max_value())
+  expect builder.replace(outside, 0, "x") fails ChangeRefused { reason: :unknown_language, .. }
+  expect builder.withdraw(0, outside) fails ChangeRefused { reason: :unknown_number, .. }
+  expect builder == standard()
+}
+
+test "adding compares with the text that a prompt has now" {
+  var builder = standard()
+  builder.replace(0, 0, "cocoa")
+  replaced = builder.build()
+  builder.add(0, 0, "cocoa")
+  expect refusal_from(() => builder.add(0, 0, "tea"))
+    == "can't add prompt 0 in language 0: it already has a different text"
+  expect builder.build() == replaced
+}
+
+fn for_operator() -> Table {
+  var builder = standard()
+  builder.replace(0, 0, "cocoa")
+  builder.withdraw(1, 1)
+  builder.build()
+}
+
+const changed_early = for_operator() catch refused { panic("{refused}") }
+
+test "prompts can be replaced and withdrawn in a constant" {
+  expect listed(changed_early, 0) == "cocoa|pay by card|sold out"
+  expect listed(changed_early, 1) == "thé|-|-"
+  expect changed_early == for_operator()
+}
+
+type Action = add | replace | withdraw
+type Model = Map<(Int, Int), Text>
+
+// The plain version of a builder of three prompts in two languages. Returns its reason for
+// refusing.
+fn plainly_done(edit model: Model, action: Action, step: Step) -> Str? {
+  key: (Int, Int) = (step.language, step.number)
+  text = step.sample.text()
+  if not (0 <= step.language < 2) { return "the table has no such language" }
+  if not (0 <= step.number < 3) { return "the table has no such number" }
+  if action != :add and not model.has(key) { return "it has no text" }
+  if action == :add and model.has(key) and model[key] != text {
+    return "it already has a different text"
+  }
+
+  if action == :withdraw { _ = model.swap_remove(key) } else { model[key] = text }
+  none
+}
+
+test "after any steps, it's as if only the prompts that stand had been added" (
+  steps: List<(Action, Step)>,
+) {
+  var builder = standard()
+  var model: Model = Map.of_pairs([
+    ((0, 0), "tea"),
+    ((0, 1), "pay by card"),
+    ((0, 2), "sold out"),
+    ((1, 0), "thé"),
+    ((1, 1), "payez par carte"),
+  ])
+
+  for (action, step) in steps {
+    Step { language, number, sample } = step
+    answer = refusal_from(() => match action {
+      :add => builder.add(language, number, sample.text())
+      :replace => builder.replace(language, number, sample.text())
+      :withdraw => builder.withdraw(language, number)
+    })
+
+    why = plainly_done(edit model, action, step)
+    expect answer
+      == (why.map(reason => "can't {action.name} prompt {number} in language {language}: {reason}")
+        else "accepted")
+
+    standing = model.map((key, text) => Prompt { language: key.0, number: key.1, text })
+    (prompts, afresh) = (builder.build(), table_of(standing, 3, 2))
+    expect prompts == afresh and prompts.image(7) == afresh.image(7)
+  }
+}

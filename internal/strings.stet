@@ -8,6 +8,7 @@ import ./index { Span }
 // its place is negative: -1 for the first, -2 for the second and so on.
 pub type Place = Int
 
+const place_bytes = 8
 const size_bits = 16
 const size_limit = 1 << size_bits
 const start_limit = 1 << 47
@@ -165,7 +166,8 @@ pub fn Strings.put(edit self, slot: Size, string: Str) {
   prove every place in old @places { place == 0 or names_text(@text, @large, place) }
 }
 
-// Leaves a slot vacant. Its string's bytes stay in `text`, so that no other string has to move.
+// Leaves a slot vacant. Its string's bytes stay in `text` until more are unused than the strings
+// and their places take. That bounds the waste, and spreads the cost of a pass over every slot.
 pub fn Strings.remove(edit self, slot: Size) {
   require slot < @slot_count()
   require @place(slot) != 0
@@ -176,11 +178,30 @@ pub fn Strings.remove(edit self, slot: Size) {
         and @text_in(other) == (old self).text_in(other))
   }
 
+  claim @text.size <= 2 * @text_bytes() + place_bytes * @slot_count()
   claim never panics
 
   @unused += @span_at(@places[slot]).size
   @places[slot] = 0
   @count -= 1
+  if @unused > @text_bytes() + place_bytes * @slot_count() { self = @compacted() }
+}
+
+// The same strings in the same slots, with no unused bytes.
+fn Strings.compacted(self) -> Strings {
+  claim result.slot_count() == @slot_count(), result.unused == 0
+  claim every slot: Int {
+    result.is_filled(slot) == @is_filled(slot) and result.text_in(slot) == @text_in(slot)
+  }
+
+  claim never panics
+
+  var fresh = Strings.new(@slot_count())
+  for slot in 0..@slot_count() {
+    if @get(slot) is some(string) { fresh.put(slot, string) }
+  }
+
+  fresh
 }
 
 // Asks for both ends of a string, which will soon be read. It's only a hint, so it does no harm

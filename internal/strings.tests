@@ -29,3 +29,19 @@ test "a removed string isn't counted, whether or not its size fits in a place" {
   expect strings.get(0) == "tea" and strings.get(1) is none and strings.get(2) == "thé"
   expect strings.count == 2 and strings.text_bytes() == 7
 }
+
+test "the bytes of removed strings don't pile up, and the others survive being moved" {
+  large = "é".repeat(size_limit)
+  var strings = Strings.new(5)
+  for slot, text in ["tea", "", large[..], "thé"] { strings.put(slot, text) }
+  for round in 0..20 {
+    strings.remove(0)
+    expect strings.text.size <= 2 * (large.size + 4) + 5 * 8 and strings.large.size <= 4
+
+    text = "{round}".repeat(round * 3000)
+    strings.put(0, text)
+    expect strings.get(0) == text[..] and strings.get(1) == "" and strings.get(2) == large[..]
+    expect strings.get(3) == "thé" and strings.get(4) is none
+    expect strings.count == 4 and strings.text_bytes() == text.size + large.size + 4
+  }
+}

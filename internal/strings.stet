@@ -198,6 +198,12 @@ fn Strings.compacted(self) -> Strings {
 
   var fresh = Strings.new(@slot_count())
   for slot in 0..@slot_count() {
+    invariant fresh.slot_count() == @slot_count(), fresh.unused == 0
+    invariant every other: Int {
+      fresh.is_filled(other) == (other < slot and @is_filled(other))
+        and (other >= slot or fresh.text_in(other) == @text_in(other))
+    }
+
     if @get(slot) is some(string) { fresh.put(slot, string) }
   }
 

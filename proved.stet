@@ -6,7 +6,7 @@ must not panic
 
 import ./internal/blocks { is_block_for }
 import ./internal/room
-import ./tailtable { Builder, Image, Refused, Unusable }
+import ./tailtable { Builder, ChangeRefused, Image, Refused, Unusable }
 
 pub data Prompt { language: Int, number: Int, text: Text }
 
@@ -76,6 +76,45 @@ spec fn has_just(builder: Builder, prompts: [Prompt]) -> Bool {
           or any prompt in prompts { prompt.language == language and prompt.number == number }
       }
     }
+}
+
+// What a machine shows after a change: the one prompt is its new text, or is missing if there's
+// none, and any other prompt is what it would have been.
+pub fn table_shows_change(
+  builder: Builder,
+  language: Int,
+  number: Int,
+  text: Str?,
+  other_language: Int,
+  other_number: Int,
+) -> Bool fails ChangeRefused {
+  claim if succeeds { result }
+
+  var changed = copy builder
+  if text is some(wording) {
+    changed.replace(language, number, wording)
+  } else {
+    changed.withdraw(language, number)
+  }
+
+  (earlier, later) = (builder.build(), changed.build())
+  later.get(language, number) == text
+    and ((other_language == language and other_number == number)
+      or later.get(other_language, other_number) == earlier.get(other_language, other_number))
+}
+
+// A prompt that was withdrawn can be added again with any text.
+pub fn withdrawn_is_added_again(
+  edit builder: Builder,
+  language: Int,
+  number: Int,
+  text: Str,
+) -> Bool fails ChangeRefused {
+  claim if succeeds { result }
+
+  builder.withdraw(language, number)
+  builder.add(language, number, text) catch _ { return false }
+  builder.build().get(language, number) == text
 }
 
 // An image that a table gave opens, whatever follows it, and answers just as the table does.

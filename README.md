@@ -36,10 +36,14 @@ iced coffee
 |-|-|
 | `Builder(prompt_count, language_count = 12)` | Makes a builder. Languages and prompts are numbered from zero. |
 | `builder.add(language, number, text)` | Adds a prompt. It fails with `Refused` if the language or number is out of range, or the prompt already has a different text. |
+| `builder.replace(language, number, text)` | Makes the text that prompt's, any number of times. It fails with `ChangeRefused` for an unknown language, then for an unknown number, and then for a prompt that has no text. An empty text counts as a text. |
+| `builder.withdraw(language, number)` | Makes the prompt missing, so that it can be added again with any text. Nothing is renumbered. It fails as `replace` does. |
 | `builder.build()` | Returns the `Table`. The same strings give the same block, in whatever order they were added. |
-| `table.get(language, number)` | Returns a slice of the block, in constant time. It's none if the prompt was never added, so any fallback is your choice. An empty prompt is `""`. |
+| `table.get(language, number)` | Returns a slice of the block, in constant time. It's none if the prompt was never added or was withdrawn, so any fallback is your choice. An empty prompt is `""`. |
 | `table.block` | The block. It has no terminators. |
-| `table.report()` | Counts the prompts that were added and are missing, and the bytes of text, of the block, saved, and of the index. |
+| `table.report()` | Counts the prompts that have a text (`added`) and that are missing, and the bytes of text, of the block, saved, and of the index. |
+
+A `ChangeRefused` has the `change`, `language`, `number` and `reason`, and prints as in "can't replace prompt 2 in language 1: it has no text". Replacing and withdrawing work in a constant too, and don't change tables that were built earlier. An old text takes no room in the next table, and isn't counted in its report.
 
 The index has an entry for every language and number, filled or not, so number your prompts without large gaps. An entry takes just the bits that the largest start and size need, such as 14 in the demo. After the entries come 8 spare bytes, which the report doesn't count.
 
@@ -153,7 +157,7 @@ Every prompt, even an empty one, must start and end at the start of one of the b
 
 ## A built-in table in firmware
 Make the table a constant, and build with `--lib c --freestanding`, as test/firmware.sh does. The firmware then holds the block, the index and about 1 KB more.
-- Stet gives up on a constant after a billion steps. Half a million prompts of up to about 40 bytes took 400 to 730 million in the two dozen shapes that we measured, including the steps that made their texts. Phrases of five words (32 bytes on average) fit up to about 790,000 prompts, and those of six (38 bytes) up to about 700,000. Longer prompts take more steps, and your own code's count too. A table that doesn't fit has to be packed as the program runs.
+- Stet gives up on a constant after a billion steps. Half a million prompts of up to about 40 bytes took 400 to 730 million in the two dozen shapes that we measured, including the steps that made their texts. Phrases of five words (32 bytes on average) fit up to about 790,000 prompts, and those of six (38 bytes) up to about 700,000. Longer prompts take more steps, and your own code's count too, as does each replacement or withdrawal. A table that doesn't fit has to be packed as the program runs.
 - Your own code can say `must only panic explicitly`, but not `must not panic`, since Stet doesn't use a package's claims to meet that line. Nor can it say `must terminate` if it calls `build` as it runs.
 - Your first release also proves some of this package's claims, which takes up to a minute.
 
@@ -180,11 +184,12 @@ Make the table a constant, and build with `--lib c --freestanding`, as test/firm
 ## What's proved, and what's tested
 **Proved,** for tables of any size, on the tuned code itself:
 - A new builder is empty. `add` refuses a prompt exactly when it's out of range or already has a different text, and then changes nothing, names that prompt and gives a reason that's true of it. Otherwise the builder holds exactly its bytes, and every other prompt is as it was.
+- `replace` and `withdraw` refuse a prompt exactly when it's out of range or has no text, and then change nothing, name that prompt and give the first reason that applies. Otherwise the next table has the new text, or lacks that prompt, and every other prompt is as it was. A withdrawn prompt can be added again with any text.
 - After `build`, `get` returns each prompt byte for byte, under its own language and number. It returns none for every other language and number.
 - A string that repeats another, or is the tail of another, takes no room. The block's size is exactly the total of the other strings.
 - The same strings give the same block, whatever order they were added in, and whichever prompts have them.
-- The report's counts are right: the prompts that were added and are missing, and the bytes of text, of the block and saved.
-- `add`, `build`, `get` and `report` never panic. `build` and `get` always end, and `get` never allocates.
+- The report's counts are right: the prompts that have a text and that are missing, and the bytes of text, of the block and saved. Texts that were replaced or withdrawn count for nothing.
+- `add`, `replace`, `withdraw`, `build`, `get` and `report` never panic. `build` and `get` always end, and `get` never allocates.
 
 And of images:
 - A built table's image opens, whatever follows it, and has the table's prompts, missing ones, block and report. Its directory finds the same prompts in the same bytes.
@@ -201,6 +206,8 @@ Those claims are at the top of each function in tailtable.stet and image.stet. T
 - That the table is the same on any number of cores. test/cores.sh builds three tables with 1 to 16 cores allowed, and compares their blocks, images, lookups and reports. It gets no more threads than the machine has CPUs.
 - That half a million strings are packed in seconds, for the six shapes above and the long notices.
 - That half a million short prompts fit in a constant, and that it's the same table as one that's packed as the program runs. The tests try seven fixed shapes, and five drawn ones that have to leave a tenth of the steps unused.
+- That replacing and withdrawing work in a constant, and leave the same index and image as adding just the prompts that stand.
+- That millions of changes to half a million prompts take seconds at most (test/many_changes.stet), and that old texts don't pile up in a builder's memory.
 - That `stet add` is quick with an empty cache.
 - That a lookup is quick at half a million prompts, and returns a pointer into the block. Its constant time is by design: one read of the index, or two for a very wide entry, and no search.
 - That firmware holds little more than the report counts.

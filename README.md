@@ -186,16 +186,17 @@ Make the table a constant, and build with `--lib c --freestanding`, as test/firm
 - A new builder is empty. `add` refuses a prompt exactly when it's out of range or already has a different text, and then changes nothing, names that prompt and gives a reason that's true of it. Otherwise the builder holds exactly its bytes, and every other prompt is as it was.
 - `replace` and `withdraw` refuse a prompt exactly when it's out of range or has no text, and then change nothing, name that prompt and give the first reason that applies. Otherwise the next table has the new text, or lacks that prompt, and every other prompt is as it was. A withdrawn prompt can be added again with any text.
 - After `build`, `get` returns each prompt byte for byte, under its own language and number. It returns none for every other language and number.
-- A string that repeats another, or is the tail of another, takes no room. The block's size is exactly the total of the other strings.
+- A string that repeats another, or is the tail of another, takes no room in the block. The block's size is exactly the total of the other strings.
 - The same strings give the same block, whatever order they were added in, and whichever prompts have them.
 - The report's counts are right: the prompts that have a text and that are missing, and the bytes of text, of the block and saved. Texts that were replaced or withdrawn count for nothing.
 - `add`, `replace`, `withdraw`, `build`, `get` and `report` never panic. `build` and `get` always end, and `get` never allocates.
 
 And of images:
 - A built table's image opens, whatever follows it, and has the table's prompts, missing ones, block and report. Its directory finds the same prompts in the same bytes.
-- An image is just the size that its table told, and at most 64 bytes larger than the block and the index.
-- Any image that opens is refused once it's cut short, or has any one byte changed.
-- `open` accepts exactly the bytes that keep the layout's rules and have the expected edition, and otherwise gives the first reason that applies. An opened image's counts of prompts and of text are true of its lookups, whoever wrote it.
+- An image is just the size that its table told, and at most 64 bytes larger than the block and the index, as the report counts them.
+- Any image that opens is refused if `open` is given only part of it, or if any one byte is changed. An update that stopped early in a padded partition can leave many bytes wrong. Catching that isn't proved, and rests on the checksum, which misses about one such change in four billion.
+- `open` accepts exactly the bytes that keep the layout's rules and have the expected edition, and otherwise gives the first reason that applies.
+- Whoever wrote an image, its report counts just the prompts and the bytes of text that its lookups return.
 - Whatever the bytes, `open` and both lookups never panic or allocate, and always end.
 
 Those claims are at the top of each function in tailtable.stet and image.stet. The ones about several calls are in proved.stet, and so is the line `must not panic`, which covers the whole package. `room_needed` in internal/room.stet says what "no room" means, and `refusal_of` in proofs/images.stet gives the layout's rules. The rest of the proof is there for the prover, and `stet prove --thorough` checks it all.
@@ -205,7 +206,7 @@ Those claims are at the top of each function in tailtable.stet and image.stet. T
 **Only tested:**
 - That the table is the same on any number of cores. test/cores.sh builds three tables with 1 to 16 cores allowed, and compares their blocks, images, lookups and reports. It gets no more threads than the machine has CPUs.
 - That half a million strings are packed in seconds, for the six shapes above and the long notices.
-- That half a million short prompts fit in a constant, and that it's the same table as one that's packed as the program runs. The tests try seven fixed shapes, and five drawn ones that have to leave a tenth of the steps unused.
+- That half a million short prompts fit in a constant, and that it's the same table as one that's packed as the program runs. The tests try seven fixed shapes, and five drawn ones that have to leave a tenth of the steps unused. None of them has a missing translation. Those take steps too, so a table that lacks most of its translations may not fit (see REVIEWS.md).
 - That replacing and withdrawing work in a constant, and leave the same index and image as adding just the prompts that stand.
 - That millions of changes to half a million prompts take seconds at most (test/many_changes.stet), and that old texts don't pile up in a builder's memory.
 - That `stet add` is quick with an empty cache.
@@ -214,11 +215,11 @@ Those claims are at the top of each function in tailtable.stet and image.stet. T
 - That a project with claims of its own and a large constant table can be released. The gate doesn't run that test, which is slow/importer.sh.
 - That the index takes only the bits that it needs, and the report's count of its bytes.
 - That an image is the same in any order of adding, and as a constant.
-- That the header's fields are at the offsets above. The proofs only show that they're read as they were written.
+- That the header's fields are at the offsets above. The proofs, even the one of which bytes `open` accepts, only show that they're read as they were written.
 - That the image of half a million prompts (21 MB) opens in under a second, in a program that has no runtime for threads. It takes about 0.1 s (test/large_image.sh).
 - That an image which claims huge counts is opened or refused at once. The time's bound is by design: `open` checks the sizes first, and then makes one pass each for the checksum, the block and any entries that take room. A lookup has no loop.
 - That firmware for images takes at most 20 KB, and that its prompts are pointers into the host's bytes.
-- That a directory finds nothing in fewer bytes, or in another image.
+- That a directory finds nothing in fewer bytes, or once its image's checksum has been overwritten. If a shorter image is written over the old one and leaves that checksum in place, the old directory can return wrong text. So always open the image again after an update.
 - The wording of a refusal and of a report.
 
 The tests also compare whole tables with a plain version, from no prompts to half a million, which covers the compiled code.

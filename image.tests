@@ -312,3 +312,61 @@ test "a directory finds nothing in fewer bytes, or in another image" {
   expect directory.get(small.image(8), 0, 0) is none
   expect directory.get(tea_image + bytes, 0, 0) is none
 }
+
+fn menu() -> Builder {
+  var builder = Builder(3, 2)
+  for number, text in ["tea", "pay by card", "sold out"] { builder.add(0, number, text) }
+  for number, text in ["thé", "payez par carte"] { builder.add(1, number, text) }
+  builder
+}
+
+fn padded(bytes: [u8]) -> List<u8> { bytes + List.filled(64, u8(0xff)) }
+
+// Writes an image at the partition's start, and erases nothing else.
+fn updated(flash: [u8], bytes: [u8]) -> List<u8> { bytes + flash[min(bytes.size, flash.size)..] }
+
+fn expect_nothing_on_the_menu(directory: Directory, flash: [u8]) {
+  for language in 0..2 {
+    for number in 0..3 { expect directory.get(flash, language, number) is none }
+  }
+}
+
+test "a directory finds nothing once a shorter image is written over its own" {
+  var builder = menu()
+  earlier = builder.build().image(7)
+  directory = Image.open(padded(earlier), 7).directory()
+
+  builder.withdraw(0, 1)
+  edition = each(u32(7), 8)
+  later = builder.build().image(edition)
+  expect earlier.size == 110 and later.size == 98
+
+  flash = updated(padded(earlier), later)
+  expect_nothing_on_the_menu(directory, flash)
+  image = Image.open(flash, edition)
+  expect image.get(1, 0) == "thé" and image.get(0, 1) is none
+}
+
+test "or one that's as long, or longer" {
+  var builder = menu()
+  flash = padded(builder.build().image(7))
+  directory = Image.open(flash, 7).directory()
+
+  (number, text, size) = each((2, "all gone", 110), (0, "hot cocoa", 116))
+  builder.replace(0, number, text)
+  later = builder.build().image(7)
+  expect later.size == size
+  expect_nothing_on_the_menu(directory, updated(flash, later))
+}
+
+test "it still works once the same image is written again, whatever then follows it" {
+  directory = Image.open(padded(menu().build().image(7)), 7).directory()
+  flash = menu().build().image(7) + List.filled(64, u8(0))
+  for number, text in ["tea", "pay by card", "sold out"] {
+    expect directory.get(flash, 0, number) == text.bytes
+  }
+
+  expect directory.get(flash, 1, 0) == "thé".bytes
+  expect directory.get(flash, 1, 1) == "payez par carte".bytes
+  expect directory.get(flash, 1, 2) is none
+}

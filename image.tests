@@ -370,3 +370,23 @@ test "it still works once the same image is written again, whatever then follows
   expect directory.get(flash, 1, 1) == "payez par carte".bytes
   expect directory.get(flash, 1, 2) is none
 }
+
+fn image_of(samples: [Sample], edition: u32) -> List<u8> {
+  table_of(dealt(samples.map(sample => sample.text())), samples.size.ceil_div(12)).image(edition)
+}
+
+// The claims in proved.stet leave out checksums that match, so this would show one that did so by
+// more than chance.
+test "after any update, a directory finds all of its own image's prompts, or else nothing" (
+  earlier: List<Sample>,
+  later: List<Sample>,
+) {
+  own = image_of(earlier, 7)
+  image = Image.open(own, 7)
+  update = image_of(each(earlier, earlier.reversed(), later), each(u32(7), 8))
+  flash = updated(padded(own), update)
+  for i in 0..earlier.size {
+    wanted = if update == own { image.get(i % 12, i / 12)?.bytes } else { none }
+    expect image.directory().get(flash, i % 12, i / 12) == wanted
+  }
+}

@@ -167,6 +167,42 @@ pub fn worn_image_is_refused(bytes: [u8], edition: u32, expected: u32, at: Size,
   is_refused(worn, expected)
 }
 
+// Once another image is at the start of the bytes, a directory finds nothing in them, whatever
+// follows that image and however few of them it's handed. The exception is an image of the same
+// size that has the same checksum, in its last four bytes.
+pub fn stale_directory_finds_nothing(
+  earlier: [u8],
+  earlier_edition: u32,
+  later: [u8],
+  later_edition: u32,
+  handed: Size,
+  language: Int,
+  number: Int,
+) -> Bool fails Unusable {
+  claim if succeeds { result }
+
+  image = Image.open(earlier, earlier_edition)
+  size = Image.open(later, later_edition).size()
+  (size == image.size() and later.le32(size - 4) == earlier.le32(size - 4))
+    or image.directory().get(later.first_items(handed), language, number) is none
+}
+
+// While the bytes begin with its own image, it finds every prompt, whatever has come to follow it.
+pub fn directory_outlasts_padding(
+  earlier: [u8],
+  edition: u32,
+  later: [u8],
+  language: Int,
+  number: Int,
+) -> Bool fails Unusable {
+  claim if succeeds { result }
+
+  image = Image.open(earlier, edition)
+  proof tailtable.directory_agrees(image, earlier, language, number)
+  not later.starts_with(earlier[..image.size()])
+    or image.directory().get(later, language, number) == image.get(language, number)?.bytes
+}
+
 fn is_refused(bytes: [u8], edition: u32) -> Bool {
   _ = Image.open(bytes, edition) catch _ { return true }
   false

@@ -18,6 +18,7 @@
 15. Freestanding firmware that only opens images and looks prompts up holds at most 20 KB of code and data for that.
 16. A replaced prompt comes back as its latest text.
 17. Replacing or withdrawing a prompt changes no other prompt, and if it's refused, it changes nothing.
+18. Once a different image has been written whole over its own, a directory finds nothing, short of a chance match of size and checksum.
 
 ## Other rules
 - Half a million prompts of up to about 40 bytes fit in a constant, if the caller spends few steps on making them. A constant needn't hold more.

@@ -130,7 +130,9 @@ export fn prompt(prompts: Prompts, flash: [u8], language: Int, number: Int) -> [
 ```
 Built with `--lib c --freestanding`, that's about 15 KB on x86-64, most of it Stet's check of UTF-8. test/image_firmware.sh has a host for it.
 
-`directory.get` reads nothing outside the bytes that it's given. It returns none if they're too few, or don't have the opened image's checksum in its place, so open the image again after an update. It can't notice other changes in constant time, which is why it returns bytes and not a Str.
+`directory.get` reads nothing outside the bytes that it's given. It returns none if they're too few. Once a different image has been written whole at their start, it finds nothing until you open that one and keep its directory, whatever the new image's size and edition, and whether or not the rest was erased. The one exception is an image of the same size that happens to have the same checksum, as about one in four billion does. Writing the same image again does no harm, and nor does any change past its end.
+
+In constant time, a directory can't be sure to notice a byte that wears after opening, or an update that's only partly written. It may then return wrong text, which is why it returns bytes and not a Str. `open` checks for both.
 
 ### The layout
 Numbers are unsigned and little-endian, and nothing is aligned.
@@ -193,6 +195,7 @@ Make the table a constant, and build with `--lib c --freestanding`, as test/firm
 
 And of images:
 - A built table's image opens, whatever follows it, and has the table's prompts, missing ones, block and report. Its directory finds the same prompts in the same bytes.
+- A directory finds nothing in bytes that begin with another image that opens, unless that has the same size and checksum as its own. While they begin with its own image, it finds the same prompts, whatever follows.
 - An image is just the size that its table told, and at most 64 bytes larger than the block and the index, as the report counts them.
 - Any image that opens is refused if `open` is given only part of it, or if any one byte is changed. An update that stopped early in a padded partition can leave many bytes wrong. Catching that isn't proved, and rests on the checksum, which misses about one such change in four billion.
 - `open` accepts exactly the bytes that keep the layout's rules and have the expected edition, and otherwise gives the first reason that applies.
@@ -219,7 +222,7 @@ Those claims are at the top of each function in tailtable.stet and image.stet. T
 - That the image of half a million prompts (21 MB) opens in under a second, in a program that has no runtime for threads. It takes about 0.1 s (test/large_image.sh).
 - That an image which claims huge counts is opened or refused at once. The time's bound is by design: `open` checks the sizes first, and then makes one pass each for the checksum, the block and any entries that take room. A lookup has no loop.
 - That firmware for images takes at most 20 KB, and that its prompts are pointers into the host's bytes.
-- That a directory finds nothing in fewer bytes, or once its image's checksum has been overwritten. If a shorter image is written over the old one and leaves that checksum in place, the old directory can return wrong text. So always open the image again after an update.
+- That a directory finds nothing in just part of its own image, and that different images of one size get different checksums.
 - The wording of a refusal and of a report.
 
 The tests also compare whole tables with a plain version, from no prompts to half a million, which covers the compiled code.

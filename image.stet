@@ -199,7 +199,7 @@ pub type Directory { layout: Layout, checksum: u32 }
 pub fn Image.directory(self) -> Directory { Directory { layout: @layout, checksum: @checksum } }
 
 // Returns a prompt as a slice of the image's bytes, in constant time. It's none if the prompt is
-// missing, or if the bytes are too few or are plainly another image's.
+// missing, if the bytes are too few, or if they begin with an image of another size or checksum.
 //
 // The result isn't a Str, since the bytes may have changed, and checking that they're still UTF-8
 // would take longer for a longer prompt.
@@ -211,6 +211,9 @@ pub fn Directory.get(self, bytes: [u8], language: Int, number: Int) -> [u8]? {
 
   (index_at, checksum_at) = (@layout.index_at(), @layout.checksum_at())
   if bytes.le32(checksum_at) != @checksum { return none }
+
+  // A shorter image that's written over this one can leave its checksum in place.
+  if Header.read(bytes).image_size != @layout.image_size() { return none }
   span = try @layout.span(bytes[index_at..checksum_at], language, number)
   bytes[header_size..index_at].slice(span.start, span.start + span.size)
 }

@@ -4,7 +4,7 @@
 import parallel
 import ./backwards { key_before, last_key }
 import ./index { Span, slots_per_page }
-import ./strings { Strings, lookahead, texts_are_whole }
+import ./strings { Strings, lookahead }
 import ./tails { in_order }
 
 part proofs/dealing
@@ -17,9 +17,6 @@ const samples_per_bucket = 8
 const most_levels = 10
 
 const batch_size = 8
-
-// No text has this key, since UTF-8 never uses the byte 0xff.
-const vacant_key = u64.max_value()
 
 // There are `1 << levels` buckets.
 pub type Levels = Int where 0 <= it <= most_levels
@@ -167,45 +164,41 @@ fn deal_page(strings: Strings, page: Size, tree: [u64], levels: Levels) -> Page 
   first_slot = page * slots_per_page
   slot_count = min(slots_per_page, strings.slot_count() - first_slot)
 
-  // Vacant slots go in one more bucket, which is never read.
-  vacant = tree.size
-  var buckets = List.filled(slot_count.round_up(batch_size), u16(0))
-  for from in 0..slot_count by batch_size {
-    invariant buckets.size == slot_count.round_up(batch_size), from % batch_size == 0
-    invariant every offset in 0..min(from, buckets.size) {
-      buckets[offset] == home(strings, tree, levels, first_slot + offset)
+  // Most slots may be vacant, and a constant has few steps to spend on those.
+  filled = strings.filled_offsets(first_slot, slot_count)
+  var buckets = List.filled(filled.size.round_up(batch_size), u16(0))
+  for from in 0..filled.size by batch_size {
+    invariant buckets.size == filled.size.round_up(batch_size), from % batch_size == 0
+    invariant every i in 0..min(from, filled.size) {
+      buckets[i] == home(strings, tree, levels, first_slot + filled[i])
     }
 
-    var keys = [vacant_key; batch_size]
-    for k in 0..min(batch_size, slot_count - from) {
-      invariant every i in 0..batch_size {
-        keys[i] == if i < k { key_in(strings, first_slot + from + i) } else { vacant_key }
+    var keys = [u64(0); batch_size]
+    for i in from..min(from + batch_size, filled.size) {
+      invariant every done in from..i {
+        keys[done - from] == last_key(strings.text_in(first_slot + filled[done]))
       }
 
-      strings.prefetch_end(first_slot + from + k + lookahead)
-      if strings.span(first_slot + from + k) is some(span) { keys[k] = key_of(strings, span) }
-    }
-
-    prove every k in 0..batch_size {
-      bucket_for(tree, levels, keys[k]) == home(strings, tree, levels, first_slot + from + k)
-    } by {
-      unfold home(strings, tree, levels, first_slot + from + k)
+      if i + lookahead < filled.size { strings.prefetch_end(first_slot + filled[i + lookahead]) }
+      keys[i - from] = key_of(strings, strings.span_at(strings.place(first_slot + filled[i])))
     }
 
     buckets[from..from + batch_size].copy_from(buckets_of(keys, tree, levels))
   }
 
-  dealt = sort_offsets(buckets, vacant)
-  dealt
+  sort_offsets(filled, buckets[..filled.size], tree.size)
 }
 
 // This is a counting sort. Each bound starts at its bucket's end, and is counted down to its start.
-inline fn sort_offsets(buckets: [u16], last: Size) -> Page {
-  proved require buckets.size <= slots_per_page,
+inline fn sort_offsets(filled: [u16], buckets: [u16], last: Size) -> Page {
+  proved require filled.size == buckets.size <= slots_per_page,
     last <= 1 << most_levels,
     every bucket in buckets { bucket <= last }
   claim result.has_buckets(last)
-  claim every bucket in 0..last { result.held(bucket) == offsets_with(buckets, bucket, 0) }
+  claim every bucket in 0..last {
+    result.held(bucket) == offsets_with(filled, buckets, bucket, 0)
+  }
+
   claim never panics
 
   prove every b in 0..last + 1 {
@@ -234,32 +227,30 @@ inline fn sort_offsets(buckets: [u16], last: Size) -> Page {
     bounds[bucket] += bounds[bucket - 1]
   }
 
-  for offset, bucket in reverse buckets {
+  for at, bucket in reverse buckets {
     invariant bounds.size == last + 1, offsets.size == buckets.size
     invariant every b in 0..last + 1 {
-      bounds[b]
-        == count_below(buckets, b) + count_in(buckets, b, offset)
-        <= count_below(buckets, b + 1)
+      bounds[b] == count_below(buckets, b) + count_in(buckets, b, at) <= count_below(buckets, b + 1)
     }
 
     invariant every b in 0..last + 1 {
       offsets[bounds[b]..count_below(buckets, b + 1)].map(held => Int(held))
-        == offsets_with(buckets, b, offset)
+        == offsets_with(filled, buckets, b, at)
     }
 
     spec (was, earlier) = (offsets, bounds)
-    prove count_in(buckets, bucket, offset + 1) == count_in(buckets, bucket, offset) + 1
+    prove count_in(buckets, bucket, at + 1) == count_in(buckets, bucket, at) + 1
     bounds[bucket] -= 1
-    offsets[bounds[bucket]] = u16(offset)
+    offsets[bounds[bucket]] = filled[at]
     prove every b in 0..last + 1 {
       offsets[bounds[b]..count_below(buckets, b + 1)].map(held => Int(held))
-        == offsets_with(buckets, b, offset)
+        == offsets_with(filled, buckets, b, at)
     } by {
       end = count_below(buckets, b + 1)
       if b < bucket { counts_grow(buckets, b + 1, bucket) }
       if b > bucket { counts_grow(buckets, bucket + 1, b) }
       if b == bucket {
-        prove offsets[bounds[b]..end] == [u16(offset)] + was[earlier[b]..end]
+        prove offsets[bounds[b]..end] == [filled[at]] + was[earlier[b]..end]
       } else {
         prove offsets[bounds[b]..end] == was[earlier[b]..end]
       }
@@ -283,9 +274,6 @@ inline fn buckets_of(keys: [u64; batch_size], tree: [u64], levels: Levels) -> [u
   }
 
   var buckets = [u16(0); batch_size]
-  for k in 0..batch_size {
-    buckets[k] = u16(if keys[k] == vacant_key { tree.size } else { 2 * tree.size - 1 - nodes[k] })
-  }
-
+  for k in 0..batch_size { buckets[k] = u16(2 * tree.size - 1 - nodes[k]) }
   buckets
 }

@@ -102,6 +102,31 @@ pub fn Strings.place(self, slot: Size) -> Place {
   @places[slot]
 }
 
+// Returns those of `count` slots that are filled, as offsets from the first.
+pub fn Strings.filled_offsets(self, first: Size, count: Size) -> List<u16> {
+  require first + count <= @slot_count(), count <= 1 << 16
+  claim result.size <= count,
+    every offset in result { offset < count and @is_filled(first + offset) }
+  claim every offset in 0..count {
+    if @is_filled(first + offset) { result.has(u16(offset)) }
+  }
+
+  claim every j in 0..result.size {
+    every i in 0..j { result[i] < result[j] }
+  }
+
+  claim never panics
+
+  places = @places[first..first + count]
+  var offsets = List<u16>()
+  offsets.reserve(count)
+  for offset in 0..count {
+    if places[offset] != 0 { offsets.push(u16(offset)) }
+  }
+
+  offsets
+}
+
 // Returns where a string is in `text`.
 internal inline fn Strings.span_at(self, place: Place) -> Span {
   require place != 0
@@ -217,9 +242,11 @@ pub inline fn Strings.prefetch(self, place: Place) {
   @text.bytes.prefetch(last_byte(place))
 }
 
-// The same for just a string's end. The slot may be vacant or out of range.
-pub inline fn Strings.prefetch_end(self, slot: Int) {
-  if @places.get(slot) is some(place) { @text.bytes.prefetch(last_byte(place)) }
+// The same for just the end of a slot's string.
+pub inline fn Strings.prefetch_end(self, slot: Size) {
+  require slot < @slot_count()
+
+  @text.bytes.prefetch(last_byte(@places[slot]))
 }
 
 fn last_byte(place: Place) -> Int { (place >> size_bits) + (place & (size_limit - 1)) - 2 }

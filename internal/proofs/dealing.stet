@@ -13,37 +13,38 @@ spec fn node_after(tree: [u64], key: u64, levels: Int) -> Int {
 }
 
 spec fn bucket_for(tree: [u64], levels: Levels, key: u64) -> Int {
-  claim 0 <= result <= 1 << levels, (result == 1 << levels) == (key == vacant_key)
+  claim 0 <= result < 1 << levels
 
-  if key == vacant_key { 1 << levels } else { (2 << levels) - 1 - node_after(tree, key, levels) }
+  (2 << levels) - 1 - node_after(tree, key, levels)
 }
 
-spec fn key_in(strings: Strings, slot: Int) -> u64 {
-  if strings.is_filled(slot) { last_key(strings.text_in(slot)) } else { vacant_key }
-}
-
+// A vacant slot's home is past the last bucket.
 spec fn home(strings: Strings, tree: [u64], levels: Levels, slot: Int) -> Int {
   opaque
 
-  claim 0 <= result <= 1 << levels
+  claim 0 <= result <= 1 << levels, (result < 1 << levels) == strings.is_filled(slot)
 
-  bucket_for(tree, levels, key_in(strings, slot))
+  if not strings.is_filled(slot) { return 1 << levels }
+  bucket_for(tree, levels, last_key(strings.text_in(slot)))
 }
 
-// The offsets from `from` on whose bucket is this one.
-spec fn offsets_with(buckets: [u16], bucket: Int, from: Int) -> List<Int> {
-  require 0 <= from <= buckets.size
+// The filled offsets, from position `from` on, whose bucket is this one.
+spec fn offsets_with(filled: [u16], buckets: [u16], bucket: Int, from: Int) -> List<Int> {
+  require 0 <= from <= buckets.size, filled.size == buckets.size
   decreases buckets.size - from
-  claim every offset in result { from <= offset < buckets.size and buckets[offset] == bucket }
-  claim every offset in from..buckets.size {
-    if buckets[offset] == bucket { result.has(offset) }
+  claim every offset in result {
+    any at in from..buckets.size { filled[at] == offset and buckets[at] == bucket }
   }
 
-  claim is_ascending(result)
+  claim every at in from..buckets.size {
+    if buckets[at] == bucket { result.has(filled[at]) }
+  }
+
+  claim if is_ascending(filled.map(offset => Int(offset))) { is_ascending(result) }
 
   if from == buckets.size { return [] }
-  later = offsets_with(buckets, bucket, from + 1)
-  if buckets[from] == bucket { [from] + later } else { later }
+  later = offsets_with(filled, buckets, bucket, from + 1)
+  if buckets[from] == bucket { [Int(filled[from])] + later } else { later }
 }
 
 spec fn count_below(buckets: [u16], bucket: Int) -> Int {
@@ -102,16 +103,6 @@ proof fn searches_keep_order(tree: [u64], low: u64, high: u64, levels: Int) {
   if levels > 0 { searches_keep_order(tree, low, high, levels - 1) }
 }
 
-proof fn only_vacant_slots_are_homeless(strings: Strings, tree: [u64], levels: Levels, slot: Int) {
-  claim (home(strings, tree, levels, slot) < 1 << levels) == strings.is_filled(slot)
-
-  if strings.is_filled(slot) {
-    text = strings.text_in(slot)
-    texts_are_whole(strings)
-    prove text.size == 0 or text[text.size - 1] != 0xff
-  }
-}
-
 proof fn homes_keep_order(strings: Strings, tree: [u64], levels: Levels, a: Int, b: Int) {
   require home(strings, tree, levels, a) < home(strings, tree, levels, b) < 1 << levels
   claim in_order(strings.text_in(b), strings.text_in(a))
@@ -127,12 +118,6 @@ proof fn pages_are_dealt(strings: Strings, pages: [Page], tree: [u64], levels: L
   require pages.size == strings.slot_count().ceil_div(slots_per_page)
   require every number, page in pages { page.is_dealt(strings, number, tree, levels) }
   claim are_dealt(strings, pages, 1 << levels), are_in_order(strings, pages, 1 << levels)
-
-  prove every slot: Int {
-    (home(strings, tree, levels, slot) < 1 << levels) == strings.is_filled(slot)
-  } by {
-    only_vacant_slots_are_homeless(strings, tree, levels, slot)
-  }
 
   prove every number, page in pages { page.has_just_filled(strings, number, 1 << levels) } by {
     prove every offset in 0..slots_per_page {

@@ -96,16 +96,16 @@ pub spec fn slots_in(page: Int, slot_count: Int) -> Int {
   min(slots_per_page, slot_count - page * slots_per_page)
 }
 
-// The shape of an index. To make one, write each page in its chunk of `blank()`, and pass that to
-// `Index.new`. If a page has no bytes, there's nothing to write.
+// The shape of an index. To make one, write each filled slot's entry in its page's chunk of
+// `blank()`, and pass that to `Index.new`. If a page has no bytes, there's nothing to write.
 pub type Format {
   pub readonly slot_count: Size,
   pub readonly start_width: Width,
   pub readonly size_width: Width,
 } where slot_count <= 1 << 48
 
-pub spec fn Format.has_room_for(self, slot: Span?) -> Bool {
-  start_field(slot) < 1 << @start_width and size_field_of(slot) < 1 << @size_width
+pub spec fn Format.has_room_for(self, span: Span) -> Bool {
+  span.start < 1 << @start_width and span.size + 1 < 1 << @size_width
 }
 
 pub spec fn Format.byte_count(self) -> Int {
@@ -169,8 +169,9 @@ pub fn Format.get(self, bytes: [u8], slot: Size) -> Span? {
 
 pub fn Format.page_bytes(self) -> Size { slots_per_page / 8 * (@start_width + @size_width) }
 
+// An index in which every slot is vacant.
 pub fn Format.blank(self) -> List<u8> {
-  claim result.size == @byte_count()
+  claim result.size == @byte_count(), every byte in result { byte == 0 }
   claim never panics
 
   List.filled(@entry_bytes() + spare_bytes, u8(0))
@@ -242,80 +243,46 @@ pub fn Index.format(self) -> Format {
 
 pub fn Index.byte_count(self) -> Size { @bytes.size - spare_bytes }
 
-// Says whether a chunk has whole words for this many entries.
+// Says whether a chunk has room for this many entries, and for the word that one is written by.
 pub spec fn Format.fits_in(self, count: Int, chunk_size: Int) -> Bool {
-  count * (@start_width + @size_width) <= 64 * (chunk_size / 8)
+  8 <= chunk_size and count * (@start_width + @size_width) <= 8 * chunk_size
 }
 
-internal fn Format.write_page(self, edit bytes: [u8], spans: [Span?]) {
-  proved require @fits_in(spans.size, bytes.size), every slot in spans { @has_room_for(slot) }
-  claim every offset, slot in spans { @entry(bytes, offset) == slot }
+// Writes one entry in a page's chunk.
+internal inline fn Format.write(self, edit chunk: [u8], offset: Size, span: Span) {
+  proved require @fits_in(offset + 1, chunk.size), @has_room_for(span)
+  claim @entry(chunk, offset) == span
+  claim every other: Size {
+    other == offset or @entry(chunk, other) == @entry(old chunk, other)
+  }
+
   claim never panics
 
-  (start_width, size_width) = (@start_width, @size_width)
-  spec width = start_width + size_width
-  var writer = BitWriter {}
-  for done, slot in spans {
-    invariant writer.is_clean(), writer.position() == done * width
-    invariant every i in 0..done {
-      writer.has_entry(bytes, i * width, start_width, size_width, spans[i])
-    }
-
-    spec (earlier, was) = (writer, bytes)
-    (start, size_field) = if slot is some(span) {
-      (u64(span.start), u64(span.size + 1))
-    } else {
-      (0, 0)
-    }
-
-    if start_width + size_width <= widest {
-      proof fields_share_a_word(start, size_field, start_width, size_width)
-      writer.write(edit bytes, start | (size_field << start_width), start_width + size_width)
-    } else {
-      writer.write(edit bytes, start, start_width)
-      writer.write(edit bytes, size_field, size_width)
-    }
-
-    prove every i in 0..earlier.position() { writer.bit(bytes, i) == earlier.bit(was, i) }
-  }
-
-  spec was = bytes
-  if writer.used > 0 {
-    bytes.store_le64(writer.at, writer.word)
-    proof word_is_stored(was, bytes, writer.at, writer.word)
-  }
-
-  prove every i, slot in spans { @entry(bytes, i) == slot } by {
-    field_reads_back(writer, was, bytes, i * width, start_width, start_field(slot))
-    field_reads_back(writer, was, bytes, i * width + start_width, size_width, size_field_of(slot))
+  width = @start_width + @size_width
+  start = u64(span.start)
+  size_field = u64(span.size + 1)
+  if width <= widest {
+    write_field(edit chunk, offset * width, width, start | (size_field << @start_width))
+  } else {
+    write_field(edit chunk, offset * width, @start_width, start)
+    write_field(edit chunk, offset * width + @start_width, @size_width, size_field)
   }
 }
 
-// Holds the `used` bits of the word that belongs at byte `at`, until it's full.
-type BitWriter { at: Size = 0, word: u64 = 0, used: Int where 0 <= it < 64 = 0 }
-
-inline fn BitWriter.write(edit self, edit bytes: [u8], value: u64, width: Width) {
-  spec earlier = old self
-
-  proved require @is_clean(), value < 1 << width, @position() + width <= 64 * (bytes.size / 8)
-  claim @is_clean(), @position() == earlier.position() + width
-  claim every i in 0..earlier.position() { @bit(bytes, i) == earlier.bit(old bytes, i) }
-  claim @has_field(bytes, earlier.position(), width, value)
-  claim never panics
-
-  proof word_stays_clean(@word, @used, value, width)
-
-  // Any bits that are shifted out here begin the next word.
-  @word |= value <<% @used
-
-  if @used + width >= 64 {
-    bytes.store_le64(@at, @word)
-    proof word_is_stored(old bytes, bytes, @at, @word)
-    @at += 8
-    @word = value >> (64 - @used)
+inline fn write_field(edit bytes: [u8], bit: Int, width: Width, value: u64) {
+  proved require 8 <= bytes.size, 0 <= bit, bit + width <= 8 * bytes.size, value < 1 << width
+  claim every i in 0..8 * bytes.size {
+    bit_at(bytes, i)
+      == if bit <= i < bit + width { Int(has_bit(value, i - bit)) } else { bit_at(old bytes, i) }
   }
 
-  @used = (@used + width) % 64
+  claim never panics
+
+  // Another core may have the next chunk, so the last few fields share this one's last word.
+  at = min(bit / 8, bytes.size - 8)
+  shift = bit - 8 * at
+  others = bytes.load_le64(at) & ~(((u64(1) << width) - 1) <<% shift)
+  bytes.store_le64(at, others | (value <<% shift))
 }
 
 fn field_at(bytes: [u8], bit: Size, width: Width) -> Int {

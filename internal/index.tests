@@ -1,3 +1,4 @@
+import random
 import ./samples { index_of }
 
 fn expect_read_back(slots: [Span?]) {
@@ -36,4 +37,21 @@ test "entries read back on both sides of the end of a page" {
   expect_read_back(List<Span?>.filled_by(slots_per_page + each(-1, 0, 1), slot => {
     if slot % 5 == 0 { none } else { Span { start: last_start / (1 + slot % 2), size: slot % 7 } }
   }))
+}
+
+test "entries can be written in any order, up to the very end of a chunk" (seed: Int) {
+  (last_start, size) = (each(0, 6, (1 << 50) - 1, 1 << 56), each(0, 100))
+  format = Format.new(64, last_start, size)
+  var bytes = format.blank(), order = List<Size>.filled_by(64, slot => slot)
+  var rng = random.new(seed)
+  rng.shuffle(edit order)
+  for slot in order {
+    span = Span { start: last_start >> (slot % 3), size: size >> (slot % 2) }
+    format.write(edit bytes[..format.entry_bytes()], slot, span)
+  }
+
+  for slot in order {
+    expect format.get(bytes, slot)
+      == Span { start: last_start >> (slot % 3), size: size >> (slot % 2) }
+  }
 }

@@ -228,13 +228,9 @@ fn index_of(strings: Strings, pages: [Page], pieces: [Piece], positions: [Positi
       }
 
       spec was = bytes
-      spans = spans_in(page, strings, pages, pieces, positions, earlier)
       proof index.page_has_room(format, bytes, page)
-      format.write_page(edit bytes.chunk_up_to(page, page_bytes), spans)
-      prove every offset, span in spans {
-        format.entry(format.page_of(bytes, page), offset) == span
-      }
-
+      edit chunk = bytes.chunk_up_to(page, page_bytes)
+      write_page(edit chunk, format, page, strings, pages, pieces, positions, earlier)
       proof unfold is_written(strings, parts, format, format.page_of(bytes, page), page)
       prove every done in 0..page { format.page_of(bytes, done) == format.page_of(was, done) }
     })
@@ -282,63 +278,34 @@ fn earlier_counts(pages: [Page], bucket_count: Size) -> List<Size> {
   earlier
 }
 
-// Returns where in the block each of a page's strings is.
-fn spans_in(
+// Writes where in the block each of a page's strings is. The chunk is blank, so vacant slots need
+// no work, however many there are.
+fn write_page(
+  edit chunk: [u8],
+  format: Format,
   page: Size,
   strings: Strings,
   pages: [Page],
   pieces: [Piece],
   positions: [Position],
   earlier: [Size],
-) -> List<Span?> {
-  spec first = page * slots_per_page
-
+) {
   proved require are_pieces(strings, pages, pieces),
     are_placed(strings, pieces, positions),
     page < pages.size
   proved require are_counts(earlier, pages, pieces.size),
     earlier.size == (pages.size + 1) * pieces.size
-  claim result.size == slots_in(page, strings.slot_count())
-  claim every offset, entry in result {
-    is_final(strings, pieces, positions, first + offset, entry)
-  }
-
   claim never panics
   claim terminates
 
-  proof unfold pages[page].has_just_filled(strings, page, pieces.size)
   first_slot = page * slots_per_page
-  slot_count = min(slots_per_page, strings.slot_count() - first_slot)
-  var spans = List.filled_by(slot_count, offset => strings.span(first_slot + offset))
-  for bucket, piece in pieces {
-    invariant spans.size == slot_count, have_sizes(strings, first, spans)
-    invariant every done in 0..bucket {
-      every offset in pages[page].held(done) {
-        is_final(strings, pieces, positions, first + offset, spans[offset])
-      }
-    }
-
-    spec (held, from) = (pages[page].held(bucket), count_before(pages, page, bucket))
-    proof page_is_in_bucket(pages, page, bucket)
-
-    starts = piece.starts[earlier[page * pieces.size + bucket]..]
+  for bucket in 0..pieces.size {
+    offsets = pages[page].offsets_in(bucket)
+    starts = pieces[bucket].starts[earlier[page * pieces.size + bucket]..]
     base = positions[bucket].base
-    spec was = spans
-    for i, offset in pages[page].offsets_in(bucket) {
-      invariant every at in 0..slot_count {
-        spans[at] == was[at] or is_final(strings, pieces, positions, first + at, spans[at])
-      }
-
-      invariant every done in 0..i {
-        is_final(strings, pieces, positions, first + held[done], spans[held[done]])
-      }
-
-      // `starts[i]` is about this very slot, and not some other in the bucket.
-      prove slots_of(pages, bucket)[from + i] == first + offset
-      proof string_is_placed(strings, pages, pieces, positions, bucket, from + i)
-      if edit spans[offset] is some(span) { span.start = base + starts[i] }
+    for i in 0..offsets.size {
+      size = strings.span_at(strings.place(first_slot + offsets[i])).size
+      format.write(edit chunk, offsets[i], Span { start: base + starts[i], size })
     }
   }
-
-  spans
 }

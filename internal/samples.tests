@@ -59,13 +59,15 @@ pub fn end_to_end(texts: [Text]) -> (Text, List<Span>) {
   (joined, spans)
 }
 
-// Writes an index of these slots, a page at a time.
+// Writes an index of these slots.
 pub fn index_of(slots: [Span?]) -> Index {
   last_start = slots.filter_map(slot => slot?.start).max() else 0
   format = Format.new(slots.size, last_start, slots.filter_map(slot => slot?.size).max())
   var bytes = format.blank()
-  for page, spans in slots.chunks(slots_per_page).list() {
-    format.write_page(edit bytes.chunk_up_to(page, format.page_bytes()), spans)
+  for slot, entry in slots {
+    span = entry else continue
+    edit chunk = bytes.chunk_up_to(slot / slots_per_page, format.page_bytes())
+    format.write(edit chunk, slot % slots_per_page, span)
   }
 
   Index.new(format, bytes)

@@ -19,9 +19,9 @@
 16. A replaced prompt comes back as its latest text.
 17. Replacing or withdrawing a prompt changes no other prompt, and if it's refused, it changes nothing.
 18. Once a different image has been written whole over its own, a directory finds nothing, short of a chance match of size and checksum.
+19. Half a million short prompts fit in a constant, whichever are missing, if the caller spends few steps on making them. Those of up to 40 bytes fit in up to three million entries, and those of up to 20 bytes in up to six million. A builder's entries are its languages times its numbers, filled or not. A constant needn't hold more.
 
 ## Other rules
-- Half a million prompts of up to about 40 bytes fit in a constant, if the caller spends few steps on making them. A constant needn't hold more.
 - The machine has a 64-bit processor.
 - Prompts are UTF-8.
 - `get` returns none for a missing translation, and never picks another language by itself.

@@ -159,6 +159,7 @@ Every prompt, even an empty one, must start and end at the start of one of the b
 
 ## A built-in table in firmware
 Make the table a constant, and build with `--lib c --freestanding`, as test/firmware.sh does. The firmware then holds the block, the index and about 1 KB more.
+- Half a million prompts of up to 40 bytes fit in a builder of up to three million entries, and those of up to 20 bytes in up to six million. Its entries are its languages times its numbers, filled or not, so missing translations and gaps in the numbering count alike. A larger builder may not fit.
 - Stet gives up on a constant after a billion steps. Half a million prompts of up to about 40 bytes took 400 to 730 million in the two dozen shapes that we measured, including the steps that made their texts. Phrases of five words (32 bytes on average) fit up to about 790,000 prompts, and those of six (38 bytes) up to about 700,000. Longer prompts take more steps, and your own code's count too, as does each replacement or withdrawal. A table that doesn't fit has to be packed as the program runs.
 - Your own code can say `must only panic explicitly`, but not `must not panic`, since Stet doesn't use a package's claims to meet that line. Nor can it say `must terminate` if it calls `build` as it runs.
 - Your first release also proves some of this package's claims, which takes up to a minute.

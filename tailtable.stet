@@ -255,9 +255,7 @@ pub fn Builder.build(self) -> Table {
 // claim afresh for a constant table, and can't for a large one.
 pub type Table { pub readonly block: Text, grid: Grid, index: Index, added: Size, text_bytes: Size }
   where index.slot_count == grid.language_count * grid.prompt_count,
-    every slot in 0..index.slot_count {
-      if index.get(slot) is some(span) { span.fits(block) }
-    },
+    index.fits(block),
     added <= grid.language_count * grid.prompt_count,
     block.size <= text_bytes
 

@@ -230,6 +230,27 @@ pub fn Index.get(self, slot: Size) -> Span? {
   Span { start: Int(entry & @start_mask), size: size_field - 1 }
 }
 
+// Says whether every prompt is whole characters of the block.
+pub fn Index.fits(self, block: Str) -> Bool {
+  claim result == every slot in 0..@slot_count {
+    if @get(slot) is some(span) { span.fits(block) }
+  }
+
+  for slot in 0..@slot_count {
+    invariant every done in 0..slot {
+      if @get(done) is some(span) { span.fits(block) }
+    }
+
+    // A constant may have millions of vacant slots, and `get` would take four times the steps.
+    at = slot * @entry_width
+    entry = @bytes.load_le64(at / 8) >> (at % 8)
+    if @entry_width <= widest and (entry >> @start_width) & @size_mask == 0 { continue }
+    if @get(slot) is some(span) and not span.fits(block) { return false }
+  }
+
+  true
+}
+
 pub fn Index.format(self) -> Format {
   claim result.slot_count == @slot_count, if @is_snug() { result.entry_bytes() == @byte_count() }
   claim every slot in 0..@slot_count { result.entries(@bytes)[slot] == @entry(slot) }

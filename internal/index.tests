@@ -55,3 +55,19 @@ test "entries can be written in any order, up to the very end of a chunk" (seed:
       == Span { start: last_start >> (slot % 3), size: size >> (slot % 2) }
   }
 }
+
+test "an index fits a block unless an entry cuts a character or runs past its end" {
+  (span, is_whole) = each(
+    (Span { start: 2, size: 2 }, true),
+    (Span { start: 4, size: 0 }, true),
+    (Span { start: 0, size: 3 }, false),
+    (Span { start: 3, size: 0 }, false),
+    (Span { start: 4, size: 1 }, false),
+    (Span { start: 1 << 56, size: 0 }, false),
+    (Span { start: 1 << 56, size: 3 }, false),
+  )
+
+  var slots: List<Span?> = [none, Span { start: 0, size: 0 }, none]
+  slots.insert(each(0..=3), span)
+  expect index_of(slots).fits("thé") == is_whole
+}

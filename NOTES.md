@@ -19,7 +19,7 @@
 16. A replaced prompt comes back as its latest text.
 17. Replacing or withdrawing a prompt changes no other prompt, and if it's refused, it changes nothing.
 18. Once a different image has been written whole over its own, a directory finds nothing, short of a chance match of size and checksum.
-19. Half a million short prompts fit in a constant, whichever are missing, if the caller spends few steps on making them. Those of up to 40 bytes fit in up to three million entries, and those of up to 20 bytes in up to six million. A builder's entries are its languages times its numbers, filled or not. A constant needn't hold more.
+19. Half a million short prompts fit in a constant, whichever are missing and whichever are tails of others, if the caller spends few steps on making them. Those of up to 40 bytes fit in up to three million entries, and those of up to 20 bytes in up to six million. A builder's entries are its languages times its numbers, filled or not. A constant needn't hold more.
 
 ## Other rules
 - The machine has a 64-bit processor.

@@ -3,6 +3,10 @@
 // This is a radix sort that starts at the strings' ends. Each string's last few bytes become an
 // integer key, and strings whose keys tie are sorted again by the bytes before those. So a tail
 // that many strings share is read once for each of them, and not once for each comparison.
+//
+// A short string may go through eight such rounds, and a constant counts every statement and call
+// in them as steps. So each round loops over ranges, and has few of either. test/drawn_tails.sh
+// fails if they grow.
 import sorted/numbers
 import ./index { Span, are_inside, texts_at }
 import ./quicksort
@@ -47,7 +51,7 @@ pub data Sorted { position: Size, may_be_tail: Bool }
 internal fn sort(bytes: [u8], spans: [Span]) -> List<Sorted> {
   spec texts = texts_at(bytes, spans)
 
-  require spans.all(span => span.start + span.size <= bytes.size)
+  require every i in 0..spans.size { spans[i].start + spans[i].size <= bytes.size }
   claim is_permutation(result.map(item => item.position), range_list(0, spans.size))
   claim result.size == spans.size, every item in result { item.position < spans.size }
   claim every j in 0..result.size {
@@ -186,9 +190,8 @@ internal inline fn key_before(bytes: [u8], end: Int, count: Int) -> u64 {
 
   claim never panics
 
-  word = if end >= 8 { bytes.load_le64(end - 8) } else { first_word(bytes[..end]) }
-  prove every k in 0..count { byte_down(word, k) == bytes[end - 1 - k] }
-  word & top_bytes[count]
+  if end < 8 { return first_word(bytes[..end]) & top_bytes[count] }
+  bytes.load_le64(end - 8) & top_bytes[count]
 }
 
 const top_bytes: [u64; 9] = [
@@ -223,10 +226,10 @@ fn set_keys(edit items: [u64], layout: Layout, bytes: [u8], spans: [Span], depth
   claim never panics
 
   var in_any: u64 = 0, in_all = u64.max_value()
-  for done, edit item in items {
+  for done in 0..items.size {
     invariant every i in 0..done { in_all <= items[i] <= in_any }
 
-    position = layout.position(item)
+    position = layout.position(items[done])
     span = spans[position]
     left = span.size - depth
     prove texts[position] == span.text(bytes), left >= 0
@@ -236,8 +239,9 @@ fn set_keys(edit items: [u64], layout: Layout, bytes: [u8], spans: [Span], depth
     proof parts_read_back(layout, key, count, u64(position), item)
     prove spells(key, layout.key_bytes, span.text(bytes), depth)
     prove layout.encodes(item, span.text(bytes), depth)
-    in_any |= item
-    in_all &= item
+    items[done] = item
+    in_any = in_any | item
+    in_all = in_all & item
   }
 
   prove every item in items {
@@ -277,7 +281,7 @@ fn push_ties(edit pending: List<Run>, items: [u64], layout: Layout, run: Run) {
     invariant layout.are_ties(items, added, run, next - 1)
 
     from = next - 1
-    while next < items.size and layout.ties(items[from], items[next]) {
+    while next < items.size and (items[from] ^ items[next]) >> layout.position_bits == 0 {
       invariant from < next <= items.size, layout.rank(items[from]) == layout.rank(items[next - 1])
 
       next += 1

@@ -241,11 +241,17 @@ pub fn Index.fits(self, block: Str) -> Bool {
       if @get(done) is some(span) { span.fits(block) }
     }
 
-    // A constant may have millions of vacant slots, and `get` would take four times the steps.
-    at = slot * @entry_width
+    // A constant may have millions of vacant slots, and `get` would take three times the steps.
+    at: Size = slot * @entry_width
     entry = @bytes.load_le64(at / 8) >> (at % 8)
-    if @entry_width <= widest and (entry >> @start_width) & @size_mask == 0 { continue }
-    if @get(slot) is some(span) and not span.fits(block) { return false }
+    if @entry_width <= widest {
+      size_field = Int((entry >> @start_width) & @size_mask)
+      if size_field == 0 { continue }
+      span = Span { start: Int(entry & @start_mask), size: size_field - 1 }
+      if not span.fits(block) { return false }
+    } else if @get(slot) is some(span) and not span.fits(block) {
+      return false
+    }
   }
 
   true

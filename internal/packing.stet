@@ -66,10 +66,12 @@ fn piece_of(strings: Strings, pages: [Page], bucket: Size) -> Piece {
   proof unfold is_bucket(strings, pages, bucket)
   slots = slots_in_bucket(pages, bucket)
   proof slots_are_small(strings, slots)
-  places = slots.map(slot => strings.place(slot))
-  spans = places.map(place => {
-    strings.prefetch(place)
-    strings.span_at(place)
+
+  // In a constant, `map`, `max` and `max_by` would take several times the steps of these loops.
+  places = List.filled_by(slots.size, i => strings.place(slots[i]))
+  spans = List.filled_by(slots.size, i => {
+    strings.prefetch(places[i])
+    strings.span_at(places[i])
   })
 
   spec texts = texts_at(strings.text, spans)
@@ -80,12 +82,18 @@ fn piece_of(strings: Strings, pages: [Page], bucket: Size) -> Piece {
     blocks.held_is_in_block(parts, texts[i], start)
   }
 
+  var last_start = 0, largest_size = -1
+  for i in 0..spans.size {
+    last_start = max(last_start, starts[i])
+    largest_size = max(largest_size, spans[i].size)
+  }
+
   piece = Piece {
-    kept: kept.map(position => places[position]),
-    last_start: starts.max(),
+    kept: List.filled_by(kept.size, k => places[kept[k]]),
+    last_start: if slots.is_empty() { none } else { last_start },
     starts,
     size,
-    largest_size: spans.max_by(span => span.size)?.size,
+    largest_size: if slots.is_empty() { none } else { largest_size },
   }
 
   prove strings.texts_at(piece.kept) == parts

@@ -26,11 +26,23 @@ pub fn sort(edit words: [u64], low_bits: u64) {
   if words.size <= short_list { return insertion_sort(edit words) }
 
   // Prompts with numbers in them often come in order, or in the opposite one.
-  if words.is_sorted_by(word => ~word) { words.reverse() }
-  if words.is_sorted() { return }
+  if is_in_order(words, ~u64(0)) { words.reverse() }
+  if is_in_order(words, 0) { return }
 
   split(edit words, low_bits, most_passes * words.size)
-  if not words.is_sorted() { words.sort() }
+  if not is_in_order(words, 0) { words.sort() }
+}
+
+// Says whether the words ascend once those bits are flipped. std's `is_sorted` takes seven times
+// the steps, which is more than a pass of the sort does.
+fn is_in_order(words: [u64], flipped: u64) -> Bool {
+  claim result == every i in 1..words.size { words[i - 1] ^ flipped <= words[i] ^ flipped }
+  claim never panics
+  claim terminates
+
+  var next = 1
+  while next < words.size and words[next - 1] ^ flipped <= words[next] ^ flipped { next += 1 }
+  next >= words.size
 }
 
 // Sorts the words, unless its passes would read more than `budget` of them in all. Those that tie

@@ -262,11 +262,11 @@ internal fn Strings.copy_to(self, edit out: [u8], places: [Place]) {
 
   spec texts = @texts_at(places)
   var at = 0
-  for i, place in places {
+  for i in 0..places.size {
     invariant at == total_size(texts[..i]), at <= out.size, out[..at] == joined(texts[..i])
 
-    if places.get(i + lookahead) is some(later) { @prefetch(later) }
-    span = @span_at(place)
+    if i + lookahead < places.size { @prefetch(places[i + lookahead]) }
+    span = @span_at(places[i])
     if span.size <= 2 * stride
         and span.start + 2 * stride <= @text.size
         and at + 2 * stride <= out.size {

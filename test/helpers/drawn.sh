@@ -38,10 +38,13 @@ fn draw() -> List<Prompt> {
 // This constant has a billion steps of its own, so drawing takes none of the table's.
 const drawn = draw()
 
-// Stands for a caller's own work. Each time around takes five steps.
+// Stands for a caller's own work, with the steps that README.md's figures leave for it. Each time
+// around takes five.
+const spare_steps = if spread == 1 { 380_000_000 } else { 300_000_000 }
+
 fn spend_steps() {
   var odd: u64 = 1
-  for _ in 0..250_000_000 / 5 { odd = odd *% 3 }
+  for _ in 0..spare_steps / 5 { odd = odd *% 3 }
   if odd == 0 { panic("zero isn't odd") }
 }
 

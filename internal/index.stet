@@ -248,6 +248,7 @@ pub fn Index.fits(self, block: Str) -> Bool {
       size_field = Int((entry >> @start_width) & @size_mask)
       if size_field == 0 { continue }
       span = Span { start: Int(entry & @start_mask), size: size_field - 1 }
+      prove @get(slot) == span
       if not span.fits(block) { return false }
     } else if @get(slot) is some(span) and not span.fits(block) {
       return false
@@ -288,28 +289,32 @@ internal inline fn Format.write(self, edit chunk: [u8], offset: Size, span: Span
   width = @start_width + @size_width
   start = u64(span.start)
   size_field = u64(span.size + 1)
+  spec at = offset * width
   if width <= widest {
+    proof fields_share_a_word(start, size_field, @start_width, @size_width)
     write_field(edit chunk, offset * width, width, start | (size_field << @start_width))
   } else {
     write_field(edit chunk, offset * width, @start_width, start)
     write_field(edit chunk, offset * width + @start_width, @size_width, size_field)
   }
+
+  prove has_field(chunk, at, @start_width, start)
+  prove has_field(chunk, at + @start_width, @size_width, size_field)
+  prove are_same_but_for(old chunk, chunk, at, at + width)
+  proof entry_is_written(self, old chunk, chunk, offset, span)
 }
 
 inline fn write_field(edit bytes: [u8], bit: Int, width: Width, value: u64) {
-  proved require 8 <= bytes.size, 0 <= bit, bit + width <= 8 * bytes.size, value < 1 << width
-  claim every i in 0..8 * bytes.size {
-    bit_at(bytes, i)
-      == if bit <= i < bit + width { Int(has_bit(value, i - bit)) } else { bit_at(old bytes, i) }
-  }
-
+  proved require 8 <= bytes.size, 0 <= bit < bit + width <= 8 * bytes.size, value < 1 << width
+  claim has_field(bytes, bit, width, value), are_same_but_for(old bytes, bytes, bit, bit + width)
   claim never panics
 
   // Another core may have the next chunk, so the last few fields share this one's last word.
   at = min(bit / 8, bytes.size - 8)
   shift = bit - 8 * at
-  others = bytes.load_le64(at) & ~(((u64(1) << width) - 1) <<% shift)
-  bytes.store_le64(at, others | (value <<% shift))
+  word = (bytes.load_le64(at) & ~(((u64(1) << width) - 1) <<% shift)) | (value <<% shift)
+  bytes.store_le64(at, word)
+  proof field_is_stored(old bytes, bytes, at, shift, width, value, word)
 }
 
 fn field_at(bytes: [u8], bit: Size, width: Width) -> Int {

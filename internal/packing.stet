@@ -84,6 +84,11 @@ fn piece_of(strings: Strings, pages: [Page], bucket: Size) -> Piece {
 
   var last_start = 0, largest_size = -1
   for i in 0..spans.size {
+    invariant 0 <= last_start <= size, -1 <= largest_size <= 1 << 48
+    invariant every done in 0..i {
+      starts[done] <= last_start and spans[done].size <= largest_size
+    }
+
     last_start = max(last_start, starts[i])
     largest_size = max(largest_size, spans[i].size)
   }
@@ -235,11 +240,13 @@ fn index_of(strings: Strings, pages: [Page], pieces: [Piece], positions: [Positi
         is_written(strings, parts, format, format.page_of(bytes, done), done)
       }
 
+      invariant every at in page * page_bytes..bytes.size { bytes[at] == 0 }
+
       spec was = bytes
       proof index.page_has_room(format, bytes, page)
       edit chunk = bytes.chunk_up_to(page, page_bytes)
       write_page(edit chunk, format, page, strings, pages, pieces, positions, earlier)
-      proof unfold is_written(strings, parts, format, format.page_of(bytes, page), page)
+      prove is_written(strings, parts, format, format.page_of(bytes, page), page)
       prove every done in 0..page { format.page_of(bytes, done) == format.page_of(was, done) }
     })
   }
@@ -298,22 +305,65 @@ fn write_page(
   positions: [Position],
   earlier: [Size],
 ) {
+  spec parts = parts_of(strings, pieces, pieces.size)
+  spec is_blank = every byte in old chunk { byte == 0 }
+
   proved require are_pieces(strings, pages, pieces),
     are_placed(strings, pieces, positions),
     page < pages.size
   proved require are_counts(earlier, pages, pieces.size),
     earlier.size == (pages.size + 1) * pieces.size
+  proved require format.fits_in(slots_in(page, strings.slot_count()), chunk.size)
+  proved require every span: Span {
+    if is_reported(pieces, positions, span.start, span.size) { format.has_room_for(span) }
+  }
+
+  claim if is_blank { is_written(strings, parts, format, chunk, page) }
   claim never panics
   claim terminates
 
+  proof unfold pages[page].has_just_filled(strings, page, pieces.size)
+  proof {
+    if is_blank { index.blank_is_vacant(format, chunk) }
+  }
+
   first_slot = page * slots_per_page
   for bucket in 0..pieces.size {
+    invariant every at: Size {
+      format.entry(chunk, at) == format.entry(old chunk, at)
+        or is_entry_for(strings, parts, first_slot + at, format.entry(chunk, at))
+    }
+
+    invariant every done in 0..bucket {
+      every offset in pages[page].held(done) {
+        is_entry_for(strings, parts, first_slot + offset, format.entry(chunk, offset))
+      }
+    }
+
+    spec (held, from) = (pages[page].held(bucket), count_before(pages, page, bucket))
+    proof page_is_in_bucket(pages, page, bucket)
+
     offsets = pages[page].offsets_in(bucket)
     starts = pieces[bucket].starts[earlier[page * pieces.size + bucket]..]
     base = positions[bucket].base
+    spec was = chunk
     for i in 0..offsets.size {
+      invariant every at: Size {
+        format.entry(chunk, at) == format.entry(was, at)
+          or is_entry_for(strings, parts, first_slot + at, format.entry(chunk, at))
+      }
+
+      invariant every done in 0..i {
+        is_entry_for(strings, parts, first_slot + held[done], format.entry(chunk, held[done]))
+      }
+
+      // `starts[i]` is about this very slot, and not some other in the bucket.
+      prove slots_of(pages, bucket)[from + i] == first_slot + offsets[i]
+      proof string_is_placed(strings, pages, pieces, positions, bucket, from + i)
       size = strings.span_at(strings.place(first_slot + offsets[i])).size
       format.write(edit chunk, offsets[i], Span { start: base + starts[i], size })
     }
   }
+
+  proof unfold is_written(strings, parts, format, chunk, page)
 }

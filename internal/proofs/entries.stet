@@ -30,6 +30,109 @@ proof fn fields_share_a_word(low: u64, high: u64, low_width: Width, high_width: 
   }
 }
 
+spec fn has_field(bytes: [u8], at: Int, width: Int, value: u64) -> Bool {
+  every i in at..at + width { bit_at(bytes, i) == Int(has_bit(value, i - at)) }
+}
+
+// Only the bits in from..to may differ.
+spec fn are_same_but_for(was: [u8], now: [u8], from: Int, to: Int) -> Bool {
+  was.size == now.size and every i: Int { from <= i < to or bit_at(now, i) == bit_at(was, i) }
+}
+
+spec fn with_field(word: u64, shift: Int, width: Width, value: u64) -> u64 {
+  require 0 <= shift < 64
+
+  (word & ~(((u64(1) << width) - 1) <<% shift)) | (value <<% shift)
+}
+
+proof fn bit_is_replaced(word: u64, shift: Int, width: Width, value: u64, i: Int) {
+  require 0 <= shift < 64, value < 1 << width, 0 <= i < 64
+  claim has_bit(with_field(word, shift, width, value), i)
+    == if shift <= i < shift + width { has_bit(value, i - shift) } else { has_bit(word, i) }
+}
+
+proof fn field_is_stored(
+  was: [u8],
+  now: [u8],
+  at: Int,
+  shift: Int,
+  width: Width,
+  value: u64,
+  word: u64,
+) {
+  require has_le64(now, at, word), was.size == now.size
+  require every i in 0..was.size { at <= i < at + 8 or now[i] == was[i] }
+  require 0 <= shift < shift + width <= 64, value < 1 << width
+  require word == with_field(was.load_le64(at), shift, width, value)
+  claim has_field(now, 8 * at + shift, width, value)
+  claim are_same_but_for(was, now, 8 * at + shift, 8 * at + shift + width)
+
+  low_bits.load_matches(was, at)
+  low_bits.stored_word_matches(word, now, at)
+  prove every i in 8 * at..8 * at + 64 {
+    bit_at(now, i)
+      == if shift <= i - 8 * at < shift + width {
+        Int(has_bit(value, i - 8 * at - shift))
+      } else {
+        bit_at(was, i)
+      }
+  } by {
+    bit_is_replaced(was.load_le64(at), shift, width, value, i - 8 * at)
+  }
+}
+
+// An entry reads back as it was written, and the others are as they were.
+proof fn entry_is_written(format: Format, was: [u8], now: [u8], offset: Size, span: Span) {
+  spec (start_width, size_width) = (format.start_width, format.size_width)
+  spec width = start_width + size_width
+
+  require format.has_room_for(span),
+    are_same_but_for(was, now, offset * width, offset * width + width)
+  require has_field(now, offset * width, start_width, u64(span.start))
+  require has_field(now, offset * width + start_width, size_width, u64(span.size + 1))
+
+  claim format.entry(now, offset) == span
+  claim every other: Size {
+    other == offset or format.entry(now, other) == format.entry(was, other)
+  } by {
+    if other != offset {
+      prove other * width + width <= offset * width or offset * width + width <= other * width
+      low_bits.same_bits_give_same_number(was, other * width, now, other * width, start_width)
+      low_bits.same_bits_give_same_number(
+        was,
+        other * width + start_width,
+        now,
+        other * width + start_width,
+        size_width,
+      )
+    }
+  }
+
+  low_bits.field_is_number(u64(span.start), now, offset * width, 0, start_width)
+  low_bits.field_is_number(u64(span.size + 1), now, offset * width + start_width, 0, size_width)
+  prove number_at(now, offset * width, start_width) == span.start
+  prove number_at(now, offset * width + start_width, size_width) == span.size + 1
+  unfold format.entry(now, offset)
+}
+
+pub proof fn blank_is_vacant(format: Format, chunk: [u8]) {
+  require every byte in chunk { byte == 0 }
+  claim every offset: Size { format.entry(chunk, offset) is none } by {
+    blank_is_zero(
+      chunk,
+      offset * (format.start_width + format.size_width) + format.start_width,
+      format.size_width,
+    )
+  }
+}
+
+proof fn blank_is_zero(bytes: [u8], at: Int, width: Width) {
+  require 0 <= at, every byte in bytes { byte == 0 }
+  claim number_at(bytes, at, width) == 0
+
+  low_bits.field_is_number(0, bytes, at, 0, width)
+}
+
 proof fn mask_gives_field(word: u64, bytes: [u8], at: Int, width: Width, mask: u64) {
   require low_bits.word_matches(word, bytes, at, 0, width), mask == (1 << width) - 1
   claim word & mask == number_at(bytes, at, width)

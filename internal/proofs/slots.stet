@@ -22,17 +22,6 @@ spec fn is_reported(pieces: [Piece], positions: [Position], start: Int, size: In
   }
 }
 
-spec fn is_final(
-  strings: Strings,
-  pieces: [Piece],
-  positions: [Position],
-  slot: Int,
-  entry: Span?,
-) -> Bool {
-  is_entry_for(strings, parts_of(strings, pieces, pieces.size), slot, entry)
-    and if entry is some(span) { is_reported(pieces, positions, span.start, span.size) }
-}
-
 // The chunk has the entries of this page's slots.
 spec fn is_written(
   strings: Strings,
@@ -44,14 +33,6 @@ spec fn is_written(
   opaque
   every offset in 0..slots_in(page, strings.slot_count()) {
     is_entry_for(strings, parts, page * slots_per_page + offset, format.entry(chunk, offset))
-  }
-}
-
-// The entries of the slots from `first` on are right, except perhaps for their starts.
-spec fn have_sizes(strings: Strings, first: Int, entries: [Span?]) -> Bool {
-  every offset, entry in entries {
-    (entry is not none) == strings.is_filled(first + offset)
-      and if entry is some(span) { span.size == strings.text_in(first + offset).size }
   }
 }
 

@@ -237,7 +237,6 @@ fn set_keys(edit items: [u64], layout: Layout, bytes: [u8], spans: [Span], depth
     count = u64(min(left, layout.key_bytes + 1))
     item = key | (count << layout.position_bits) | u64(position)
     proof parts_read_back(layout, key, count, u64(position), item)
-    prove spells(key, layout.key_bytes, span.text(bytes), depth)
     prove layout.encodes(item, span.text(bytes), depth)
     items[done] = item
     in_any = in_any | item

@@ -230,17 +230,14 @@ pub fn Index.get(self, slot: Size) -> Span? {
   Span { start: Int(entry & @start_mask), size: size_field - 1 }
 }
 
-// Says whether every prompt is whole characters of the block.
+// Says whether every prompt is whole characters of the block. Its claim has to stay quick to prove,
+// or `Table.get` checks each prompt again, which `stet check -v` would list as a guard.
 pub fn Index.fits(self, block: Str) -> Bool {
   claim result == every slot in 0..@slot_count {
     if @get(slot) is some(span) { span.fits(block) }
   }
 
   for slot in 0..@slot_count {
-    invariant every done in 0..slot {
-      if @get(done) is some(span) { span.fits(block) }
-    }
-
     // A constant may have millions of vacant slots, and `get` would take three times the steps.
     at: Size = slot * @entry_width
     entry = @bytes.load_le64(at / 8) >> (at % 8)
@@ -271,7 +268,7 @@ pub fn Index.format(self) -> Format {
 
 pub fn Index.byte_count(self) -> Size { @bytes.size - spare_bytes }
 
-// Says whether a chunk has room for this many entries, and for the word that one is written by.
+// Says whether a chunk has room for this many entries, and is at least a word long.
 pub spec fn Format.fits_in(self, count: Int, chunk_size: Int) -> Bool {
   8 <= chunk_size and count * (@start_width + @size_width) <= 8 * chunk_size
 }
@@ -298,9 +295,7 @@ internal inline fn Format.write(self, edit chunk: [u8], offset: Size, span: Span
     write_field(edit chunk, offset * width + @start_width, @size_width, size_field)
   }
 
-  prove has_field(chunk, at, @start_width, start)
   prove has_field(chunk, at + @start_width, @size_width, size_field)
-  prove are_same_but_for(old chunk, chunk, at, at + width)
   proof entry_is_written(self, old chunk, chunk, offset, span)
 }
 

@@ -214,7 +214,6 @@ fn index_of(strings: Strings, pages: [Page], pieces: [Piece], positions: [Positi
   proof pieces_are_small(strings, pages, pieces)
   var last_start = 0
   for bucket, piece in pieces {
-    invariant 0 <= last_start <= 1 << 48
     invariant every done in 0..bucket {
       if pieces[done].last_start is some(start) { positions[done].base + start <= last_start }
     }
@@ -228,9 +227,6 @@ fn index_of(strings: Strings, pages: [Page], pieces: [Piece], positions: [Positi
   largest_size = pieces.filter_map(piece => piece.largest_size).max()
   prove every piece in pieces { (piece.largest_size else -1) <= (largest_size else -1) }
   format = Format.new(strings.slot_count(), last_start, largest_size)
-  prove every span: Span {
-    if is_reported(pieces, positions, span.start, span.size) { format.has_room_for(span) }
-  }
 
   var bytes = format.blank()
   page_bytes = format.page_bytes()
@@ -364,6 +360,4 @@ fn write_page(
       format.write(edit chunk, offsets[i], Span { start: base + starts[i], size })
     }
   }
-
-  proof unfold is_written(strings, parts, format, chunk, page)
 }

@@ -96,7 +96,6 @@ proof fn entry_is_written(format: Format, was: [u8], now: [u8], offset: Size, sp
     other == offset or format.entry(now, other) == format.entry(was, other)
   } by {
     if other != offset {
-      prove other * width + width <= offset * width or offset * width + width <= other * width
       low_bits.same_bits_give_same_number(was, other * width, now, other * width, start_width)
       low_bits.same_bits_give_same_number(
         was,
@@ -112,7 +111,6 @@ proof fn entry_is_written(format: Format, was: [u8], now: [u8], offset: Size, sp
   low_bits.field_is_number(u64(span.size + 1), now, offset * width + start_width, 0, size_width)
   prove number_at(now, offset * width, start_width) == span.start
   prove number_at(now, offset * width + start_width, size_width) == span.size + 1
-  unfold format.entry(now, offset)
 }
 
 pub proof fn blank_is_vacant(format: Format, chunk: [u8]) {
@@ -129,8 +127,6 @@ pub proof fn blank_is_vacant(format: Format, chunk: [u8]) {
 proof fn blank_is_zero(bytes: [u8], at: Int, width: Width) {
   require 0 <= at, every byte in bytes { byte == 0 }
   claim number_at(bytes, at, width) == 0
-
-  low_bits.field_is_number(0, bytes, at, 0, width)
 }
 
 proof fn mask_gives_field(word: u64, bytes: [u8], at: Int, width: Width, mask: u64) {

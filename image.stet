@@ -213,7 +213,7 @@ pub fn Directory.get(self, bytes: [u8], language: Int, number: Int) -> [u8]? {
   if bytes.le32(checksum_at) != @checksum { return none }
 
   // A shorter image that's written over this one can leave its checksum in place.
-  if Header.read(bytes).image_size != @layout.image_size() { return none }
+  if Header.read(bytes).image_size != checksum_at + checksum_size { return none }
   span = try @layout.span(bytes[index_at..checksum_at], language, number)
   bytes[header_size..index_at].slice(span.start, span.start + span.size)
 }

@@ -51,7 +51,7 @@ pub data Sorted { position: Size, may_be_tail: Bool }
 internal fn sort(bytes: [u8], spans: [Span]) -> List<Sorted> {
   spec texts = texts_at(bytes, spans)
 
-  require every i in 0..spans.size { spans[i].start + spans[i].size <= bytes.size }
+  require every i in 0..spans.size { spans[i].end() <= bytes.size }
   claim is_permutation(result.map(item => item.position), range_list(0, spans.size))
   claim result.size == spans.size, every item in result { item.position < spans.size }
   claim every j in 0..result.size {

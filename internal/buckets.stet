@@ -210,11 +210,11 @@ inline fn sort_offsets(filled: [u16], buckets: [u16], last: Size) -> Page {
   proof counts_add_up(buckets, 0)
 
   var bounds = List.filled(last + 1, u16(0)), offsets = List.filled(buckets.size, u16(0))
-  for done, bucket in buckets {
+  for done in 0..buckets.size {
     invariant bounds.size == last + 1,
       every b in 0..last + 1 { bounds[b] == count_in(buckets, b, done) }
 
-    bounds[bucket] += 1
+    bounds[buckets[done]] += 1
   }
 
   for bucket in 1..bounds.size {
@@ -227,7 +227,7 @@ inline fn sort_offsets(filled: [u16], buckets: [u16], last: Size) -> Page {
     bounds[bucket] += bounds[bucket - 1]
   }
 
-  for at, bucket in reverse buckets {
+  for at in reverse 0..buckets.size {
     invariant bounds.size == last + 1, offsets.size == buckets.size
     invariant every b in 0..last + 1 {
       bounds[b] == count_below(buckets, b) + count_in(buckets, b, at) <= count_below(buckets, b + 1)
@@ -238,6 +238,7 @@ inline fn sort_offsets(filled: [u16], buckets: [u16], last: Size) -> Page {
         == offsets_with(filled, buckets, b, at)
     }
 
+    bucket = buckets[at]
     spec (was, earlier) = (offsets, bounds)
     prove count_in(buckets, bucket, at + 1) == count_in(buckets, bucket, at) + 1
     bounds[bucket] -= 1

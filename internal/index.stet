@@ -20,6 +20,8 @@ pub data Span {
   size: Int where 0 <= it < (1 << widest) - 1,
 }
 
+pub fn Span.end(self) -> Int { @start + @size }
+
 pub fn Span.of(self, bytes: [u8]) -> [u8] {
   require @start + @size <= bytes.size
 
@@ -299,8 +301,8 @@ internal inline fn Format.write(self, edit chunk: [u8], offset: Size, span: Span
   proof entry_is_written(self, old chunk, chunk, offset, span)
 }
 
-inline fn write_field(edit bytes: [u8], bit: Int, width: Width, value: u64) {
-  proved require 8 <= bytes.size, 0 <= bit < bit + width <= 8 * bytes.size, value < 1 << width
+inline fn write_field(edit bytes: [u8], bit: Size, width: Width, value: u64) {
+  proved require 8 <= bytes.size, bit < bit + width <= 8 * bytes.size, value < 1 << width
   claim has_field(bytes, bit, width, value), are_same_but_for(old bytes, bytes, bit, bit + width)
   claim never panics
 

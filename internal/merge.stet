@@ -31,7 +31,7 @@ spec fn picked(texts: [List<u8>], positions: [Size]) -> List<List<u8>> {
 internal fn merge(bytes: [u8], spans: [Span]) -> Merged {
   spec texts = texts_at(bytes, spans)
 
-  require every i in 0..spans.size { spans[i].start + spans[i].size <= bytes.size }
+  require every i in 0..spans.size { spans[i].end() <= bytes.size }
   proved require total_size(texts) <= 1 << 48
   claim result.holds(texts)
   claim never panics

@@ -66,12 +66,10 @@ fn piece_of(strings: Strings, pages: [Page], bucket: Size) -> Piece {
   proof unfold is_bucket(strings, pages, bucket)
   slots = slots_in_bucket(pages, bucket)
   proof slots_are_small(strings, slots)
-
-  // In a constant, `map`, `max` and `max_by` would take several times the steps of these loops.
-  places = List.filled_by(slots.size, i => strings.place(slots[i]))
-  spans = List.filled_by(slots.size, i => {
-    strings.prefetch(places[i])
-    strings.span_at(places[i])
+  places = slots.map(slot => strings.place(slot))
+  spans = places.map(place => {
+    strings.prefetch(place)
+    strings.span_at(place)
   })
 
   spec texts = texts_at(strings.text, spans)
@@ -82,6 +80,7 @@ fn piece_of(strings: Strings, pages: [Page], bucket: Size) -> Piece {
     blocks.held_is_in_block(parts, texts[i], start)
   }
 
+  // In a constant, `max` and `max_by` would take ten times the steps.
   var last_start = 0, largest_size = -1
   for i in 0..spans.size {
     invariant 0 <= last_start <= size, -1 <= largest_size <= 1 << 48
@@ -94,7 +93,7 @@ fn piece_of(strings: Strings, pages: [Page], bucket: Size) -> Piece {
   }
 
   piece = Piece {
-    kept: List.filled_by(kept.size, k => places[kept[k]]),
+    kept: kept.map(position => places[position]),
     last_start: if slots.is_empty() { none } else { last_start },
     starts,
     size,
@@ -122,11 +121,12 @@ inline fn slots_in_bucket(pages: [Page], bucket: Size) -> List<Size> {
     invariant slots == slots_of(pages[..number], bucket), slots.size <= number * slots_per_page
 
     spec earlier = slots
-    for done, offset in page.offsets_in(bucket) {
+    offsets = page.offsets_in(bucket)
+    for done in 0..offsets.size {
       invariant slots
         == earlier + page.held(bucket)[..done].map(held => number * slots_per_page + held)
 
-      slots.push(number * slots_per_page + offset)
+      slots.push(number * slots_per_page + offsets[done])
     }
   }
 

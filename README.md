@@ -159,8 +159,8 @@ Every prompt, even an empty one, must start and end at the start of one of the b
 
 ## A built-in table in firmware
 Make the table a constant, and build with `--lib c --freestanding`, as test/firmware.sh does. The firmware then holds the block, the index and about 1 KB more.
-- Half a million prompts of up to 40 bytes fit in a builder of up to three million entries, and those of up to 20 bytes in up to six million. Its entries are its languages times its numbers, filled or not, so missing translations and gaps in the numbering count alike. A larger builder may not fit.
-- Stet gives up on a constant after a billion steps. Half a million prompts of up to about 40 bytes took 400 to 730 million in the two dozen shapes that we measured, including the steps that made their texts. Phrases of five words (32 bytes on average) fit up to about 790,000 prompts, and those of six (38 bytes) up to about 700,000. Longer prompts take more steps, and your own code's count too, as does each replacement or withdrawal. A table that doesn't fit has to be packed as the program runs.
+- Half a million prompts of up to 40 bytes fit in a builder of up to three million entries, and those of up to 20 bytes in up to six million, whichever are tails of others. A builder's entries are its languages times its numbers, filled or not, so missing translations and gaps in the numbering count alike. A larger builder may not fit.
+- Stet gives up on a constant after a billion steps. In the four dozen shapes that we measured, adding and building half a million such prompts took 290 to 610 million with none missing, and up to 700 million at those limits on entries. The most is for a long common ending whose tails are prompts too. Making each text by one interpolation takes about 80 to 120 million more, which comes to at most 730 million with none missing. Phrases of five words (32 bytes on average) fit up to about a million prompts, and those of six (38 bytes) up to about 900,000. Longer prompts take more steps, and your own code's count too, as does each replacement or withdrawal. A table that doesn't fit has to be packed as the program runs.
 - Your own code can say `must only panic explicitly`, but not `must not panic`, since Stet doesn't use a package's claims to meet that line. Nor can it say `must terminate` if it calls `build` as it runs.
 - Your first release also proves some of this package's claims, which takes up to a minute.
 
@@ -210,7 +210,7 @@ Those claims are at the top of each function in tailtable.stet and image.stet. T
 **Only tested:**
 - That the table is the same on any number of cores. test/cores.sh builds three tables with 1 to 16 cores allowed, and compares their blocks, images, lookups and reports. It gets no more threads than the machine has CPUs.
 - That half a million strings are packed in seconds, for the six shapes above and the long notices.
-- That half a million short prompts fit in a constant, and that it's the same table as one that's packed as the program runs. The tests try seven fixed shapes, and five drawn ones that have to leave a tenth of the steps unused. None of them has a missing translation. Those take steps too, so a table that lacks most of its translations may not fit (see REVIEWS.md).
+- That half a million short prompts fit in a constant, whichever are missing or are tails, and that it's the same table as one that's packed as the program runs. The tests try thirteen fixed shapes and fourteen drawn ones. They include missing translations and gaps at both limits on entries, and tails of a common ending. The drawn gaps and tails have to leave 380 million steps unused in a full builder, and 300 million at those limits.
 - That replacing and withdrawing work in a constant, and leave the same index and image as adding just the prompts that stand.
 - That millions of changes to half a million prompts take seconds at most (test/many_changes.stet), and that old texts don't pile up in a builder's memory.
 - That `stet add` is quick with an empty cache.

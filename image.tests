@@ -87,6 +87,19 @@ test "an image's empty prompt isn't a missing one" {
     == "5 added, 1 missing; bytes: 22 of text, 19 in the block, 3 saved, 7 in the index"
 }
 
+test "an image of nothing but empty prompts has them all" {
+  var builder = Builder(3, 2)
+  for slot in 0..6 { builder.add(slot / 3, slot % 3, "") }
+  packed = builder.build()
+  expect "{packed.report()}"
+    == "6 added, 0 missing; bytes: 0 of text, 0 in the block, 0 saved, 1 in the index"
+
+  bytes = packed.image(7)
+  image = Image.open(bytes, 7)
+  expect bytes.size == 61 and image.report() == packed.report()
+  for slot in 0..6 { expect image.get(slot / 3, slot % 3) == "" }
+}
+
 test "an image answers as its table did" (samples: List<Sample?>, edition: u32, padding: List<u8>) {
   var builder = Builder(samples.size.ceil_div(3), 3)
   for i, slot in samples {
@@ -329,6 +342,45 @@ fn expect_nothing_on_the_menu(directory: Directory, flash: [u8]) {
   for language in 0..2 {
     for number in 0..3 { expect directory.get(flash, language, number) is none }
   }
+}
+
+// The standard set's image takes 110 bytes, and the one that lacks "pay by card" takes 98.
+fn standard_image(edition: u32) -> List<u8> { standard().build().image(edition) }
+
+fn shorter_image(edition: u32) -> List<u8> {
+  var builder = standard()
+  builder.withdraw(0, 1)
+  builder.build().image(edition)
+}
+
+test "of two images end to end, each opens from its own start" {
+  flash = standard_image(7) + shorter_image(8)
+  expect flash.size == 208
+
+  first = Image.open(flash, 7)
+  expect first.size() == 110 and first.get(0, 1) == "pay by card"
+  expect Image.open(flash, 8) fails Unusable.another_edition(7)
+
+  second = Image.open(flash[110..], 8)
+  expect second.size() == 98 and second.get(0, 1) is none and second.get(1, 0) == "thé"
+}
+
+test "an update in a padded partition is damaged until its last byte is written" {
+  (flash, later) = (padded(standard_image(7)), shorter_image(7))
+  expect Image.open(updated(flash, later[..each(60, 97)]), 7) fails :damaged
+  expect "{Image.open(updated(flash, later), 7).report()}"
+    == "4 added, 2 missing; bytes: 30 of text, 30 in the block, 0 saved, 8 in the index"
+}
+
+test "a directory finds its prompts again once its own image is written back" {
+  flash = padded(standard_image(7))
+  directory = Image.open(flash, 7).directory()
+  overwritten = updated(flash, shorter_image(7))
+  expect directory.get(overwritten, 1, 0) is none
+
+  restored = updated(overwritten, standard_image(7))
+  expect directory.get(restored, 1, 0) == "thé".bytes
+  expect directory.get(restored, 0, 1) == "pay by card".bytes
 }
 
 test "a directory finds nothing once a shorter image is written over its own" {

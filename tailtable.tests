@@ -194,6 +194,47 @@ fn refusal_from(action: fn() fails Refused | ChangeRefused) -> Text {
   "accepted"
 }
 
+test "neither case nor the spelling of an accent is folded" {
+  var builder = Builder(4, 1)
+  texts = ["iced tea", "Tea", "caf\u{e9}", "cafe\u{301}"]
+  for number, text in texts { builder.add(0, number, text) }
+  prompts = builder.build()
+  for number, text in texts { expect prompts.get(0, number) == text }
+  expect "{prompts.report()}"
+    == "4 added, 0 missing; bytes: 22 of text, 22 in the block, 0 saved, 5 in the index"
+  expect refusal_from(() => builder.add(0, 2, texts[3]))
+    == "can't add prompt 2 in language 0: it already has a different text"
+}
+
+const standard_report =
+  "5 added, 1 missing; bytes: 41 of text, 41 in the block, 0 saved, 9 in the index"
+
+test "a prompt that isn't added is given the first reason, and changes nothing" {
+  var builder = standard()
+  expect refusal_from(() => builder.add(2, 3, "x"))
+    == "can't add prompt 3 in language 2: the table has no such language"
+  expect refusal_from(() => builder.add(1, -1, "x"))
+    == "can't add prompt -1 in language 1: the table has no such number"
+  expect refusal_from(() => builder.add(0, 0, ""))
+    == "can't add prompt 0 in language 0: it already has a different text"
+  expect "{builder.build().report()}" == standard_report
+}
+
+test "withdrawing every prompt from a copy leaves it as new, and the original as it was" {
+  original = standard()
+  var emptied = copy original
+  for slot in 0..5 { emptied.withdraw(slot / 3, slot % 3) }
+  empty = emptied.build()
+  expect "{empty.report()}"
+    == "0 added, 6 missing; bytes: 0 of text, 0 in the block, 0 saved, 0 in the index"
+  expect empty.image(7).size == 60 and empty.image(7) == Builder(3, 2).build().image(7)
+
+  prompts = original.build()
+  expect listed(prompts, 0) == "tea|pay by card|sold out"
+  expect listed(prompts, 1) == "thé|payez par carte|-"
+  expect "{prompts.report()}" == standard_report
+}
+
 test "a withdrawn prompt is missing, and can be added again with any text" {
   var builder = standard()
   builder.withdraw(0, 1)

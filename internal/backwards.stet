@@ -5,8 +5,8 @@
 // that many strings share is read once for each of them, and not once for each comparison.
 //
 // A short string may go through eight such rounds, and a constant counts every statement and call
-// in them as steps. So each round loops over ranges, and has few of either. test/drawn_tails.sh
-// fails if they grow.
+// in them as steps. So each round loops over ranges, and has few of either.
+// test/constant_with_drawn_tails.sh fails if they grow.
 import sorted/numbers
 import ./index { Span, are_inside, texts_at }
 import ./quicksort

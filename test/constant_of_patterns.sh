@@ -1,6 +1,5 @@
 #!/bin/sh
-# Checks that half a million prompts can be packed as a constant, which is the only way that
-# firmware without a heap gets a table. Stet gives up on a constant after a billion steps.
+# Checks that half a million prompts that follow a simple pattern fit in a constant.
 set -eu
 
 mkdir -p tmp

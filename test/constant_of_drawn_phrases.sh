@@ -3,19 +3,15 @@
 # however they resemble each other. Each seed draws a vocabulary and a common ending, which between
 # them decide how often the sort finds ties, how many, and how deep. Pass other seeds to try more.
 set -eu
-
-mkdir -p tmp
-work=$(mktemp -d tmp/drawn_constants_XXXXXX)
-trap 'rm -rf "$work"' EXIT
+. test/helpers/constants.sh
 
 [ $# -gt 0 ] || set -- 1 2 3 4 5
 for seed in "$@"; do
   echo "seed $seed"
-  cat > "$work/main.stet" <<END
+  expect_constant_fits <<END
 import random { Rng }
-import tailtable { Builder, Table }
 
-const prompt_count = 41_667
+const prompt_count = constants.prompt_count
 const longest = 40
 
 // Each prompt joins one of this many beginnings to one of as many ends, which takes few steps.
@@ -54,33 +50,16 @@ fn draw() -> Halves {
 
 const halves = draw()
 
-// Stands for a caller's own work. Each time around takes five steps, so this is a tenth of the
-// limit, and a change that only just fits fails here before it fails in someone's firmware.
-fn spend_steps() {
-  var odd: u64 = 1
-  for _ in 0..20_000_000 { odd = odd *% 3 }
-  if odd == 0 { panic("zero isn't odd") }
-}
-
 fn pack() -> Table {
-  spend_steps()
+  constants.spend_steps(100_000_000)
   var builder = Builder(prompt_count)
   for n in 0..12 * prompt_count { builder.add(n % 12, n / 12, halves.prompt(n)) }
   builder.build()
 }
 
-const prompts = pack() catch refused { panic("{refused}") }
-
-fn main() {
-  packed_now = pack()
-  if prompts.block != packed_now.block { panic("the constant has another block") }
-  if prompts.report() != packed_now.report() { panic("the constant has another report") }
-  for n in 0..12 * prompt_count {
-    if prompts.get(n % 12, n / 12) != halves.prompt(n) { panic("a prompt changed") }
-  }
-
+fn check(prompts: Table) {
+  constants.expect_full_table(prompts, (language, number) => halves.prompt(12 * number + language))
   Console.print("like \"{halves.prompt(0)}\": {prompts.report()}")
 }
 END
-  stet run "$work/main.stet"
 done

@@ -11,7 +11,7 @@ pub fn Table.image_size(self) -> Size {
 // Returns all that's needed for lookups and the report, stamped with an edition. Change the edition
 // whenever you renumber the prompts.
 pub fn Table.image(self, edition: u32) -> List<u8> {
-  claim result.size == @image_size(), if @index.is_snug() { @is_written_in(result, edition) }
+  claim result.size == @image_size(), @is_written_in(result, edition)
 
   var bytes = @header(edition).bytes()
   bytes.reserve(@image_size() - header_size)
@@ -22,7 +22,7 @@ pub fn Table.image(self, edition: u32) -> List<u8> {
 }
 
 fn Table.header(self, edition: u32) -> Header {
-  format = @index.format()
+  format = @index.format
   Header {
     start_width: u8(format.start_width),
     size_width: u8(format.size_width),
@@ -67,13 +67,13 @@ fn Layout.of(header: Header) -> Layout? {
 }
 
 fn Layout.index_at(self) -> Int { header_size + @block_size }
-fn Layout.checksum_at(self) -> Int { @index_at() + @format.entry_bytes() + spare_bytes }
+fn Layout.checksum_at(self) -> Int { @index_at() + @format.total_bytes() }
 fn Layout.image_size(self) -> Int { @checksum_at() + checksum_size }
 
 fn Layout.span(self, index: [u8], language: Int, number: Int) -> Span? {
-  require index.size == @format.entry_bytes() + spare_bytes
+  require index.size == @format.total_bytes()
 
-  @format.get(index, try @grid.slot(language, number))
+  @format.reader().get(index, try @grid.slot(language, number))
 }
 
 // An image that has been checked. It borrows the bytes that it was opened in.
@@ -84,7 +84,7 @@ pub type Image {
   checksum: u32,
   totals: Totals,
 }
-  where index.size == layout.format.entry_bytes() + spare_bytes,
+  where index.size == layout.format.total_bytes(),
     totals.added <= layout.format.slot_count,
     block.size <= totals.text_bytes
 
@@ -128,7 +128,7 @@ pub fn Image.open(bytes: [u8], edition: u32) -> Image fails Unusable {
 
 // Returns none if an entry doesn't fit the block, or the texts are too large for a report.
 fn Totals.of(format: Format, index: [u8], block: Str) -> Totals? {
-  require index.size == format.entry_bytes() + spare_bytes
+  require index.size == format.total_bytes()
   claim if result is some(totals) { totals.added <= format.slot_count }
   claim (result is not none) == are_sound(format.entries(index), block)
   claim if result is some(totals) { totals.are_of(format.entries(index)) }
@@ -138,11 +138,12 @@ fn Totals.of(format: Format, index: [u8], block: Str) -> Totals? {
   // Entries with no bits take no room, so a tiny image can have 2^48 of them. They're all vacant.
   if format.size_width == 0 { return totals }
 
+  reader = format.reader()
   for slot in 0..format.slot_count {
     invariant are_sound(format.entries(index)[..slot], block)
     invariant totals.are_of(format.entries(index)[..slot]), totals.added <= slot
 
-    span = format.get(index, slot) else continue
+    span = reader.get(index, slot) else continue
     if not span.fits(block) { return none }
     totals.added += 1
     totals.text_bytes = try Size.of(totals.text_bytes + span.size)

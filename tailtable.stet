@@ -8,7 +8,7 @@ import ./internal/blocks { is_block_for, joined, total_size }
 import ./internal/buckets
 import ./internal/checksum { small_crc32 }
 import ./internal/header { Header, checksum_size, header_size, mark, version }
-import ./internal/index { Format, Index, Span, entries_in, spare_bytes }
+import ./internal/index { Format, Index, Span, entries_in }
 import ./internal/packing { Packed, pack }
 import ./internal/room
 import ./internal/strings { Strings, texts_are_whole }
@@ -229,12 +229,12 @@ pub fn Builder.build(self) -> Table {
   claim result.report().text_bytes == total_size(@texts())
   claim result.report().saved_bytes == total_size(@texts()) - result.block.size
 
-  claim result.grid == @grid, result.index.is_snug()
+  claim result.grid == @grid
   claim never panics
   claim terminates
 
   Packed { block, index, parts } = pack(@strings, buckets.levels_for(@strings.slot_count()))
-  prove every slot in 0..index.slot_count {
+  prove every slot in 0..index.format.slot_count {
     if index.entry(slot) is some(span) {
       span.fits(block) and span.text(block) == @strings.text_in(slot)
     }
@@ -254,7 +254,7 @@ pub fn Builder.build(self) -> Table {
 // Its rules and its parts' are `where`s, and not claims. A caller's release would have to prove a
 // claim afresh for a constant table, and can't for a large one.
 pub type Table { pub readonly block: Text, grid: Grid, index: Index, added: Size, text_bytes: Size }
-  where index.slot_count == grid.language_count * grid.prompt_count,
+  where index.format.slot_count == grid.language_count * grid.prompt_count,
     index.fits(block),
     added <= grid.language_count * grid.prompt_count,
     block.size <= text_bytes
@@ -285,7 +285,7 @@ pub fn Table.get(self, language: Int, number: Int) -> Str? {
 // Every span was checked when the table was made. This claim passes that on to `get`, which then
 // has no need to read the block, and so saves a cache miss or two.
 fn Table.span_at(self, slot: Size) -> Span? {
-  require slot < @index.slot_count
+  require slot < @index.format.slot_count
   claim if result is some(span) { span.fits(@block) }
   claim result == @index.entry(slot)
 
@@ -320,6 +320,6 @@ pub fn Table.report(self) -> Report {
     text_bytes: @text_bytes,
     block_bytes: @block.size,
     saved_bytes: @text_bytes - @block.size,
-    index_bytes: @index.byte_count(),
+    index_bytes: @index.format.entry_bytes(),
   }
 }

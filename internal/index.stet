@@ -49,85 +49,13 @@ pub fn Span.fits(self, text: Str) -> Bool {
 // The spare bytes let the last fields be read and written as whole words, like the others.
 pub const spare_bytes = 8
 
-pub type Index {
-  pub readonly bytes: List<u8>,
-  pub readonly slot_count: Size,
-  start_width: Width,
-  entry_width: Int where 0 <= it <= 2 * widest,
-  start_mask: Mask,
-  size_mask: Mask,
-}
-  where slot_count <= 1 << 48,
-    start_width <= entry_width,
-    slot_count * entry_width <= (bytes.size - spare_bytes) * 8,
-    entry_width - start_width <= widest,
-    start_mask == (1 << start_width) - 1,
-    size_mask == (1 << (entry_width - start_width)) - 1
-
-// What the bits of a slot's entry say.
-pub spec fn Index.entry(self, slot: Int) -> Span? {
-  opaque
-  entry_at(@bytes, slot * @entry_width, @start_width, @entry_width - @start_width)
-}
-
-// It has no more bytes than its entries need. As a `where`, this would add a test to every `build`.
-pub spec fn Index.is_snug(self) -> Bool {
-  @bytes.size == (@slot_count * @entry_width).ceil_div(8) + spare_bytes
-}
-
-// What the bits of all of an index's entries say.
-pub spec fn entries_in(
-  bytes: [u8],
-  slot_count: Int,
-  start_width: Int,
-  size_width: Int,
-) -> List<Span?> {
-  range_list(0, slot_count)
-    .map(slot => entry_at(bytes, slot * (start_width + size_width), start_width, size_width))
-}
-
-pub spec fn Format.entries(self, bytes: [u8]) -> List<Span?> {
-  entries_in(bytes, @slot_count, @start_width, @size_width)
-}
-
-// An index is written a page at a time, on several cores. A page's entries fill whole words.
-pub const slots_per_page = 1 << 14
-
-// The slots of a page, which is short if it's the last.
-pub spec fn slots_in(page: Int, slot_count: Int) -> Int {
-  min(slots_per_page, slot_count - page * slots_per_page)
-}
-
-// The shape of an index. To make one, write each filled slot's entry in its page's chunk of
-// `blank()`, and pass that to `Index.new`. If a page has no bytes, there's nothing to write.
+// The shape of an index, whose bytes may be a table's own or lie in an image. It says how many
+// those are, gives the Reader for them, and writes entries in them.
 pub type Format {
   pub readonly slot_count: Size,
   pub readonly start_width: Width,
   pub readonly size_width: Width,
 } where slot_count <= 1 << 48
-
-pub spec fn Format.has_room_for(self, span: Span) -> Bool {
-  span.start < 1 << @start_width and span.size + 1 < 1 << @size_width
-}
-
-pub spec fn Format.byte_count(self) -> Int {
-  (@slot_count * (@start_width + @size_width)).ceil_div(8) + spare_bytes
-}
-
-// The chunk that a page is written in.
-pub spec fn Format.page_of(self, bytes: [u8], page: Int) -> [u8] {
-  from = page * @page_bytes()
-  if 0 <= from <= bytes.size { bytes[from..min(from + @page_bytes(), bytes.size)] } else { [] }
-}
-
-// What the bits of an entry in that chunk say.
-pub spec fn Format.entry(self, chunk: [u8], offset: Int) -> Span? {
-  opaque
-
-  claim if @page_bytes() == 0 { result is none }
-
-  entry_at(chunk, offset * (@start_width + @size_width), @start_width, @size_width)
-}
 
 // `largest_size` is none if every slot is vacant.
 internal fn Format.new(slot_count: Size, last_start: Int, largest_size: Int?) -> Format {
@@ -155,120 +83,128 @@ pub fn Format.of(slot_count: Size, start_width: u8, size_width: u8) -> Format? {
   Format { slot_count, start_width, size_width }
 }
 
-// The bytes that the entries take.
+// The bytes that the entries take, which is what a report counts.
 pub fn Format.entry_bytes(self) -> Size { (@slot_count * (@start_width + @size_width)).ceil_div(8) }
 
-// Does what `Index.get` does, for an index that lies in someone else's bytes.
-pub fn Format.get(self, bytes: [u8], slot: Size) -> Span? {
-  require slot < @slot_count, bytes.size == @entry_bytes() + spare_bytes
-  claim result == @entries(bytes)[slot]
+// The size of the whole index, with its spare bytes.
+pub fn Format.total_bytes(self) -> Size { @entry_bytes() + spare_bytes }
 
-  at = slot * (@start_width + @size_width)
-  size_field = field_at(bytes, at + @start_width, @size_width)
-  if size_field == 0 { return none }
-  Span { start: field_at(bytes, at, @start_width), size: size_field - 1 }
+// What the bits of all of an index's entries say.
+pub spec fn entries_in(
+  bytes: [u8],
+  slot_count: Int,
+  start_width: Int,
+  size_width: Int,
+) -> List<Span?> {
+  range_list(0, slot_count)
+    .map(slot => entry_at(bytes, slot * (start_width + size_width), start_width, size_width))
 }
 
-pub fn Format.page_bytes(self) -> Size { slots_per_page / 8 * (@start_width + @size_width) }
-
-// An index in which every slot is vacant.
-pub fn Format.blank(self) -> List<u8> {
-  claim result.size == @byte_count(), every byte in result { byte == 0 }
-  claim never panics
-
-  List.filled(@entry_bytes() + spare_bytes, u8(0))
+pub spec fn Format.entries(self, bytes: [u8]) -> List<Span?> {
+  entries_in(bytes, @slot_count, @start_width, @size_width)
 }
 
-internal fn Index.new(format: Format, take bytes: List<u8>) -> Index {
-  proved require bytes.size == format.byte_count()
-  claim result.slot_count == format.slot_count, result.is_snug()
-  claim every slot in 0..format.slot_count {
-    result.entry(slot)
-      == format.entry(format.page_of(bytes, slot / slots_per_page), slot % slots_per_page)
-  } by {
-    entry_is_in_page(format, result, slot / slots_per_page, slot % slots_per_page)
-  }
+// Decodes entries, for tables and images alike. A Format implies all of its fields, but they're
+// worked out ahead so that lookups are quick, and kept apart so that a Directory stays small.
+pub type Reader {
+  start_width: Width,
+  entry_width: Int where 0 <= it <= 2 * widest,
+  start_mask: Mask,
+  size_mask: Mask,
+}
+  where 0 <= entry_width - start_width <= widest,
+    start_mask == (1 << start_width) - 1,
+    size_mask == (1 << (entry_width - start_width)) - 1
 
-  claim never panics
+pub fn Format.reader(self) -> Reader {
+  // Without this, an image's lookups would test what `get` requires.
+  claim result.start_width == @start_width, result.entry_width == @start_width + @size_width
 
-  Index {
-    bytes,
-    slot_count: format.slot_count,
-    start_width: format.start_width,
-    entry_width: format.start_width + format.size_width,
-    start_mask: (u64(1) << format.start_width) - 1,
-    size_mask: (u64(1) << format.size_width) - 1,
+  Reader {
+    start_width: @start_width,
+    entry_width: @start_width + @size_width,
+    start_mask: (u64(1) << @start_width) - 1,
+    size_mask: (u64(1) << @size_width) - 1,
   }
 }
 
 // Returns none if the slot is vacant.
-pub fn Index.get(self, slot: Size) -> Span? {
-  require slot < @slot_count
-  claim result == @entry(slot)
+pub fn Reader.get(self, bytes: [u8], slot: Size) -> Span? {
+  spec size_width = @entry_width - @start_width
+
+  require (slot + 1) * @entry_width <= (bytes.size - spare_bytes) * 8
+  claim result == entry_at(bytes, slot * @entry_width, @start_width, size_width)
 
   at = slot * @entry_width
-  entry = bits_from(@bytes, at)
+  entry = bits_from(bytes, at)
   rest = if @entry_width <= widest {
     entry >> @start_width
   } else {
-    bits_from(@bytes, at + @start_width)
+    bits_from(bytes, at + @start_width)
   }
 
   size_field = Int(rest & @size_mask)
   proof {
-    size_width = @entry_width - @start_width
-    low_bits.shifted_load_matches(@bytes, at)
-    mask_gives_field(entry, @bytes, at, @start_width, @start_mask)
+    low_bits.shifted_load_matches(bytes, at)
+    mask_gives_field(entry, bytes, at, @start_width, @start_mask)
     if @entry_width <= widest {
-      low_bits.right_shift_matches(entry, @bytes, at, 64 - at % 8, @start_width)
+      low_bits.right_shift_matches(entry, bytes, at, 64 - at % 8, @start_width)
     } else {
-      low_bits.shifted_load_matches(@bytes, at + @start_width)
+      low_bits.shifted_load_matches(bytes, at + @start_width)
     }
 
-    mask_gives_field(rest, @bytes, at + @start_width, size_width, @size_mask)
+    mask_gives_field(rest, bytes, at + @start_width, size_width, @size_mask)
   }
 
   if size_field == 0 { return none }
   Span { start: Int(entry & @start_mask), size: size_field - 1 }
 }
 
-// Says whether every prompt is whole characters of the block. Its claim has to stay quick to prove,
-// or `Table.get` checks each prompt again, which `stet check -v` would list as a guard.
-pub fn Index.fits(self, block: Str) -> Bool {
-  claim result == every slot in 0..@slot_count {
-    if @get(slot) is some(span) { span.fits(block) }
-  }
+// Returns at least `widest` bits, with the given one lowest.
+fn bits_from(bytes: [u8], bit: Size) -> u64 {
+  require bit / 8 + 8 <= bytes.size
 
-  for slot in 0..@slot_count {
-    // A constant may have millions of vacant slots, and `get` would take three times the steps.
-    at: Size = slot * @entry_width
-    entry = @bytes.load_le64(at / 8) >> (at % 8)
-    if @entry_width <= widest {
-      size_field = Int((entry >> @start_width) & @size_mask)
-      if size_field == 0 { continue }
-      span = Span { start: Int(entry & @start_mask), size: size_field - 1 }
-      prove @get(slot) == span
-      if not span.fits(block) { return false }
-    } else if @get(slot) is some(span) and not span.fits(block) {
-      return false
-    }
-  }
-
-  true
+  bytes.load_le64(bit / 8) >> (bit % 8)
 }
 
-pub fn Index.format(self) -> Format {
-  claim result.slot_count == @slot_count, if @is_snug() { result.entry_bytes() == @byte_count() }
-  claim every slot in 0..@slot_count { result.entries(@bytes)[slot] == @entry(slot) }
+// To make an index, write each filled slot's entry in its page's chunk of `Format.blank`, and pass
+// that to `Index.new`. Pages are written on several cores, so a page's entries fill whole words.
+pub const slots_per_page = 1 << 14
 
-  Format {
-    slot_count: @slot_count,
-    start_width: @start_width,
-    size_width: @entry_width - @start_width,
-  }
+// The slots of a page, which is short if it's the last.
+pub spec fn slots_in(page: Int, slot_count: Int) -> Int {
+  min(slots_per_page, slot_count - page * slots_per_page)
 }
 
-pub fn Index.byte_count(self) -> Size { @bytes.size - spare_bytes }
+// The size of a page's chunk. If it's zero, there's nothing to write.
+pub fn Format.page_bytes(self) -> Size { slots_per_page / 8 * (@start_width + @size_width) }
+
+// An index in which every slot is vacant.
+pub fn Format.blank(self) -> List<u8> {
+  claim result.size == @total_bytes(), every byte in result { byte == 0 }
+  claim never panics
+
+  List.filled(@total_bytes(), u8(0))
+}
+
+// The chunk that a page is written in.
+pub spec fn Format.page_of(self, bytes: [u8], page: Int) -> [u8] {
+  from = page * @page_bytes()
+  if 0 <= from <= bytes.size { bytes[from..min(from + @page_bytes(), bytes.size)] } else { [] }
+}
+
+// What the bits of an entry in that chunk say.
+pub spec fn Format.entry(self, chunk: [u8], offset: Int) -> Span? {
+  opaque
+
+  claim if @page_bytes() == 0 { result is none }
+
+  entry_at(chunk, offset * (@start_width + @size_width), @start_width, @size_width)
+}
+
+pub spec fn Format.has_room_for(self, span: Span) -> Bool {
+  span.start < 1 << @start_width and span.size + 1 < 1 << @size_width
+}
 
 // Says whether a chunk has room for this many entries, and is at least a word long.
 pub spec fn Format.fits_in(self, count: Int, chunk_size: Int) -> Bool {
@@ -314,18 +250,64 @@ inline fn write_field(edit bytes: [u8], bit: Size, width: Width, value: u64) {
   proof field_is_stored(old bytes, bytes, at, shift, width, value, word)
 }
 
-fn field_at(bytes: [u8], bit: Size, width: Width) -> Int {
-  require bit / 8 + 8 <= bytes.size
-  claim result == number_at(bytes, bit, width)
+// A table's own index.
+pub type Index { pub readonly format: Format, pub readonly bytes: List<u8>, reader: Reader }
+  where bytes.size == format.total_bytes(), reader == format.reader()
 
-  proof low_bits.shifted_load_matches(bytes, bit)
-  proof mask_gives_field(bits_from(bytes, bit), bytes, bit, width, (u64(1) << width) - 1)
-  Int(bits_from(bytes, bit) & ((u64(1) << width) - 1))
+// What the bits of a slot's entry say.
+pub spec fn Index.entry(self, slot: Int) -> Span? {
+  opaque
+  Format { start_width, size_width, .. } = @format
+  entry_at(@bytes, slot * (start_width + size_width), start_width, size_width)
 }
 
-// Returns at least `widest` bits, with the given one lowest.
-fn bits_from(bytes: [u8], bit: Size) -> u64 {
-  require bit / 8 + 8 <= bytes.size
+internal fn Index.new(format: Format, take bytes: List<u8>) -> Index {
+  proved require bytes.size == format.total_bytes()
+  claim result.format == format
+  claim every slot in 0..format.slot_count {
+    result.entry(slot)
+      == format.entry(format.page_of(bytes, slot / slots_per_page), slot % slots_per_page)
+  } by {
+    entry_is_in_page(result, slot / slots_per_page, slot % slots_per_page)
+  }
 
-  bytes.load_le64(bit / 8) >> (bit % 8)
+  claim never panics
+
+  Index { format, bytes, reader: format.reader() }
+}
+
+// Returns none if the slot is vacant.
+pub fn Index.get(self, slot: Size) -> Span? {
+  require slot < @format.slot_count
+  claim result == @entry(slot)
+
+  @reader.get(@bytes, slot)
+}
+
+// Says whether every prompt is whole characters of the block. Its claim has to stay quick to prove,
+// or `Table.get` checks each prompt again, which `stet check -v` would list as a guard.
+pub fn Index.fits(self, block: Str) -> Bool {
+  claim result == every slot in 0..@format.slot_count {
+    if @get(slot) is some(span) { span.fits(block) }
+  }
+
+  Reader { start_width, entry_width, start_mask, size_mask } = @reader
+  for slot in 0..@format.slot_count {
+    // This repeats `Reader.get` for an entry that one load covers. A constant may have millions of
+    // vacant slots, and a call would at least double the steps that each takes here.
+    at: Size = slot * entry_width
+    entry = @bytes.load_le64(at / 8) >> (at % 8)
+    if entry_width <= widest {
+      size_field = Int((entry >> start_width) & size_mask)
+      if size_field > 0 {
+        span = Span { start: Int(entry & start_mask), size: size_field - 1 }
+        prove @get(slot) == span
+        if not span.fits(block) { return false }
+      }
+    } else if @get(slot) is some(span) and not span.fits(block) {
+      return false
+    }
+  }
+
+  true
 }

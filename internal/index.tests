@@ -5,7 +5,7 @@ fn expect_read_back(slots: [Span?]) {
   index = index_of(slots)
   for position, slot in slots {
     expect index.get(position) == slot
-    expect index.format().get(index.bytes, position) == slot
+    expect index.format.reader().get(index.bytes, position) == slot
   }
 }
 
@@ -24,12 +24,12 @@ test "fields of every width read back, and leave their neighbors alone" {
 test "an entry takes only the bits that the largest start and size need" {
   // 10 bits for the start, and 5 for the size.
   slots = List<Span?>.filled(1000, Span { start: 1023, size: 30 })
-  expect index_of(slots).byte_count() == 1875
+  expect index_of(slots).format.entry_bytes() == 1875
 }
 
 test "an index with only vacant slots takes no room" {
   index = index_of(List<Span?>.filled(100, none))
-  expect index.byte_count() == 0 and index.get(99) is none
+  expect index.format.entry_bytes() == 0 and index.get(99) is none
 }
 
 test "entries read back on both sides of the end of a page" {
@@ -51,7 +51,7 @@ test "entries can be written in any order, up to the very end of a chunk" (seed:
   }
 
   for slot in order {
-    expect format.get(bytes, slot)
+    expect format.reader().get(bytes, slot)
       == Span { start: last_start >> (slot % 3), size: size >> (slot % 2) }
   }
 }

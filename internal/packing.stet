@@ -31,7 +31,7 @@ type Position { base: Size, overlaps: Bool, end: Size }
 pub fn pack(strings: Strings, levels: Levels) -> Packed {
   claim blocks.is_block_for(result.parts, strings.texts()),
     result.block.bytes == joined(result.parts)
-  claim result.index.slot_count == strings.slot_count(), result.index.is_snug()
+  claim result.index.format.slot_count == strings.slot_count()
   claim every slot in 0..strings.slot_count() {
     is_entry_for(strings, result.parts, slot, result.index.entry(slot))
   }
@@ -203,7 +203,7 @@ fn index_of(strings: Strings, pages: [Page], pieces: [Piece], positions: [Positi
   spec parts = parts_of(strings, pieces, pieces.size)
 
   proved require are_pieces(strings, pages, pieces), are_placed(strings, pieces, positions)
-  claim result.slot_count == strings.slot_count(), result.is_snug()
+  claim result.format.slot_count == strings.slot_count()
   claim every slot in 0..strings.slot_count() {
     is_entry_for(strings, parts, slot, result.entry(slot))
   }

@@ -21,7 +21,7 @@ fn expect_the_plain_answers(slots: [Text?], levels: Levels) {
 
   start_width = (starts.max() else 0).bit_width()
   size_width = (texts.map(text => text.size + 1).max() else 0).bit_width()
-  expect packed.index.byte_count() == (slots.size * (start_width + size_width)).ceil_div(8)
+  expect packed.index.format.entry_bytes() == (slots.size * (start_width + size_width)).ceil_div(8)
 }
 
 test "a tail takes no room when the string that holds it is in another bucket" {

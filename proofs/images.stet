@@ -104,7 +104,7 @@ internal spec fn Table.is_written_in(self, bytes: [u8], edition: u32) -> Bool {
     and bytes[header.index_at()..header.checksum_at()] == @index.bytes
 }
 
-spec fn Table.entries(self) -> List<Span?> { @index.format().entries(@index.bytes) }
+spec fn Table.entries(self) -> List<Span?> { @index.format.entries(@index.bytes) }
 
 spec fn Table.is_sound(self) -> Bool {
   are_sound(@entries(), @block)

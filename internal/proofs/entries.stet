@@ -139,17 +139,16 @@ proof fn mask_gives_field(word: u64, bytes: [u8], at: Int, width: Width, mask: u
 // A page has room for its entries, and a whole word, thanks to the spare bytes if it's the last.
 pub proof fn page_has_room(format: Format, bytes: [u8], page: Int) {
   require 0 <= page, page * slots_per_page < format.slot_count
-  require format.page_bytes() > 0, bytes.size == format.byte_count()
+  require format.page_bytes() > 0, bytes.size == format.total_bytes()
   claim page <= page * format.page_bytes() <= bytes.size
   claim format.fits_in(slots_in(page, format.slot_count), format.page_of(bytes, page).size)
 }
 
-proof fn entry_is_in_page(format: Format, index: Index, page: Int, offset: Int) {
-  spec (start_width, width) = (index.start_width, index.entry_width)
+proof fn entry_is_in_page(index: Index, page: Int, offset: Int) {
+  spec format = index.format
+  spec (start_width, width) = (format.start_width, format.start_width + format.size_width)
   spec chunk = format.page_of(index.bytes, page)
 
-  require start_width == format.start_width, width == start_width + format.size_width
-  require index.bytes.size == format.byte_count()
   require 0 <= page, 0 <= offset < slots_in(page, format.slot_count)
 
   claim index.entry(page * slots_per_page + offset) == format.entry(chunk, offset)

@@ -5,7 +5,7 @@ part of tailtable
 pub fn Table.image_size(self) -> Size {
   claim result <= @report().block_bytes + @report().index_bytes + 64
 
-  header_size + @block.size + @index.bytes.size + checksum_size
+  @layout().image_size()
 }
 
 // Returns all that's needed for lookups and the report, stamped with an edition. Change the edition
@@ -49,9 +49,13 @@ Unusable is Shown {
   }
 }
 
-// Says where an image's parts are.
+// Says where an image's parts are, and so how large it is.
 type Layout { grid: Grid, format: Format, block_size: Size }
   where format.slot_count == grid.language_count * grid.prompt_count
+
+fn Table.layout(self) -> Layout {
+  Layout { grid: @grid, format: @index.format, block_size: @block.size }
+}
 
 // Returns none if no table could have the header's counts or widths.
 fn Layout.of(header: Header) -> Layout? {
@@ -72,6 +76,8 @@ fn Layout.image_size(self) -> Int { @checksum_at() + checksum_size }
 
 fn Layout.span(self, index: [u8], language: Int, number: Int) -> Span? {
   require index.size == @format.total_bytes()
+  claim result
+    == if @grid.slot(language, number) is some(slot) { @format.entries(index)[slot] } else { none }
 
   @format.reader().get(index, try @grid.slot(language, number))
 }
@@ -84,12 +90,10 @@ pub type Image {
   checksum: u32,
   totals: Totals,
 }
-  where index.size == layout.format.total_bytes(),
+  where block.size == layout.block_size,
+    index.size == layout.format.total_bytes(),
     totals.added <= layout.format.slot_count,
     block.size <= totals.text_bytes
-
-// An image doesn't store these, so they can't disagree with its lookups.
-type Totals { added: Size, text_bytes: Size }
 
 // Checks the image that the bytes begin with, and ignores whatever follows it. It copies nothing.
 pub fn Image.open(bytes: [u8], edition: u32) -> Image fails Unusable {
@@ -126,7 +130,8 @@ pub fn Image.open(bytes: [u8], edition: u32) -> Image fails Unusable {
   Image { block, index, layout, checksum, totals }
 }
 
-// Returns none if an entry doesn't fit the block, or the texts are too large for a report.
+// Counts them from the entries. An image doesn't store them, so they can't disagree with its
+// lookups. Returns none if an entry doesn't fit the block, or the texts are too large for a report.
 fn Totals.of(format: Format, index: [u8], block: Str) -> Totals? {
   require index.size == format.total_bytes()
   claim if result is some(totals) { totals.added <= format.slot_count }
@@ -177,18 +182,11 @@ pub fn Image.report(self) -> Report {
 
   claim result.block_bytes == @block.size, result.saved_bytes == result.text_bytes - @block.size
 
-  Report {
-    added: @totals.added,
-    missing: @layout.format.slot_count - @totals.added,
-    text_bytes: @totals.text_bytes,
-    block_bytes: @block.size,
-    saved_bytes: @totals.text_bytes - @block.size,
-    index_bytes: @layout.format.entry_bytes(),
-  }
+  @totals.report(@layout.format, @block)
 }
 
 // The image's own size, without whatever followed it.
-pub fn Image.size(self) -> Size { header_size + @block.size + @index.size + checksum_size }
+pub fn Image.size(self) -> Size { @layout.image_size() }
 
 pub fn Image.language_count(self) -> Size { @layout.grid.language_count }
 pub fn Image.prompt_count(self) -> Size { @layout.grid.prompt_count }
@@ -214,7 +212,7 @@ pub fn Directory.get(self, bytes: [u8], language: Int, number: Int) -> [u8]? {
   if bytes.le32(checksum_at) != @checksum { return none }
 
   // A shorter image that's written over this one can leave its checksum in place.
-  if Header.read(bytes).image_size != checksum_at + checksum_size { return none }
+  if Header.read(bytes).image_size != @layout.image_size() { return none }
   span = try @layout.span(bytes[index_at..checksum_at], language, number)
   bytes[header_size..index_at].slice(span.start, span.start + span.size)
 }

@@ -246,18 +246,19 @@ pub fn Builder.build(self) -> Table {
   proof texts_are_whole(@strings)
   proof room.block_takes_least_room(parts, @texts())
 
-  Table { block, grid: @grid, index, added: @strings.count, text_bytes: @strings.text_bytes() }
+  totals = Totals { added: @strings.count, text_bytes: @strings.text_bytes() }
+  Table { block, grid: @grid, index, totals }
 }
 
 // Packed prompts, which nothing can change. The block has no separators or terminators.
 //
 // Its rules and its parts' are `where`s, and not claims. A caller's release would have to prove a
 // claim afresh for a constant table, and can't for a large one.
-pub type Table { pub readonly block: Text, grid: Grid, index: Index, added: Size, text_bytes: Size }
+pub type Table { pub readonly block: Text, grid: Grid, index: Index, totals: Totals }
   where index.format.slot_count == grid.language_count * grid.prompt_count,
     index.fits(block),
-    added <= grid.language_count * grid.prompt_count,
-    block.size <= text_bytes
+    totals.added <= index.format.slot_count,
+    block.size <= totals.text_bytes
 
 // The bytes of the block that a prompt's entry names.
 spec fn Table.bytes_of(self, language: Int, number: Int) -> [u8]? {
@@ -314,12 +315,22 @@ pub fn Table.report(self) -> Report {
   claim result.block_bytes == @block.size
   claim never panics
 
+  @totals.report(@index.format, @block)
+}
+
+// The prompts that have a text, and the sum of their sizes.
+type Totals { added: Size, text_bytes: Size }
+
+// The report of a table or an image that has these totals.
+fn Totals.report(self, format: Format, block: Str) -> Report {
+  require @added <= format.slot_count, block.size <= @text_bytes
+
   Report {
     added: @added,
-    missing: @grid.language_count * @grid.prompt_count - @added,
+    missing: format.slot_count - @added,
     text_bytes: @text_bytes,
-    block_bytes: @block.size,
-    saved_bytes: @text_bytes - @block.size,
-    index_bytes: @index.format.entry_bytes(),
+    block_bytes: block.size,
+    saved_bytes: @text_bytes - block.size,
+    index_bytes: format.entry_bytes(),
   }
 }

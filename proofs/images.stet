@@ -107,8 +107,7 @@ internal spec fn Table.is_written_in(self, bytes: [u8], edition: u32) -> Bool {
 spec fn Table.entries(self) -> List<Span?> { @index.format.entries(@index.bytes) }
 
 spec fn Table.is_sound(self) -> Bool {
-  are_sound(@entries(), @block)
-    and Totals { added: @added, text_bytes: @text_bytes }.are_of(@entries())
+  are_sound(@entries(), @block) and @totals.are_of(@entries())
 }
 
 // What `build` claims of a table makes it sound.
@@ -120,8 +119,8 @@ internal proof fn built_table_is_sound(builder: Builder, packed: Table) {
     }
   }
 
-  require packed.added == builder.prompts().count(prompt => prompt is not none)
-  require packed.text_bytes == total_size(builder.texts())
+  require packed.totals.added == builder.prompts().count(prompt => prompt is not none)
+  require packed.totals.text_bytes == total_size(builder.texts())
   claim packed.is_sound()
 
   count = builder.grid.prompt_count
@@ -149,6 +148,9 @@ internal proof fn padding_is_ignored(packed: Table, bytes: [u8], padding: [u8], 
 internal proof fn directory_agrees(image: Image, bytes: [u8], language: Int, number: Int) {
   require image.lies_in(bytes), image.is_sound()
   claim image.directory().get(bytes, language, number) == image.bytes_of(language, number)
+
+  prove image.layout.checksum_at() == header_of(bytes).checksum_at()
+  prove image.layout.image_size() == Header.read(bytes).image_size
 }
 
 internal proof fn image_agrees(

@@ -14,31 +14,31 @@ import ./tails { byte_back, in_order, is_apart }
 
 part proofs/keys, proofs/runs
 
-// An item is a single u64, which lets vector instructions sort it. From the top, it has a key of
-// `key_bytes` bytes, a count, and the string's position. The count says how many of the key's bytes
-// the string had, which keeps one that has run out apart from one that goes on with zero bytes. It
-// is `key_bytes + 1` if more come before them.
-type Layout { key_bytes: Int where 1 <= it <= 6, position_bits: Int where 0 <= it <= 53 }
+// How a string is encoded as an item, which is a single u64 so that vector instructions can sort
+// it. From the top, an item has a key of `key_bytes` bytes, a count, and the string's position. The
+// count says how many of the key's bytes the string had, which keeps one that has run out apart
+// from one that goes on with zero bytes. It is `key_bytes + 1` if more come before them.
+type Scheme { key_bytes: Int where 1 <= it <= 6, position_bits: Int where 0 <= it <= 53 }
   claim @position_bits == 64 - count_bits - 8 * @key_bytes
 
 const count_bits = 3
 
-fn Layout.new(item_count: Size) -> Layout {
+fn Scheme.new(item_count: Size) -> Scheme {
   proved require item_count <= 1 << 48
   claim item_count <= 1 << result.position_bits
   claim never panics
 
   key_bytes = min(6, (64 - count_bits - max(item_count - 1, 0).bit_width()) / 8)
-  Layout { key_bytes, position_bits: 64 - count_bits - 8 * key_bytes }
+  Scheme { key_bytes, position_bits: 64 - count_bits - 8 * key_bytes }
 }
 
-fn Layout.position(self, item: u64) -> Size { Int(item & ((u64(1) << @position_bits) - 1)) }
+fn Scheme.position(self, item: u64) -> Size { Int(item & ((u64(1) << @position_bits) - 1)) }
 
-fn Layout.continues(self, item: u64) -> Bool {
+fn Scheme.continues(self, item: u64) -> Bool {
   Int((item >> @position_bits) % (1 << count_bits)) > @key_bytes
 }
 
-fn Layout.ties(self, item: u64, other: u64) -> Bool { (item ^ other) >> @position_bits == 0 }
+fn Scheme.ties(self, item: u64, other: u64) -> Bool { (item ^ other) >> @position_bits == 0 }
 
 // The items in from..to, whose strings all have the same last `depth` bytes.
 type Run { from: Size, to: Size, depth: Size }
@@ -85,24 +85,24 @@ internal fn sort(bytes: [u8], spans: [Span]) -> List<Sorted> {
   claim never panics
   claim terminates
 
-  layout = Layout.new(spans.size)
+  scheme = Scheme.new(spans.size)
   var items = List.filled_by(spans.size, position => u64(position))
 
   // A list takes the place of recursion, which a long shared tail would make too deep.
   var pending: List<Run> = [Run { from: 0, to: items.size, depth: 0 }]
-  proof start_is_under_way(layout, texts, items, pending[0])
+  proof start_is_under_way(scheme, texts, items, pending[0])
   while pending.pop() is some(run) {
-    invariant layout.is_under_way(texts, items, pending), items.size == spans.size
-    invariant is_permutation(layout.positions(items), range_list(0, spans.size))
+    invariant scheme.is_under_way(texts, items, pending), items.size == spans.size
+    invariant is_permutation(scheme.positions(items), range_list(0, spans.size))
     decreases (next_end(pending), max(bytes.size - next_depth(pending), 0))
 
     spec (was, rest) = (items, pending)
-    proof next_run_is_ready(layout, texts, was, rest, run)
-    sort_run(edit items[run.from..run.to], edit pending, layout, bytes, spans, run)
-    proof split_is_under_way(layout, texts, was, items, rest, pending[rest.size..], run)
+    proof next_run_is_ready(scheme, texts, was, rest, run)
+    sort_run(edit items[run.from..run.to], edit pending, scheme, bytes, spans, run)
+    proof split_is_under_way(scheme, texts, was, items, rest, pending[rest.size..], run)
     prove pending == rest + pending[rest.size..]
     proof split_makes_progress(
-      layout,
+      scheme,
       texts,
       items[run.from..run.to],
       pending[rest.size..],
@@ -111,10 +111,10 @@ internal fn sort(bytes: [u8], spans: [Span]) -> List<Sorted> {
     )
   }
 
-  proof end_is_sorted(layout, texts, items)
+  proof end_is_sorted(scheme, texts, items)
   items.map(item => Sorted {
-    position: layout.position(item),
-    may_be_tail: not layout.continues(item),
+    position: scheme.position(item),
+    may_be_tail: not scheme.continues(item),
   })
 }
 
@@ -122,7 +122,7 @@ internal fn sort(bytes: [u8], spans: [Span]) -> List<Sorted> {
 inline fn sort_run(
   edit items: [u64],
   edit pending: List<Run>,
-  layout: Layout,
+  scheme: Scheme,
   bytes: [u8],
   spans: [Span],
   run: Run,
@@ -130,43 +130,43 @@ inline fn sort_run(
   spec texts = texts_at(bytes, spans)
 
   proved require are_inside(bytes, spans), items.size == run.to - run.from
-  proved require layout.are_valid(texts, items), layout.agree(texts, items, run.depth)
-  claim is_permutation(layout.positions(items), layout.positions(old items))
+  proved require scheme.are_valid(texts, items), scheme.agree(texts, items, run.depth)
+  claim is_permutation(scheme.positions(items), scheme.positions(old items))
   claim (old pending).is_prefix_of(pending)
-  claim layout.is_split(texts, items, pending[old pending.size..], run)
+  claim scheme.is_split(texts, items, pending[old pending.size..], run)
   claim never panics
   claim terminates
 
   if items.size == 2 {
-    sort_pair(edit items, layout, bytes, spans, run.depth)
+    sort_pair(edit items, scheme, bytes, spans, run.depth)
     return
   }
 
-  differ = set_keys(edit items, layout, bytes, spans, run.depth)
+  differ = set_keys(edit items, scheme, bytes, spans, run.depth)
   spec keyed = items
-  prove layout.positions(items) == layout.positions(old items)
-  proof agreement_is_kept(layout, texts, items, old items, run.depth)
+  prove scheme.positions(items) == scheme.positions(old items)
+  proof agreement_is_kept(scheme, texts, items, old items, run.depth)
   if differ {
-    sort_items(edit items, layout)
-    proof sorted_keys_are_ranked(layout, texts, items, keyed, run.depth)
-    prove if items.size > 0 { run.depth <= layout.text(texts, items[0]).size <= bytes.size }
-    push_ties(edit pending, items, layout, run)
+    sort_items(edit items, scheme)
+    proof sorted_keys_are_ranked(scheme, texts, items, keyed, run.depth)
+    prove if items.size > 0 { run.depth <= scheme.text(texts, items[0]).size <= bytes.size }
+    push_ties(edit pending, items, scheme, run)
 
     // The sorted keys have settled every two items that don't tie.
-    proof ties_are_left(layout, texts, items, pending[old pending.size..], run)
-  } else if items.size > 1 and layout.continues(items[0]) {
-    depth = run.depth + layout.key_bytes
-    proof all_tie(layout, texts, items, run)
-    deeper = Run { ..run, depth: depth + shared_bytes(items, layout, bytes, spans, depth) }
+    proof ties_are_left(scheme, texts, items, pending[old pending.size..], run)
+  } else if items.size > 1 and scheme.continues(items[0]) {
+    depth = run.depth + scheme.key_bytes
+    proof all_tie(scheme, texts, items, run)
+    deeper = Run { ..run, depth: depth + shared_bytes(items, scheme, bytes, spans, depth) }
     pending.push(deeper)
   } else {
-    proof ties_are_left(layout, texts, items, [], run)
+    proof ties_are_left(scheme, texts, items, [], run)
   }
 }
 
 // A constant is computed without vectors, and within a limit on its steps. The quicksort takes few
 // of those, since a run's items come to it in order of position.
-fn sort_items(edit items: [u64], layout: Layout) {
+fn sort_items(edit items: [u64], scheme: Scheme) {
   claim is_permutation(items, old items), every i in 1..items.size { items[i - 1] <= items[i] }
   claim items == numbers.sorted_copy(old items)
   claim never panics
@@ -175,7 +175,7 @@ fn sort_items(edit items: [u64], layout: Layout) {
   if has_vectors() {
     numbers.sort_u64s(edit items)
   } else {
-    quicksort.sort(edit items, (u64(1) << layout.position_bits) - 1)
+    quicksort.sort(edit items, (u64(1) << scheme.position_bits) - 1)
     proof permutation_sorted(items, numbers.sorted_copy(old items), (a, b) => a < b)
   }
 }
@@ -215,89 +215,89 @@ fn first_word(bytes: [u8]) -> u64 {
 
 // Gives each item the key that ends `depth` bytes before its string does. Returns false if they
 // all tie.
-fn set_keys(edit items: [u64], layout: Layout, bytes: [u8], spans: [Span], depth: Size) -> Bool {
+fn set_keys(edit items: [u64], scheme: Scheme, bytes: [u8], spans: [Span], depth: Size) -> Bool {
   spec texts = texts_at(bytes, spans)
 
   proved require are_inside(bytes, spans)
-  proved require layout.are_valid(texts, items), layout.agree(texts, items, depth)
-  claim every i, item in items { layout.position(item) == layout.position((old items)[i]) }
-  claim layout.have_keys(texts, items, depth), layout.are_valid(texts, items)
-  claim result or every item in items { layout.rank(item) == layout.rank(items[0]) }
+  proved require scheme.are_valid(texts, items), scheme.agree(texts, items, depth)
+  claim every i, item in items { scheme.position(item) == scheme.position((old items)[i]) }
+  claim scheme.have_keys(texts, items, depth), scheme.are_valid(texts, items)
+  claim result or every item in items { scheme.rank(item) == scheme.rank(items[0]) }
   claim never panics
 
   var in_any: u64 = 0, in_all = u64.max_value()
   for done in 0..items.size {
     invariant every i in 0..done { in_all <= items[i] <= in_any }
 
-    position = layout.position(items[done])
+    position = scheme.position(items[done])
     span = spans[position]
     left = span.size - depth
     prove texts[position] == span.text(bytes), left >= 0
-    key = key_before(bytes, span.start + left, min(left, layout.key_bytes))
-    count = u64(min(left, layout.key_bytes + 1))
-    item = key | (count << layout.position_bits) | u64(position)
-    proof parts_read_back(layout, key, count, u64(position), item)
-    prove layout.encodes(item, span.text(bytes), depth)
+    key = key_before(bytes, span.start + left, min(left, scheme.key_bytes))
+    count = u64(min(left, scheme.key_bytes + 1))
+    item = key | (count << scheme.position_bits) | u64(position)
+    proof parts_read_back(scheme, key, count, u64(position), item)
+    prove scheme.encodes(item, span.text(bytes), depth)
     items[done] = item
     in_any = in_any | item
     in_all = in_all & item
   }
 
   prove every item in items {
-    layout.rank(in_all) <= layout.rank(item) <= layout.rank(in_any)
+    scheme.rank(in_all) <= scheme.rank(item) <= scheme.rank(in_any)
   } by {
-    ranks_compare(layout, in_all, item)
-    ranks_compare(layout, item, in_any)
+    ranks_compare(scheme, in_all, item)
+    ranks_compare(scheme, item, in_any)
   }
 
-  proof ranks_compare(layout, in_any, in_all)
-  not layout.ties(in_any, in_all)
+  proof ranks_compare(scheme, in_any, in_all)
+  not scheme.ties(in_any, in_all)
 }
 
 // Adds each stretch of a sorted run whose order depends on bytes that its keys don't hold.
-fn push_ties(edit pending: List<Run>, items: [u64], layout: Layout, run: Run) {
-  proved require items.size == run.to - run.from, layout.are_ranked(items)
+fn push_ties(edit pending: List<Run>, items: [u64], scheme: Scheme, run: Run) {
+  proved require items.size == run.to - run.from, scheme.are_ranked(items)
   proved require items.is_empty() or run.depth <= 1 << 48
   claim (old pending).is_prefix_of(pending)
-  claim layout.are_ties(items, pending[old pending.size..], run, items.size)
+  claim scheme.are_ties(items, pending[old pending.size..], run, items.size)
   claim never panics
   claim terminates
 
   prove every x in items {
     every y in items {
-      layout.ties(x, y) == (layout.rank(x) == layout.rank(y))
-        and if layout.ties(x, y) { layout.continues(x) == layout.continues(y) }
+      scheme.ties(x, y) == (scheme.rank(x) == scheme.rank(y))
+        and if scheme.ties(x, y) { scheme.continues(x) == scheme.continues(y) }
     }
   } by {
-    ranks_compare(layout, x, y)
-    ranks_compare(layout, y, x)
+    ranks_compare(scheme, x, y)
+    ranks_compare(scheme, y, x)
   }
 
   spec var added = List<Run>()
   var next = 1
   while next < items.size {
     invariant 1 <= next <= items.size + 1, pending == old pending + added
-    invariant layout.are_ties(items, added, run, next - 1)
+    invariant scheme.are_ties(items, added, run, next - 1)
 
     from = next - 1
-    while next < items.size and (items[from] ^ items[next]) >> layout.position_bits == 0 {
-      invariant from < next <= items.size, layout.rank(items[from]) == layout.rank(items[next - 1])
+    while next < items.size and (items[from] ^ items[next]) >> scheme.position_bits == 0 {
+      invariant from < next <= items.size, scheme.rank(items[from]) == scheme.rank(items[next - 1])
 
       next += 1
     }
 
     spec earlier = added
-    if next - from > 1 and layout.continues(items[from]) {
+    if next - from > 1 and scheme.continues(items[from]) {
       pending.push(Run {
         from: run.from + from,
         to: run.from + next,
-        depth: run.depth + layout.key_bytes,
+        depth: run.depth + scheme.key_bytes,
       })
 
       spec added += [pending[pending.size - 1]]
     }
 
-    proof ties_grow(layout, items, earlier, added, run, from, next)
+    proof ties_grow(scheme, items, earlier, added, run, from, next)
     next += 1
   }
 
@@ -308,40 +308,40 @@ fn push_ties(edit pending: List<Run>, items: [u64], layout: Layout, run: Run) {
 const shared_step = 256
 
 // Counts the further bytes that all of the strings share, which the sort can then skip.
-fn shared_bytes(items: [u64], layout: Layout, bytes: [u8], spans: [Span], depth: Size) -> Size {
+fn shared_bytes(items: [u64], scheme: Scheme, bytes: [u8], spans: [Span], depth: Size) -> Size {
   spec texts = texts_at(bytes, spans)
 
   proved require are_inside(bytes, spans), items.size > 0
-  proved require layout.are_valid(texts, items), layout.agree(texts, items, depth)
-  claim layout.agree(texts, items, depth + result), depth + result <= bytes.size
+  proved require scheme.are_valid(texts, items), scheme.agree(texts, items, depth)
+  claim scheme.agree(texts, items, depth + result), depth + result <= bytes.size
   claim never panics
 
   prove every item in items {
-    layout.text(texts, item) == spans[layout.position(item)].text(bytes)
-      and layout.text(texts, item).size >= depth
+    scheme.text(texts, item) == spans[scheme.position(item)].text(bytes)
+      and scheme.text(texts, item).size >= depth
   }
 
-  first = spans[layout.position(items[0])]
+  first = spans[scheme.position(items[0])]
   var common = first.of(bytes)[..first.size - depth].last_items(shared_step)
   for done, item in items[1..] {
     invariant first.text(bytes)[..first.size - depth].ends_with(common)
     invariant every i in 0..done + 1 {
-      tails.shared(first.text(bytes), layout.text(texts, items[i])) >= depth + common.size
+      tails.shared(first.text(bytes), scheme.text(texts, items[i])) >= depth + common.size
     }
 
     if common.is_empty() { break }
-    span = spans[layout.position(item)]
+    span = spans[scheme.position(item)]
     rest = span.of(bytes)[..span.size - depth]
     if not rest.ends_with(common) { common = common.common_suffix(rest) }
   }
 
   prove every x in items {
     every y in items {
-      tails.shared(layout.text(texts, x), layout.text(texts, y)) >= depth + common.size
+      tails.shared(scheme.text(texts, x), scheme.text(texts, y)) >= depth + common.size
     }
   } by {
-    tails.shared_is_symmetric(first.text(bytes), layout.text(texts, x))
-    tails.shared_is_transitive(layout.text(texts, x), first.text(bytes), layout.text(texts, y))
+    tails.shared_is_symmetric(first.text(bytes), scheme.text(texts, x))
+    tails.shared_is_transitive(scheme.text(texts, x), first.text(bytes), scheme.text(texts, y))
   }
 
   common.size
@@ -349,20 +349,20 @@ fn shared_bytes(items: [u64], layout: Layout, bytes: [u8], spans: [Span], depth:
 
 // Two strings are quicker to compare directly. If one of them runs out, both lose their keys, which
 // leaves them marked as possible tails.
-fn sort_pair(edit items: [u64], layout: Layout, bytes: [u8], spans: [Span], depth: Size) {
+fn sort_pair(edit items: [u64], scheme: Scheme, bytes: [u8], spans: [Span], depth: Size) {
   spec texts = texts_at(bytes, spans)
 
   require items.size == 2
   proved require are_inside(bytes, spans)
-  proved require layout.are_valid(texts, items), layout.agree(texts, items, depth)
-  claim is_permutation(layout.positions(items), layout.positions(old items))
-  claim layout.are_valid(texts, items), layout.is_before(texts, items[0], items[1])
+  proved require scheme.are_valid(texts, items), scheme.agree(texts, items, depth)
+  claim is_permutation(scheme.positions(items), scheme.positions(old items))
+  claim scheme.are_valid(texts, items), scheme.is_before(texts, items[0], items[1])
   claim never panics
 
-  (a, b) = (spans[layout.position(items[0])], spans[layout.position(items[1])])
+  (a, b) = (spans[scheme.position(items[0])], spans[scheme.position(items[1])])
   shorter = min(a.size, b.size)
   spec (a_text, b_text) = (a.text(bytes), b.text(bytes))
-  prove a_text == layout.text(texts, items[0]), b_text == layout.text(texts, items[1])
+  prove a_text == scheme.text(texts, items[0]), b_text == scheme.text(texts, items[1])
   proof {
     tails.shared_is_symmetric(a_text, b_text)
     tails.is_tail_or_apart(a_text, b_text)
@@ -381,16 +381,16 @@ fn sort_pair(edit items: [u64], layout: Layout, bytes: [u8], spans: [Span], dept
     proof full_keys_follow_order(b_key, a_key, b_text, a_text, at, count)
     if a_key != b_key {
       items.swap(0, Int(a_key > b_key))
-      proof permutation_map(items, old items, item => layout.position(item))
+      proof permutation_map(items, old items, item => scheme.position(item))
       return
     }
   }
 
   items.swap(0, Int(a.size > b.size))
   spec swapped = items
-  proof permutation_map(items, old items, item => layout.position(item))
-  proof bare_position(layout, u64(layout.position(items[0])))
-  proof bare_position(layout, u64(layout.position(items[1])))
-  for edit item in items { item = u64(layout.position(item)) }
-  prove layout.positions(items) == layout.positions(swapped)
+  proof permutation_map(items, old items, item => scheme.position(item))
+  proof bare_position(scheme, u64(scheme.position(items[0])))
+  proof bare_position(scheme, u64(scheme.position(items[1])))
+  for edit item in items { item = u64(scheme.position(item)) }
+  prove scheme.positions(items) == scheme.positions(swapped)
 }

@@ -85,12 +85,12 @@ pub proof fn keys_follow_order(x: u64, y: u64, a: [u8], b: [u8]) {
   claim x <= y
 }
 
-spec fn Layout.key(self, item: u64) -> Int {
+spec fn Scheme.key(self, item: u64) -> Int {
   opaque
   Int(item >> (@position_bits + count_bits))
 }
 
-spec fn Layout.count(self, item: u64) -> Int {
+spec fn Scheme.count(self, item: u64) -> Int {
   opaque
 
   claim 0 <= result < 8
@@ -99,59 +99,59 @@ spec fn Layout.count(self, item: u64) -> Int {
 }
 
 // All of an item that's above its position.
-spec fn Layout.rank(self, item: u64) -> Int { 8 * @key(item) + @count(item) }
+spec fn Scheme.rank(self, item: u64) -> Int { 8 * @key(item) + @count(item) }
 
 // The item has the key and the count that the string has at this depth.
-spec fn Layout.encodes(self, item: u64, text: [u8], depth: Int) -> Bool {
+spec fn Scheme.encodes(self, item: u64, text: [u8], depth: Int) -> Bool {
   0 <= depth <= text.size
     and spells(item, @key_bytes, text, depth)
     and @count(item) == min(text.size - depth, @key_bytes + 1)
 }
 
-proof fn ranks_compare(layout: Layout, x: u64, y: u64) {
-  claim if x <= y { layout.rank(x) <= layout.rank(y) }
-  claim layout.ties(x, y) == (layout.rank(x) == layout.rank(y))
-  claim layout.continues(x) == (layout.count(x) > layout.key_bytes)
+proof fn ranks_compare(scheme: Scheme, x: u64, y: u64) {
+  claim if x <= y { scheme.rank(x) <= scheme.rank(y) }
+  claim scheme.ties(x, y) == (scheme.rank(x) == scheme.rank(y))
+  claim scheme.continues(x) == (scheme.count(x) > scheme.key_bytes)
 }
 
-proof fn keys_compare(layout: Layout, x: u64, y: u64) {
-  claim (layout.key(x) == layout.key(y))
-    == (every k in 0..layout.key_bytes { byte_down(x, k) == byte_down(y, k) })
+proof fn keys_compare(scheme: Scheme, x: u64, y: u64) {
+  claim (scheme.key(x) == scheme.key(y))
+    == (every k in 0..scheme.key_bytes { byte_down(x, k) == byte_down(y, k) })
 }
 
-proof fn parts_read_back(layout: Layout, key: u64, count: u64, position: u64, item: u64) {
-  require every k in layout.key_bytes..8 { byte_down(key, k) == 0 }
-  require count < 8, position < 1 << layout.position_bits
-  require item == key | (count <<% layout.position_bits) | position
-  claim layout.position(item) == position
-  claim layout.count(item) == count
-  claim every k in 0..layout.key_bytes { byte_down(item, k) == byte_down(key, k) }
+proof fn parts_read_back(scheme: Scheme, key: u64, count: u64, position: u64, item: u64) {
+  require every k in scheme.key_bytes..8 { byte_down(key, k) == 0 }
+  require count < 8, position < 1 << scheme.position_bits
+  require item == key | (count <<% scheme.position_bits) | position
+  claim scheme.position(item) == position
+  claim scheme.count(item) == count
+  claim every k in 0..scheme.key_bytes { byte_down(item, k) == byte_down(key, k) }
 }
 
 // Either two items tie and more bytes must decide, or their strings are in the items' order.
-proof fn items_follow_order(layout: Layout, x: u64, y: u64, a: [u8], b: [u8], depth: Int) {
-  require layout.encodes(x, a, depth), layout.encodes(y, b, depth)
-  require depth <= tails.shared(a, b), layout.rank(x) <= layout.rank(y)
-  claim if not layout.continues(x) {
+proof fn items_follow_order(scheme: Scheme, x: u64, y: u64, a: [u8], b: [u8], depth: Int) {
+  require scheme.encodes(x, a, depth), scheme.encodes(y, b, depth)
+  require depth <= tails.shared(a, b), scheme.rank(x) <= scheme.rank(y)
+  claim if not scheme.continues(x) {
     in_order(a, b)
-  } else if layout.rank(x) == layout.rank(y) {
-    tails.shared(a, b) >= depth + layout.key_bytes
+  } else if scheme.rank(x) == scheme.rank(y) {
+    tails.shared(a, b) >= depth + scheme.key_bytes
   } else {
     is_apart(a, b)
   }
 
-  ranks_compare(layout, x, y)
-  keys_compare(layout, x, y)
-  if layout.key(x) != layout.key(y) {
+  ranks_compare(scheme, x, y)
+  keys_compare(scheme, x, y)
+  if scheme.key(x) != scheme.key(y) {
     if in_order(b, a) {
-      first_difference_follows_order(y, x, b, a, depth, layout.key_bytes)
+      first_difference_follows_order(y, x, b, a, depth, scheme.key_bytes)
     }
   }
 }
 
-proof fn bare_position(layout: Layout, item: u64) {
-  require item < 1 << layout.position_bits
-  claim layout.position(item) == item and not layout.continues(item)
+proof fn bare_position(scheme: Scheme, item: u64) {
+  require item < 1 << scheme.position_bits
+  claim scheme.position(item) == item and not scheme.continues(item)
 }
 
 // The word has just these `count` bytes of the string.

@@ -2,28 +2,28 @@
 // position.
 part of backwards
 
-spec fn Layout.text(self, texts: [List<u8>], item: u64) -> [u8] {
+spec fn Scheme.text(self, texts: [List<u8>], item: u64) -> [u8] {
   texts.get(@position(item)) else []
 }
 
-spec fn Layout.positions(self, items: [u64]) -> List<Int> { items.map(item => @position(item)) }
+spec fn Scheme.positions(self, items: [u64]) -> List<Int> { items.map(item => @position(item)) }
 
 // Each item names a string, and only one that isn't empty continues.
-spec fn Layout.are_valid(self, texts: [List<u8>], items: [u64]) -> Bool {
+spec fn Scheme.are_valid(self, texts: [List<u8>], items: [u64]) -> Bool {
   texts.size <= 1 << @position_bits and every item in items {
     @position(item) < texts.size and if @continues(item) { @text(texts, item).size > 0 }
   }
 }
 
 // The items' strings all have the same last `depth` bytes.
-spec fn Layout.agree(self, texts: [List<u8>], items: [u64], depth: Int) -> Bool {
+spec fn Scheme.agree(self, texts: [List<u8>], items: [u64], depth: Int) -> Bool {
   every x in items {
     every y in items { tails.shared(@text(texts, x), @text(texts, y)) >= depth }
   }
 }
 
 // `x` may stay before `y` for good.
-spec fn Layout.is_before(self, texts: [List<u8>], x: u64, y: u64) -> Bool {
+spec fn Scheme.is_before(self, texts: [List<u8>], x: u64, y: u64) -> Bool {
   if @continues(x) {
     is_apart(@text(texts, x), @text(texts, y))
   } else {
@@ -43,7 +43,7 @@ spec fn are_separate(runs: [Run], from: Int, to: Int) -> Bool {
 }
 
 // Every two items are in their final order, unless one run has both. `items` start at `base`.
-spec fn Layout.is_sorted_but_for(
+spec fn Scheme.is_sorted_but_for(
   self,
   texts: [List<u8>],
   items: [u64],
@@ -63,7 +63,7 @@ spec fn Layout.is_sorted_but_for(
 
 // What the sort's loop keeps true. Since a run's items all continue, they're all apart from what
 // comes after it, and so can be put in any order.
-spec fn Layout.is_under_way(self, texts: [List<u8>], items: [u64], pending: [Run]) -> Bool {
+spec fn Scheme.is_under_way(self, texts: [List<u8>], items: [u64], pending: [Run]) -> Bool {
   opaque
   @are_valid(texts, items)
     and @is_sorted_but_for(texts, items, pending, 0)
@@ -73,7 +73,7 @@ spec fn Layout.is_under_way(self, texts: [List<u8>], items: [u64], pending: [Run
 }
 
 // `added` are the runs that are left to sort in `run`, whose items are `part`.
-spec fn Layout.is_split(self, texts: [List<u8>], part: [u64], added: [Run], run: Run) -> Bool {
+spec fn Scheme.is_split(self, texts: [List<u8>], part: [u64], added: [Run], run: Run) -> Bool {
   opaque
   @are_valid(texts, part)
     and @is_sorted_but_for(texts, part, added, run.from)
@@ -85,7 +85,7 @@ spec fn Layout.is_split(self, texts: [List<u8>], part: [u64], added: [Run], run:
 }
 
 // The runs are the stretches of items that tie and continue.
-spec fn Layout.are_ties(self, part: [u64], added: [Run], run: Run, done: Int) -> Bool {
+spec fn Scheme.are_ties(self, part: [u64], added: [Run], run: Run, done: Int) -> Bool {
   are_separate(added, run.from, run.from + done)
     and done <= part.size
     and (every inner in added {
@@ -103,13 +103,13 @@ spec fn Layout.are_ties(self, part: [u64], added: [Run], run: Run, done: Int) ->
     }
 }
 
-spec fn Layout.are_ranked(self, items: [u64]) -> Bool {
+spec fn Scheme.are_ranked(self, items: [u64]) -> Bool {
   every j in 0..items.size {
     every i in 0..j { @rank(items[i]) <= @rank(items[j]) }
   }
 }
 
-spec fn Layout.have_keys(self, texts: [List<u8>], items: [u64], depth: Int) -> Bool {
+spec fn Scheme.have_keys(self, texts: [List<u8>], items: [u64], depth: Int) -> Bool {
   every item in items { @encodes(item, @text(texts, item), depth) }
 }
 
@@ -120,78 +120,78 @@ spec fn next_end(pending: [Run]) -> Int {
 
 spec fn next_depth(pending: [Run]) -> Int { pending.last()?.depth else 0 }
 
-proof fn start_is_under_way(layout: Layout, texts: [List<u8>], items: [u64], whole: Run) {
-  require texts.size <= 1 << layout.position_bits, items.size == texts.size
+proof fn start_is_under_way(scheme: Scheme, texts: [List<u8>], items: [u64], whole: Run) {
+  require texts.size <= 1 << scheme.position_bits, items.size == texts.size
   require every i, item in items { item == i }
   require whole.from == 0, whole.to == items.size, whole.depth == 0
-  claim layout.is_under_way(texts, items, [whole])
-  claim layout.positions(items) == range_list(0, items.size)
+  claim scheme.is_under_way(texts, items, [whole])
+  claim scheme.positions(items) == range_list(0, items.size)
 }
 
-proof fn next_run_is_ready(layout: Layout, texts: [List<u8>], items: [u64], rest: [Run], run: Run) {
-  require layout.is_under_way(texts, items, rest + [run])
+proof fn next_run_is_ready(scheme: Scheme, texts: [List<u8>], items: [u64], rest: [Run], run: Run) {
+  require scheme.is_under_way(texts, items, rest + [run])
   claim run.from <= run.to <= items.size
-  claim layout.are_valid(texts, items[run.from..run.to])
-  claim layout.agree(texts, items[run.from..run.to], run.depth)
+  claim scheme.are_valid(texts, items[run.from..run.to])
+  claim scheme.agree(texts, items[run.from..run.to], run.depth)
   claim next_end(rest) <= run.to
 }
 
-proof fn same_positions(layout: Layout, new: [u64], old_items: [u64]) {
-  require is_permutation(layout.positions(new), layout.positions(old_items))
+proof fn same_positions(scheme: Scheme, new: [u64], old_items: [u64]) {
+  require is_permutation(scheme.positions(new), scheme.positions(old_items))
   claim new.size == old_items.size
   claim every x in new {
-    any y in old_items { layout.position(x) == layout.position(y) }
+    any y in old_items { scheme.position(x) == scheme.position(y) }
   }
 }
 
 // Keys that are in order leave only their ties to be sorted.
-proof fn ties_are_left(layout: Layout, texts: [List<u8>], part: [u64], added: [Run], run: Run) {
-  require layout.are_valid(texts, part), layout.agree(texts, part, run.depth)
-  require layout.have_keys(texts, part, run.depth), layout.are_ranked(part)
-  require layout.are_ties(part, added, run, part.size)
-  claim layout.is_split(texts, part, added, run)
+proof fn ties_are_left(scheme: Scheme, texts: [List<u8>], part: [u64], added: [Run], run: Run) {
+  require scheme.are_valid(texts, part), scheme.agree(texts, part, run.depth)
+  require scheme.have_keys(texts, part, run.depth), scheme.are_ranked(part)
+  require scheme.are_ties(part, added, run, part.size)
+  claim scheme.is_split(texts, part, added, run)
 
   prove every inner in added {
     every i in inner.from - run.from..inner.to - run.from {
-      layout.rank(part[i]) == layout.rank(part[inner.from - run.from]) and layout.continues(part[i])
+      scheme.rank(part[i]) == scheme.rank(part[inner.from - run.from]) and scheme.continues(part[i])
     }
   }
 
   prove every inner in added {
     every i in inner.from - run.from..inner.to - run.from {
       every j in inner.from - run.from..inner.to - run.from {
-        tails.shared(layout.text(texts, part[i]), layout.text(texts, part[j])) >= inner.depth
+        tails.shared(scheme.text(texts, part[i]), scheme.text(texts, part[j])) >= inner.depth
       }
     }
   } by {
     items_follow_order(
-      layout,
+      scheme,
       part[i],
       part[j],
-      layout.text(texts, part[i]),
-      layout.text(texts, part[j]),
+      scheme.text(texts, part[i]),
+      scheme.text(texts, part[j]),
       run.depth,
     )
   }
 
   prove every j in 0..part.size {
     every i in 0..j {
-      layout.is_before(texts, part[i], part[j]) or is_pending(added, run.from + i, run.from + j)
+      scheme.is_before(texts, part[i], part[j]) or is_pending(added, run.from + i, run.from + j)
     }
   } by {
     items_follow_order(
-      layout,
+      scheme,
       part[i],
       part[j],
-      layout.text(texts, part[i]),
-      layout.text(texts, part[j]),
+      scheme.text(texts, part[i]),
+      scheme.text(texts, part[j]),
       run.depth,
     )
   }
 }
 
 proof fn split_is_under_way(
-  layout: Layout,
+  scheme: Scheme,
   texts: [List<u8>],
   was: [u64],
   now: [u64],
@@ -199,133 +199,133 @@ proof fn split_is_under_way(
   added: [Run],
   run: Run,
 ) {
-  require layout.is_under_way(texts, was, rest + [run]), run.from <= run.to <= was.size
+  require scheme.is_under_way(texts, was, rest + [run]), run.from <= run.to <= was.size
   require now.size == was.size,
     every i in 0..was.size { run.from <= i < run.to or now[i] == was[i] }
   require is_permutation(
-    layout.positions(now[run.from..run.to]),
-    layout.positions(was[run.from..run.to]),
+    scheme.positions(now[run.from..run.to]),
+    scheme.positions(was[run.from..run.to]),
   )
-  require layout.is_split(texts, now[run.from..run.to], added, run)
-  claim layout.is_under_way(texts, now, rest + added)
-  claim is_permutation(layout.positions(now), layout.positions(was))
+  require scheme.is_split(texts, now[run.from..run.to], added, run)
+  claim scheme.is_under_way(texts, now, rest + added)
+  claim is_permutation(scheme.positions(now), scheme.positions(was))
 
   (part, pending) = (now[run.from..run.to], rest + added)
   prove every k in 0..rest.size { (rest + [run])[k] == rest[k] and rest[k].to <= run.from }
   prove every i in run.from..run.to {
-    any k in run.from..run.to { layout.position(now[i]) == layout.position(was[k]) }
+    any k in run.from..run.to { scheme.position(now[i]) == scheme.position(was[k]) }
   }
 
-  prove layout.are_valid(texts, now)
+  prove scheme.are_valid(texts, now)
 
   prove every j in run.from..was.size {
     every i in 0..j {
-      layout.is_before(texts, was[i], was[j]) or (run.from <= i and j < run.to)
+      scheme.is_before(texts, was[i], was[j]) or (run.from <= i and j < run.to)
     }
   }
 
   prove every j in 0..now.size {
     every i in 0..j {
-      layout.is_before(texts, now[i], now[j]) or is_pending(pending, i, j)
+      scheme.is_before(texts, now[i], now[j]) or is_pending(pending, i, j)
     }
   } by {
     if j < run.from {
-      prove layout.is_before(texts, was[i], was[j]) or is_pending(rest, i, j)
+      prove scheme.is_before(texts, was[i], was[j]) or is_pending(rest, i, j)
     } else if run.from <= i < run.to <= j {
       prove every k in run.from..run.to {
-        is_apart(layout.text(texts, was[k]), layout.text(texts, now[j]))
+        is_apart(scheme.text(texts, was[k]), scheme.text(texts, now[j]))
       }
     }
   }
 
-  prove layout.positions(now)
-    == layout.positions(was[..run.from]) + layout.positions(part) + layout.positions(was[run.to..])
-  prove layout.positions(was)
-    == layout.positions(was[..run.from])
-      + layout.positions(was[run.from..run.to])
-      + layout.positions(was[run.to..])
+  prove scheme.positions(now)
+    == scheme.positions(was[..run.from]) + scheme.positions(part) + scheme.positions(was[run.to..])
+  prove scheme.positions(was)
+    == scheme.positions(was[..run.from])
+      + scheme.positions(was[run.from..run.to])
+      + scheme.positions(was[run.to..])
 }
 
 proof fn split_makes_progress(
-  layout: Layout,
+  scheme: Scheme,
   texts: [List<u8>],
   part: [u64],
   added: [Run],
   run: Run,
   longest: Int,
 ) {
-  require layout.is_split(texts, part, added, run), part.size == run.to - run.from
+  require scheme.is_split(texts, part, added, run), part.size == run.to - run.from
   require every text in texts { text.size <= longest }
   claim every inner in added { inner.to <= run.to and run.depth < inner.depth <= longest }
 }
 
-proof fn end_is_sorted(layout: Layout, texts: [List<u8>], items: [u64]) {
-  require layout.is_under_way(texts, items, [])
-  claim layout.are_valid(texts, items)
+proof fn end_is_sorted(scheme: Scheme, texts: [List<u8>], items: [u64]) {
+  require scheme.is_under_way(texts, items, [])
+  claim scheme.are_valid(texts, items)
   claim every j in 0..items.size {
     every i in 0..j {
-      layout.is_before(texts, items[i], items[j])
-        and in_order(layout.text(texts, items[i]), layout.text(texts, items[j]))
+      scheme.is_before(texts, items[i], items[j])
+        and in_order(scheme.text(texts, items[i]), scheme.text(texts, items[j]))
     }
   }
 }
 
-proof fn agreement_is_kept(layout: Layout, texts: [List<u8>], now: [u64], was: [u64], depth: Int) {
-  require is_permutation(layout.positions(now), layout.positions(was)),
-    layout.agree(texts, was, depth)
-  claim layout.agree(texts, now, depth)
+proof fn agreement_is_kept(scheme: Scheme, texts: [List<u8>], now: [u64], was: [u64], depth: Int) {
+  require is_permutation(scheme.positions(now), scheme.positions(was)),
+    scheme.agree(texts, was, depth)
+  claim scheme.agree(texts, now, depth)
 
-  same_positions(layout, now, was)
+  same_positions(scheme, now, was)
 }
 
 proof fn sorted_keys_are_ranked(
-  layout: Layout,
+  scheme: Scheme,
   texts: [List<u8>],
   now: [u64],
   was: [u64],
   depth: Int,
 ) {
   require is_permutation(now, was), every i in 1..now.size { now[i - 1] <= now[i] }
-  require layout.are_valid(texts, was),
-    layout.agree(texts, was, depth),
-    layout.have_keys(texts, was, depth)
-  claim layout.are_valid(texts, now),
-    layout.agree(texts, now, depth),
-    layout.have_keys(texts, now, depth)
-  claim layout.are_ranked(now), is_permutation(layout.positions(now), layout.positions(was))
+  require scheme.are_valid(texts, was),
+    scheme.agree(texts, was, depth),
+    scheme.have_keys(texts, was, depth)
+  claim scheme.are_valid(texts, now),
+    scheme.agree(texts, now, depth),
+    scheme.have_keys(texts, now, depth)
+  claim scheme.are_ranked(now), is_permutation(scheme.positions(now), scheme.positions(was))
 
   prove every j in 0..now.size {
     every i in 0..j { now[i] <= now[j] }
   }
 
   prove every j in 0..now.size {
-    every i in 0..j { layout.rank(now[i]) <= layout.rank(now[j]) }
+    every i in 0..j { scheme.rank(now[i]) <= scheme.rank(now[j]) }
   }
 }
 
-proof fn all_tie(layout: Layout, texts: [List<u8>], part: [u64], run: Run) {
-  require layout.agree(texts, part, run.depth), layout.have_keys(texts, part, run.depth)
-  require every item in part { layout.rank(item) == layout.rank(part[0]) }
-  claim every item in part { layout.continues(item) == layout.continues(part[0]) }
+proof fn all_tie(scheme: Scheme, texts: [List<u8>], part: [u64], run: Run) {
+  require scheme.agree(texts, part, run.depth), scheme.have_keys(texts, part, run.depth)
+  require every item in part { scheme.rank(item) == scheme.rank(part[0]) }
+  claim every item in part { scheme.continues(item) == scheme.continues(part[0]) }
 
-  claim if part.size > 0 and layout.continues(part[0]) {
-    layout.agree(texts, part, run.depth + layout.key_bytes)
+  claim if part.size > 0 and scheme.continues(part[0]) {
+    scheme.agree(texts, part, run.depth + scheme.key_bytes)
   }
 
   prove every x in part {
     every y in part {
-      if layout.continues(part[0]) {
-        tails.shared(layout.text(texts, x), layout.text(texts, y)) >= run.depth + layout.key_bytes
+      if scheme.continues(part[0]) {
+        tails.shared(scheme.text(texts, x), scheme.text(texts, y)) >= run.depth + scheme.key_bytes
       }
     }
   } by {
-    items_follow_order(layout, x, y, layout.text(texts, x), layout.text(texts, y), run.depth)
+    items_follow_order(scheme, x, y, scheme.text(texts, x), scheme.text(texts, y), run.depth)
   }
 }
 
 // The items in from..to tie, and the next one doesn't.
 proof fn ties_grow(
-  layout: Layout,
+  scheme: Scheme,
   part: [u64],
   was: [Run],
   now: [Run],
@@ -333,20 +333,20 @@ proof fn ties_grow(
   from: Int,
   to: Int,
 ) {
-  require layout.are_ranked(part),
+  require scheme.are_ranked(part),
     0 <= from < to <= part.size,
-    layout.are_ties(part, was, run, from)
-  require layout.rank(part[from]) == layout.rank(part[to - 1])
-  require to == part.size or layout.rank(part[from]) != layout.rank(part[to])
-  require if to - from > 1 and layout.continues(part[from]) {
+    scheme.are_ties(part, was, run, from)
+  require scheme.rank(part[from]) == scheme.rank(part[to - 1])
+  require to == part.size or scheme.rank(part[from]) != scheme.rank(part[to])
+  require if to - from > 1 and scheme.continues(part[from]) {
     now.size == was.size + 1
       and was.is_prefix_of(now)
       and now[was.size].from == run.from + from
       and now[was.size].to == run.from + to
-      and now[was.size].depth == run.depth + layout.key_bytes
+      and now[was.size].depth == run.depth + scheme.key_bytes
   } else {
     now == was
   }
 
-  claim layout.are_ties(part, now, run, to)
+  claim scheme.are_ties(part, now, run, to)
 }

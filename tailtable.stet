@@ -13,43 +13,7 @@ import ./internal/packing { Packed, pack }
 import ./internal/room
 import ./internal/strings { Strings, texts_are_whole }
 
-part image, proofs/images, proofs/prompts
-
-// Says which prompt `Builder.add` refused, and why.
-pub data Refused { language: Int, number: Int, reason: Reason }
-pub type Reason = unknown_language | unknown_number | has_other_text
-
-const no_such_language = "the table has no such language"
-const no_such_number = "the table has no such number"
-
-Refused is Shown {
-  fn text(self) -> Text {
-    why = match @reason {
-      :unknown_language => no_such_language
-      :unknown_number => no_such_number
-      :has_other_text => "it already has a different text"
-    }
-
-    "can't add prompt {@number} in language {@language}: {why}"
-  }
-}
-
-// Says which change to which prompt a builder refused, and why.
-pub data ChangeRefused { change: Change, language: Int, number: Int, reason: ChangeReason }
-pub type Change = replace | withdraw
-pub type ChangeReason = unknown_language | unknown_number | has_no_text
-
-ChangeRefused is Shown {
-  fn text(self) -> Text {
-    why = match @reason {
-      :unknown_language => no_such_language
-      :unknown_number => no_such_number
-      :has_no_text => "it has no text"
-    }
-
-    "can't {@change.name} prompt {@number} in language {@language}: {why}"
-  }
-}
+part image, refusals, proofs/images, proofs/prompts
 
 // Each language has a slot for each number. Both count from zero.
 type Grid { language_count: Size, prompt_count: Size }
@@ -66,22 +30,6 @@ fn Grid.slot(self, language: Int, number: Int) -> Size? {
 // Collects prompts.
 pub type Builder { grid: Grid, strings: Strings }
   where strings.slot_count() == grid.language_count * grid.prompt_count
-
-// The bytes that a prompt has now, which is what the claims are stated in.
-internal spec fn Builder.bytes_of(self, language: Int, number: Int) -> [u8]? {
-  if not (0 <= language < @grid.language_count and 0 <= number < @grid.prompt_count) { return none }
-  slot = language * @grid.prompt_count + number
-  if @strings.is_filled(slot) { @strings.text_in(slot) } else { none }
-}
-
-// Every prompt's bytes, language after language, with none for one that's missing.
-spec fn Builder.prompts(self) -> List<List<u8>?> {
-  count = @grid.prompt_count
-  range_list(0, @grid.language_count * count).map(at => @bytes_of(at / count, at % count))
-}
-
-// The same, with an empty text for one that's missing.
-internal spec fn Builder.texts(self) -> List<List<u8>> { @prompts().map(prompt => prompt else []) }
 
 // Makes a builder for prompts numbered 0..prompt_count, in languages numbered 0..language_count.
 pub fn Builder.new(prompt_count: Size, language_count: Size = 12) -> Builder {
@@ -166,29 +114,6 @@ pub fn Builder.withdraw(edit self, language: Int, number: Int) fails ChangeRefus
   @strings.remove(slot)
 }
 
-// The counts are the same as in `earlier`, and so is every prompt but this one.
-spec fn Builder.keeps_others(self, earlier: Builder, language: Int, number: Int) -> Bool {
-  @grid == earlier.grid and every other_language: Int {
-    every other_number: Int {
-      (other_language == language and other_number == number)
-        or @bytes_of(other_language, other_number) == earlier.bytes_of(other_language, other_number)
-    }
-  }
-}
-
-// The refusal to change a missing prompt, which gives the first reason that applies.
-spec fn Builder.refusal(self, change: Change, language: Int, number: Int) -> ChangeRefused {
-  reason: ChangeReason = if not (0 <= language < @grid.language_count) {
-    :unknown_language
-  } else if not (0 <= number < @grid.prompt_count) {
-    :unknown_number
-  } else {
-    :has_no_text
-  }
-
-  ChangeRefused { change, language, number, reason }
-}
-
 // A prompt that has no text is refused, since that's most likely a mistyped number.
 fn Builder.slot_to_change(self, change: Change, language: Int, number: Int) -> Size
     fails ChangeRefused {
@@ -259,12 +184,6 @@ pub type Table { pub readonly block: Text, grid: Grid, index: Index, totals: Tot
     index.fits(block),
     totals.added <= index.format.slot_count,
     block.size <= totals.text_bytes
-
-// The bytes of the block that a prompt's entry names.
-spec fn Table.bytes_of(self, language: Int, number: Int) -> [u8]? {
-  span = try @index.entry(try @grid.slot(language, number))
-  span.text(@block)
-}
 
 // Returns a prompt as a slice of the block, in constant time. Returns none if it was never added
 // or was withdrawn, and for any language or number that the table doesn't have.

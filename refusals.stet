@@ -5,14 +5,11 @@ part of tailtable
 pub data Refused { language: Int, number: Int, reason: Reason }
 pub type Reason = unknown_language | unknown_number | has_other_text
 
-const no_such_language = "the table has no such language"
-const no_such_number = "the table has no such number"
-
 Refused is Shown {
   fn text(self) -> Text {
     why = match @reason {
-      :unknown_language => no_such_language
-      :unknown_number => no_such_number
+      :unknown_language => Unknown.language.text
+      :unknown_number => Unknown.number.text
       :has_other_text => "it already has a different text"
     }
 
@@ -28,11 +25,22 @@ pub type ChangeReason = unknown_language | unknown_number | has_no_text
 ChangeRefused is Shown {
   fn text(self) -> Text {
     why = match @reason {
-      :unknown_language => no_such_language
-      :unknown_number => no_such_number
+      :unknown_language => Unknown.language.text
+      :unknown_number => Unknown.number.text
       :has_no_text => "it has no text"
     }
 
     "can't {@change.name} prompt {@number} in language {@language}: {why}"
   }
+}
+
+// What's out of range in a prompt that has no slot, as each kind of refusal puts it.
+table Unknown | reason: Reason    | change_reason: ChangeReason | text: Str {
+  language    | :unknown_language | :unknown_language           | "the table has no such language"
+  number      | :unknown_number   | :unknown_number             | "the table has no such number"
+}
+
+// For a prompt that has no slot. If both are out of range, the language is blamed.
+fn Grid.unknown(self, language: Int) -> Unknown {
+  if 0 <= language < @language_count { :number } else { :language }
 }

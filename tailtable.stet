@@ -54,9 +54,9 @@ pub fn Builder.add(edit self, language: Int, number: Int, text: Str) fails Refus
   spec earlier = (old self).bytes_of(language, number)
 
   claim never panics
-  claim @grid == grid
   claim succeeds == (is_inside and (earlier is none or earlier == text.bytes))
   claim if succeeds { @bytes_of(language, number) == text.bytes } else { identical(self, old self) }
+  claim @keeps_others(old self, language, number)
 
   // A refusal names the prompt, and gives a reason that's true of it.
   claim if fails Refused(refused) {
@@ -67,26 +67,14 @@ pub fn Builder.add(edit self, language: Int, number: Int, text: Str) fails Refus
     }
   }
 
-  claim every other_language: Int {
-    every other_number: Int {
-      (other_language == language and other_number == number)
-        or @bytes_of(other_language, other_number)
-          == (old self).bytes_of(other_language, other_number)
-    }
-  }
+  slot = @grid.slot(language, number)
+    else fail Refused { language, number, reason: @grid.unknown(language).reason }
 
-  slot = @grid.slot(language, number) else {
-    is_known = 0 <= language < @grid.language_count
-    reason: Reason = if is_known { :unknown_number } else { :unknown_language }
-    fail Refused { language, number, reason }
+  if not @strings.has(slot) {
+    @strings.put(slot, text)
+  } else if @strings.get(slot) != text {
+    fail Refused { language, number, reason: :has_other_text }
   }
-
-  if @strings.get(slot) is some(other) {
-    if other != text { fail Refused { language, number, reason: :has_other_text } }
-    return
-  }
-
-  @strings.put(slot, text)
 }
 
 // Gives a prompt another text in place of the one that it has, or fails and changes nothing.
@@ -118,12 +106,11 @@ pub fn Builder.withdraw(edit self, language: Int, number: Int) fails ChangeRefus
 fn Builder.slot_to_change(self, change: Change, language: Int, number: Int) -> Size
     fails ChangeRefused {
   slot = @grid.slot(language, number) else {
-    is_known = 0 <= language < @grid.language_count
-    reason: ChangeReason = if is_known { :unknown_number } else { :unknown_language }
+    reason = @grid.unknown(language).change_reason
     fail ChangeRefused { change, language, number, reason }
   }
 
-  if @strings.span(slot) is none {
+  if not @strings.has(slot) {
     fail ChangeRefused { change, language, number, reason: :has_no_text }
   }
 

@@ -143,7 +143,9 @@ fn search_tree(strings: Strings, levels: Levels) -> List<u64> {
     for i in 0..samples_per_bucket << levels {
       // Steps of the golden ratio don't fall into step with any pattern of vacant slots.
       slot = Int((u64(i) *% 0x9e37_79b9_7f4a_7c15).mul_high(u64(strings.slot_count())))
-      if strings.span(slot) is some(span) { keys.push(key_of(strings, span)) }
+      if strings.has(slot) {
+        keys.push(key_of(strings, strings.span_at(strings.place(slot))))
+      }
     }
   }
 

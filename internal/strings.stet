@@ -139,15 +139,11 @@ internal inline fn Strings.span_at(self, place: Place) -> Span {
   Span { start: (place - 1) / size_limit, size: (place - 1) % size_limit }
 }
 
-// Returns where a slot's string is in `text`, or none if the slot is vacant.
-pub fn Strings.span(self, slot: Size) -> Span? {
+pub fn Strings.has(self, slot: Size) -> Bool {
   require slot < @slot_count()
-  claim (result is not none) == @is_filled(slot)
-  claim if result is some(span) { span.fits(@text) and span.text(@text) == @text_in(slot) }
-  claim never panics
+  claim result == @is_filled(slot)
 
-  place = @places[slot]
-  if place == 0 { none } else { @span_at(place) }
+  @places[slot] != 0
 }
 
 pub fn Strings.get(self, slot: Size) -> Str? {
@@ -156,7 +152,8 @@ pub fn Strings.get(self, slot: Size) -> Str? {
   claim if result is some(text) { text.bytes == @text_in(slot) }
   claim never panics
 
-  span = try @span(slot)
+  if @places[slot] == 0 { return none }
+  span = @span_at(@places[slot])
   @text[span.start..span.start + span.size]
 }
 

@@ -4,9 +4,8 @@
 // integer key, and strings whose keys tie are sorted again by the bytes before those. So a tail
 // that many strings share is read once for each of them, and not once for each comparison.
 //
-// A short string may go through eight such rounds, and a constant counts every statement and call
-// in them as steps. So each round loops over ranges, and has few of either.
-// test/constant_with_drawn_tails.sh fails if they grow.
+// Those rounds can take more of a constant's steps than anything else. Read STEPS.md before you add
+// to one.
 import sorted/numbers
 import ./index { Span, are_inside, texts_at }
 import ./quicksort
@@ -51,6 +50,7 @@ pub data Sorted { position: Size, may_be_tail: Bool }
 internal fn sort(bytes: [u8], spans: [Span]) -> List<Sorted> {
   spec texts = texts_at(bytes, spans)
 
+  // This spells out `are_inside`, for the reasons that `merge` gives.
   require every i in 0..spans.size { spans[i].end() <= bytes.size }
   claim is_permutation(result.map(item => item.position), range_list(0, spans.size))
   claim result.size == spans.size, every item in result { item.position < spans.size }
@@ -164,8 +164,8 @@ inline fn sort_run(
   }
 }
 
-// A constant is computed without vectors, and within a limit on its steps. The quicksort takes few
-// of those, since a run's items come to it in order of position.
+// A constant has no vectors, and gets the quicksort (STEPS.md). That's quick here, since a run's
+// items come to it in order of position.
 fn sort_items(edit items: [u64], scheme: Scheme) {
   claim is_permutation(items, old items), every i in 1..items.size { items[i - 1] <= items[i] }
   claim items == numbers.sorted_copy(old items)
@@ -225,6 +225,7 @@ fn set_keys(edit items: [u64], scheme: Scheme, bytes: [u8], spans: [Span], depth
   claim result or every item in items { scheme.rank(item) == scheme.rank(items[0]) }
   claim never panics
 
+  // Looping by index takes fewer steps (STEPS.md).
   var in_any: u64 = 0, in_all = u64.max_value()
   for done in 0..items.size {
     invariant every i in 0..done { in_all <= items[i] <= in_any }
@@ -239,8 +240,8 @@ fn set_keys(edit items: [u64], scheme: Scheme, bytes: [u8], spans: [Span], depth
     proof parts_read_back(scheme, key, count, u64(position), item)
     prove scheme.encodes(item, span.text(bytes), depth)
     items[done] = item
-    in_any = in_any | item
-    in_all = in_all & item
+    in_any |= item
+    in_all &= item
   }
 
   prove every item in items {
@@ -279,6 +280,7 @@ fn push_ties(edit pending: List<Run>, items: [u64], scheme: Scheme, run: Run) {
     invariant 1 <= next <= items.size + 1, pending == old pending + added
     invariant scheme.are_ties(items, added, run, next - 1)
 
+    // This writes out `scheme.ties`, since a call for each item would cost steps (STEPS.md).
     from = next - 1
     while next < items.size and (items[from] ^ items[next]) >> scheme.position_bits == 0 {
       invariant from < next <= items.size, scheme.rank(items[from]) == scheme.rank(items[next - 1])

@@ -166,7 +166,7 @@ fn deal_page(strings: Strings, page: Size, tree: [u64], levels: Levels) -> Page 
   first_slot = page * slots_per_page
   slot_count = min(slots_per_page, strings.slot_count() - first_slot)
 
-  // Most slots may be vacant, and a constant has few steps to spend on those.
+  // Most slots may be vacant, so those are set aside first (STEPS.md).
   filled = strings.filled_offsets(first_slot, slot_count)
   var buckets = List.filled(filled.size.round_up(batch_size), u16(0))
   for from in 0..filled.size by batch_size {

@@ -293,8 +293,8 @@ pub fn Index.fits(self, block: Str) -> Bool {
 
   Reader { start_width, entry_width, start_mask, size_mask } = @reader
   for slot in 0..@format.slot_count {
-    // This repeats `Reader.get` for an entry that one load covers. A constant may have millions of
-    // vacant slots, and a call would at least double the steps that each takes here.
+    // This repeats `Reader.get` for an entry that one load covers. A call would at least double the
+    // steps that a vacant slot takes here (STEPS.md).
     at: Size = slot * entry_width
     entry = @bytes.load_le64(at / 8) >> (at % 8)
     if entry_width <= widest {

@@ -31,6 +31,8 @@ spec fn picked(texts: [List<u8>], positions: [Size]) -> List<List<u8>> {
 internal fn merge(bytes: [u8], spans: [Span]) -> Merged {
   spec texts = texts_at(bytes, spans)
 
+  // This spells out `are_inside`, which could only be a `proved require`. One that runs lets the
+  // compiler drop guards from the loop below, and going by index takes fewer steps (STEPS.md).
   require every i in 0..spans.size { spans[i].end() <= bytes.size }
   proved require total_size(texts) <= 1 << 48
   claim result.holds(texts)

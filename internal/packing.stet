@@ -80,7 +80,7 @@ fn piece_of(strings: Strings, pages: [Page], bucket: Size) -> Piece {
     blocks.held_is_in_block(parts, texts[i], start)
   }
 
-  // In a constant, `max` and `max_by` would take ten times the steps.
+  // `max` and `max_by` would take several times the steps (STEPS.md).
   var last_start = 0, largest_size = -1
   for i in 0..spans.size {
     invariant 0 <= last_start <= size, -1 <= largest_size <= 1 << 48
@@ -120,6 +120,7 @@ inline fn slots_in_bucket(pages: [Page], bucket: Size) -> List<Size> {
   for number, page in pages {
     invariant slots == slots_of(pages[..number], bucket), slots.size <= number * slots_per_page
 
+    // Looping by index takes fewer steps (STEPS.md).
     spec earlier = slots
     offsets = page.offsets_in(bucket)
     for done in 0..offsets.size {

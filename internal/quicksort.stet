@@ -1,8 +1,8 @@
-// Sorts words in few of the steps that a constant is limited to, and in fewest if many of them tie.
-// Words tie if they differ only in their `low_bits`.
+// Sorts words in few of a constant's steps (STEPS.md), and in fewest if many of them tie. Words tie
+// if they differ only in their `low_bits`.
 //
 // One pass sets aside all the words that tie with the pivot, so the work grows with the number of
-// different keys. std's sorts take about as many steps for a dozen keys as for thousands.
+// different keys.
 
 // Lists up to this size are sorted by insertion.
 const short_list = 16
@@ -33,8 +33,8 @@ pub fn sort(edit words: [u64], low_bits: u64) {
   if not is_in_order(words, 0) { words.sort() }
 }
 
-// Says whether the words ascend once those bits are flipped. std's `is_sorted` takes seven times
-// the steps, which is more than a pass of the sort does.
+// Says whether the words ascend once those bits are flipped. std's `is_sorted` takes more steps
+// than a whole pass of the sort does (STEPS.md).
 fn is_in_order(words: [u64], flipped: u64) -> Bool {
   claim result == every i in 1..words.size { words[i - 1] ^ flipped <= words[i] ^ flipped }
   claim never panics

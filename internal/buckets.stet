@@ -192,18 +192,19 @@ fn deal_page(strings: Strings, page: Size, tree: [u64], levels: Levels) -> Page 
 }
 
 // This is a counting sort. Each bound starts at its bucket's end, and is counted down to its start.
-inline fn sort_offsets(filled: [u16], buckets: [u16], last: Size) -> Page {
+// The one extra bound is the end of them all.
+inline fn sort_offsets(filled: [u16], buckets: [u16], bucket_count: Size) -> Page {
   proved require filled.size == buckets.size <= slots_per_page,
-    last <= 1 << most_levels,
-    every bucket in buckets { bucket <= last }
-  claim result.has_buckets(last)
-  claim every bucket in 0..last {
+    bucket_count <= 1 << most_levels,
+    every bucket in buckets { bucket < bucket_count }
+  claim result.has_buckets(bucket_count)
+  claim every bucket in 0..bucket_count {
     result.held(bucket) == offsets_with(filled, buckets, bucket, 0)
   }
 
   claim never panics
 
-  prove every b in 0..last + 1 {
+  prove every b in 0..bucket_count + 1 {
     count_below(buckets, b + 1) == count_below(buckets, b) + count_in(buckets, b, buckets.size)
   } by {
     counts_add_up(buckets, b)
@@ -211,17 +212,17 @@ inline fn sort_offsets(filled: [u16], buckets: [u16], last: Size) -> Page {
 
   proof counts_add_up(buckets, 0)
 
-  var bounds = List.filled(last + 1, u16(0)), offsets = List.filled(buckets.size, u16(0))
+  var bounds = List.filled(bucket_count + 1, u16(0)), offsets = List.filled(buckets.size, u16(0))
   for done in 0..buckets.size {
-    invariant bounds.size == last + 1,
-      every b in 0..last + 1 { bounds[b] == count_in(buckets, b, done) }
+    invariant bounds.size == bucket_count + 1,
+      every b in 0..bucket_count + 1 { bounds[b] == count_in(buckets, b, done) }
 
     bounds[buckets[done]] += 1
   }
 
   for bucket in 1..bounds.size {
-    invariant bounds.size == last + 1
-    invariant every b in 0..last + 1 {
+    invariant bounds.size == bucket_count + 1
+    invariant every b in 0..bucket_count + 1 {
       bounds[b]
         == if b < bucket { count_below(buckets, b + 1) } else { count_in(buckets, b, buckets.size) }
     }
@@ -230,12 +231,12 @@ inline fn sort_offsets(filled: [u16], buckets: [u16], last: Size) -> Page {
   }
 
   for at in reverse 0..buckets.size {
-    invariant bounds.size == last + 1, offsets.size == buckets.size
-    invariant every b in 0..last + 1 {
+    invariant bounds.size == bucket_count + 1, offsets.size == buckets.size
+    invariant every b in 0..bucket_count + 1 {
       bounds[b] == count_below(buckets, b) + count_in(buckets, b, at) <= count_below(buckets, b + 1)
     }
 
-    invariant every b in 0..last + 1 {
+    invariant every b in 0..bucket_count + 1 {
       offsets[bounds[b]..count_below(buckets, b + 1)].map(held => Int(held))
         == offsets_with(filled, buckets, b, at)
     }
@@ -245,7 +246,7 @@ inline fn sort_offsets(filled: [u16], buckets: [u16], last: Size) -> Page {
     prove count_in(buckets, bucket, at + 1) == count_in(buckets, bucket, at) + 1
     bounds[bucket] -= 1
     offsets[bounds[bucket]] = filled[at]
-    prove every b in 0..last + 1 {
+    prove every b in 0..bucket_count + 1 {
       offsets[bounds[b]..count_below(buckets, b + 1)].map(held => Int(held))
         == offsets_with(filled, buckets, b, at)
     } by {

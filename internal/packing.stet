@@ -6,7 +6,7 @@ import ./blocks { holds_at, is_tight, joined, total_size }
 import ./buckets { Levels, Page, are_dealt, are_in_order, is_ascending, is_bucket, slots_of }
 import ./index { Format, Index, Span, slots_in, slots_per_page, texts_at }
 import ./merge { Merged, merge }
-import ./strings { Place, Strings, lookahead, texts_are_whole }
+import ./strings { Place, Strings, texts_are_whole }
 import ./tails { in_order }
 
 part proofs/pieces, proofs/slots

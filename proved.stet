@@ -8,6 +8,10 @@ import ./internal/blocks { is_block_for }
 import ./internal/room
 import ./tailtable { Builder, ChangeRefused, Image, Refused, Unusable }
 
+// README.md's limit on a builder. It isn't taken from the code, so that a lower one there would
+// show.
+const most_entries = 1 << 48
+
 pub data Prompt { language: Int, number: Int, text: Text }
 
 // The same strings give the same block, whatever order they were added in. It doesn't even matter
@@ -18,7 +22,7 @@ pub fn blocks_match(
   prompt_count: Size,
   language_count: Size,
 ) -> Bool fails Refused {
-  require language_count * prompt_count <= 1 << 48
+  require language_count * prompt_count <= most_entries
   claim if succeeds and has_texts_of(first, second) and has_texts_of(second, first) { result }
 
   a = builder_of(first, prompt_count, language_count)
@@ -47,7 +51,7 @@ spec fn has_texts_of(prompts: [Prompt], others: [Prompt]) -> Bool {
 
 fn builder_of(prompts: [Prompt], prompt_count: Size, language_count: Size) -> Builder
     fails Refused {
-  require language_count * prompt_count <= 1 << 48
+  require language_count * prompt_count <= most_entries
   claim if succeeds {
     (every prompt in prompts { result.texts().has(prompt.text.bytes) })
       and every text in result.texts() {

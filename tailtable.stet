@@ -9,6 +9,7 @@ import ./internal/buckets
 import ./internal/checksum { small_crc32 }
 import ./internal/header { Header, checksum_size, header_size, mark, version }
 import ./internal/index { Format, Index, Span, entries_in }
+import ./internal/limits { most_slots }
 import ./internal/packing { Packed, pack }
 import ./internal/room
 import ./internal/strings { Strings, texts_are_whole }
@@ -17,7 +18,7 @@ part image, refusals, proofs/images, proofs/prompts
 
 // Each language has a slot for each number. Both count from zero.
 type Grid { language_count: Size, prompt_count: Size }
-  where language_count * prompt_count <= 1 << 48
+  where language_count * prompt_count <= most_slots
 
 fn Grid.slot(self, language: Int, number: Int) -> Size? {
   claim (result is not none) == (0 <= language < @language_count and 0 <= number < @prompt_count)
@@ -32,8 +33,9 @@ pub type Builder { grid: Grid, strings: Strings }
   where strings.slot_count() == grid.language_count * grid.prompt_count
 
 // Makes a builder for prompts numbered 0..prompt_count, in languages numbered 0..language_count.
+// The two may multiply to at most 2^48.
 pub fn Builder.new(prompt_count: Size, language_count: Size = 12) -> Builder {
-  require language_count * prompt_count <= 1 << 48, "no list can have a slot for every prompt"
+  require language_count * prompt_count <= most_slots, "no list can have a slot for every prompt"
   claim never panics
   claim result.grid.language_count == language_count and result.grid.prompt_count == prompt_count
   claim every language: Int {

@@ -2,7 +2,7 @@
 Firmware builds a table in by making it a constant. Stet then interprets the caller's code, `add` and `build` as it compiles, and gives up after a billion steps. README.md promises that half a million prompts fit, in up to six million entries. So ten more steps for each prompt cost 5 million, and ten more for each entry cost 60 million. In a round of the sort they cost 40 million, since a short prompt may go through eight rounds.
 
 ## What things cost
-Steps count statements and calls, and not the time that they'd take once compiled. Reading a field is free, and plain arithmetic nearly so. `inline` saves nothing, a `require` runs even if it's proved, and there are no vectors. Claims, proofs and a `proved require` cost nothing.
+Steps count statements and calls, and not the time that they'd take once compiled. Reading a field is free, and plain arithmetic nearly so. `inline` saves nothing, a `require`'s calls and loops count even if it's proved, and there are no vectors. Claims, proofs and a `proved require` cost nothing.
 
 | For each item of a list | Steps |
 |-|-:|
@@ -24,6 +24,6 @@ A new toolchain could move these figures.
 Code that would look like a slip without this page has a comment that points here.
 
 ## Checking a change
-The scripts test/constant_*.sh pack large constants. Those with drawn gaps and tails first spend all the steps that README.md leaves for a caller, and constant_with_drawn_tails.sh is the first to fail if the sort's rounds grow.
+The scripts test/constant_*.sh pack large constants. Those with drawn gaps and tails first spend all the steps that README.md leaves for a caller, and constant_with_drawn_tails.sh is the one that tries the sort's rounds hardest.
 
 Stet doesn't print a constant's steps, but it does print a note for one that takes over 50 million. To count a small table's, call `spend_steps` from test/helpers/constants.stet before packing it, and search for the amount at which that note appears.

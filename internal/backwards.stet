@@ -8,6 +8,7 @@
 // to one.
 import sorted/numbers
 import ./index { Span, are_inside, texts_at }
+import ./limits { most_bytes, most_slots }
 import ./quicksort
 import ./tails { byte_back, in_order, is_apart }
 
@@ -23,7 +24,7 @@ type Scheme { key_bytes: Int where 1 <= it <= 6, position_bits: Int where 0 <= i
 const count_bits = 3
 
 fn Scheme.new(item_count: Size) -> Scheme {
-  proved require item_count <= 1 << 48
+  proved require item_count <= most_slots
   claim item_count <= 1 << result.position_bits
   claim never panics
 
@@ -258,7 +259,7 @@ fn set_keys(edit items: [u64], scheme: Scheme, bytes: [u8], spans: [Span], depth
 // Adds each stretch of a sorted run whose order depends on bytes that its keys don't hold.
 fn push_ties(edit pending: List<Run>, items: [u64], scheme: Scheme, run: Run) {
   proved require items.size == run.to - run.from, scheme.are_ranked(items)
-  proved require items.is_empty() or run.depth <= 1 << 48
+  proved require items.is_empty() or run.depth <= most_bytes
   claim (old pending).is_prefix_of(pending)
   claim scheme.are_ties(items, pending[old pending.size..], run, items.size)
   claim never panics

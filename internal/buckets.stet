@@ -3,7 +3,7 @@
 // few enough strings at a time that they stay in a core's cache.
 import parallel
 import ./backwards { key_before, last_key }
-import ./index { Span, slots_per_page }
+import ./index { Span, most_pages, slots_per_page }
 import ./strings { Strings, lookahead }
 import ./tails { in_order }
 
@@ -15,6 +15,7 @@ const samples_per_bucket = 8
 // Every page has a bound for each bucket, so in a huge table the buckets grow instead of
 // multiplying.
 const most_levels = 10
+pub const most_buckets = 1 << most_levels
 
 const batch_size = 8
 
@@ -92,7 +93,7 @@ pub spec fn are_dealt(strings: Strings, pages: [Page], count: Int) -> Bool {
 // Every page has this bucket, whose slots are all filled and all different.
 pub spec fn is_bucket(strings: Strings, pages: [Page], bucket: Int) -> Bool {
   opaque
-  pages.size <= 1 << 34
+  pages.size <= most_pages
     and (every page in pages { page.has_buckets(bucket + 1) })
     and is_ascending(slots_of(pages, bucket))
     and every slot in slots_of(pages, bucket) { strings.is_filled(slot) }
@@ -195,7 +196,7 @@ fn deal_page(strings: Strings, page: Size, tree: [u64], levels: Levels) -> Page 
 // The one extra bound is the end of them all.
 inline fn sort_offsets(filled: [u16], buckets: [u16], bucket_count: Size) -> Page {
   proved require filled.size == buckets.size <= slots_per_page,
-    bucket_count <= 1 << most_levels,
+    bucket_count <= most_buckets,
     every bucket in buckets { bucket < bucket_count }
   claim result.has_buckets(bucket_count)
   claim every bucket in 0..bucket_count {

@@ -51,6 +51,7 @@ pub fn Header.read(bytes: [u8]) -> Header {
 }
 
 // What the fields imply, in README.md's words. These are for claims, and their arithmetic is exact.
+// Their numbers are written out, so that a slip in the code's own constants would show.
 pub spec fn Header.slot_count(self) -> Int { @language_count * @prompt_count }
 pub spec fn Header.index_at(self) -> Int { 48 + @block_size }
 

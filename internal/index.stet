@@ -4,6 +4,7 @@
 // the slot is vacant. Entries all have one width and no padding, so finding one is a
 // multiplication.
 import cursor/low_bits { bit_at, number_at }
+import ./limits { most_slots }
 
 part proofs/entries
 
@@ -55,11 +56,11 @@ pub type Format {
   pub readonly slot_count: Size,
   pub readonly start_width: Width,
   pub readonly size_width: Width,
-} where slot_count <= 1 << 48
+} where slot_count <= most_slots
 
 // `largest_size` is none if every slot is vacant.
 internal fn Format.new(slot_count: Size, last_start: Int, largest_size: Int?) -> Format {
-  proved require slot_count <= 1 << 48, 0 <= last_start <= 1 << 56
+  proved require slot_count <= most_slots, 0 <= last_start <= 1 << 56
   proved require if largest_size is some(size) { 0 <= size <= 1 << 56 }
   claim result.slot_count == slot_count, largest_size is none or result.page_bytes() > 0
   claim every span: Span {
@@ -79,7 +80,7 @@ internal fn Format.new(slot_count: Size, last_start: Int, largest_size: Int?) ->
 
 // The format that an image names, or none if no index can have it.
 pub fn Format.of(slot_count: Size, start_width: u8, size_width: u8) -> Format? {
-  if slot_count > 1 << 48 or start_width > widest or size_width > widest { return none }
+  if slot_count > most_slots or start_width > widest or size_width > widest { return none }
   Format { slot_count, start_width, size_width }
 }
 
@@ -170,6 +171,7 @@ fn bits_from(bytes: [u8], bit: Size) -> u64 {
 // To make an index, write each filled slot's entry in its page's chunk of `Format.blank`, and pass
 // that to `Index.new`. Pages are written on several cores, so a page's entries fill whole words.
 pub const slots_per_page = 1 << 14
+pub const most_pages = most_slots / slots_per_page
 
 // The slots of a page, which is short if it's the last.
 pub spec fn slots_in(page: Int, slot_count: Int) -> Int {

@@ -2,6 +2,7 @@
 import ./backwards
 import ./blocks { holds_at, is_tight, last_part, total_size }
 import ./index { Span, are_inside, texts_at }
+import ./limits { most_bytes }
 import ./tails { in_order }
 
 pub data Merged {
@@ -34,7 +35,7 @@ internal fn merge(bytes: [u8], spans: [Span]) -> Merged {
   // This spells out `are_inside`, which could only be a `proved require`. One that runs lets the
   // compiler drop guards from the loop below, and going by index takes fewer steps (STEPS.md).
   require every i in 0..spans.size { spans[i].end() <= bytes.size }
-  proved require total_size(texts) <= 1 << 48
+  proved require total_size(texts) <= most_bytes
   claim result.holds(texts)
   claim never panics
   claim terminates

@@ -3,8 +3,11 @@
 // they belong. All of that is shared among the cores.
 import parallel
 import ./blocks { holds_at, is_tight, joined, total_size }
-import ./buckets { Levels, Page, are_dealt, are_in_order, is_ascending, is_bucket, slots_of }
-import ./index { Format, Index, Span, slots_in, slots_per_page, texts_at }
+import ./buckets {
+  Levels, Page, are_dealt, are_in_order, is_ascending, is_bucket, most_buckets, slots_of,
+}
+import ./index { Format, Index, Span, most_pages, slots_in, slots_per_page, texts_at }
+import ./limits { most_bytes, most_slots }
 import ./merge { Merged, merge }
 import ./strings { Place, Strings, texts_are_whole }
 import ./tails { in_order }
@@ -83,7 +86,7 @@ fn piece_of(strings: Strings, pages: [Page], bucket: Size) -> Piece {
   // `max` and `max_by` would take several times the steps (STEPS.md).
   var last_start = 0, largest_size = -1
   for i in 0..spans.size {
-    invariant 0 <= last_start <= size, -1 <= largest_size <= 1 << 48
+    invariant 0 <= last_start <= size, -1 <= largest_size <= most_bytes
     invariant every done in 0..i {
       starts[done] <= last_start and spans[done].size <= largest_size
     }
@@ -111,7 +114,7 @@ fn piece_of(strings: Strings, pages: [Page], bucket: Size) -> Piece {
 }
 
 inline fn slots_in_bucket(pages: [Page], bucket: Size) -> List<Size> {
-  proved require pages.size <= 1 << 34, every page in pages { page.has_buckets(bucket + 1) }
+  proved require pages.size <= most_pages, every page in pages { page.has_buckets(bucket + 1) }
   claim result == slots_of(pages, bucket)
   claim never panics
 
@@ -267,9 +270,10 @@ fn index_of(strings: Strings, pages: [Page], pieces: [Piece], positions: [Positi
 
 // For each page and bucket, this counts the bucket's strings in the earlier pages.
 fn earlier_counts(pages: [Page], bucket_count: Size) -> List<Size> {
-  proved require 0 < bucket_count <= 1024, pages.size <= 1 << 34
+  proved require 0 < bucket_count <= most_buckets, pages.size <= most_pages
   proved require every bucket in 0..bucket_count {
-    slots_of(pages, bucket).size <= 1 << 48 and every page in pages { page.has_buckets(bucket + 1) }
+    slots_of(pages, bucket).size <= most_slots
+      and every page in pages { page.has_buckets(bucket + 1) }
   }
 
   claim are_counts(result, pages, bucket_count), result.size == (pages.size + 1) * bucket_count

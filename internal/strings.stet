@@ -2,6 +2,7 @@
 // adding one seldom allocates.
 import ./blocks { joined, total_size }
 import ./index { Span }
+import ./limits { most_slots }
 
 // Says in eight bytes where a slot's string is. It's zero if the slot is vacant, and otherwise
 // usually `start * size_limit + size + 1`. A span that's too large for that is kept in `large`, and
@@ -84,7 +85,7 @@ pub fn Strings.new(slot_count: Size) -> Strings {
 }
 
 pub fn Strings.slot_count(self) -> Size {
-  claim result <= 1 << 48,
+  claim result <= most_slots,
     every slot: Int {
       if @is_filled(slot) { 0 <= slot < result }
     }

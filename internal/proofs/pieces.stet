@@ -13,7 +13,7 @@ spec fn Piece.is_of(self, strings: Strings, slots: [Int]) -> Bool {
     and @size == total_size(parts)
     and @starts.size == slots.size
     and (@last_start else 0) <= @size
-    and 0 <= (@largest_size else 0) <= 1 << 48
+    and 0 <= (@largest_size else 0) <= most_bytes
     and every i, slot in slots {
       holds_at(parts, strings.text_in(slot), @starts[i])
         and (parts.is_empty() or @starts[i] + strings.text_in(slot).size > 0)
@@ -23,7 +23,7 @@ spec fn Piece.is_of(self, strings: Strings, slots: [Int]) -> Bool {
 }
 
 spec fn are_pieces(strings: Strings, pages: [Page], pieces: [Piece]) -> Bool {
-  0 < pieces.size <= 1024
+  0 < pieces.size <= most_buckets
     and are_dealt(strings, pages, pieces.size)
     and every bucket, piece in pieces { piece.is_of(strings, slots_of(pages, bucket)) }
 }

@@ -103,7 +103,7 @@ proof fn string_is_placed(
     0 <= bucket < pieces.size
   require 0 <= i < slots_of(pages, bucket).size, i < pieces[bucket].starts.size
 
-  claim holds_at(parts_of(strings, pieces, pieces.size), text, start), start <= 1 << 48
+  claim holds_at(parts_of(strings, pieces, pieces.size), text, start), start <= most_bytes
   claim is_reported(pieces, positions, start, text.size)
 
   own = strings.texts_at(pieces[bucket].kept)
@@ -114,9 +114,9 @@ proof fn string_is_placed(
 proof fn pieces_are_small(strings: Strings, pages: [Page], pieces: [Piece]) {
   require are_pieces(strings, pages, pieces)
   claim every bucket, piece in pieces {
-    piece.starts.size == slots_of(pages, bucket).size <= 1 << 48
+    piece.starts.size == slots_of(pages, bucket).size <= most_slots
       and (piece.last_start else 0) <= piece.size
-      and 0 <= (piece.largest_size else 0) <= 1 << 48
+      and 0 <= (piece.largest_size else 0) <= most_bytes
       and every page in pages { page.has_buckets(bucket + 1) }
   }
 }

@@ -18,6 +18,48 @@ const teas: List<Prompt> = [
 const small = table_of(coffees, 2) catch refused { panic("{refused}") }
 const tea_image = table_of(teas, 3, 2).image(7) catch refused { panic("{refused}") }
 
+// The standard set's image takes 110 bytes, and the one that lacks "pay by card" takes 98.
+fn standard_image(edition: u32) -> List<u8> { standard().build().image(edition) }
+
+fn shorter_image(edition: u32) -> List<u8> {
+  var builder = standard()
+  builder.withdraw(0, 1)
+  builder.build().image(edition)
+}
+
+fn image_of(samples: [Sample], edition: u32) -> List<u8> {
+  table_of(dealt(samples.map(sample => sample.text())), samples.size.ceil_div(12)).image(edition)
+}
+
+fn changed(bytes: [u8], at: Int, byte: u8) -> List<u8> {
+  var result = copy bytes
+  result[at] = byte
+  result
+}
+
+fn padded(bytes: [u8]) -> List<u8> { bytes + List.filled(64, u8(0xff)) }
+
+// Writes an image at the partition's start, and erases nothing else.
+fn updated(flash: [u8], bytes: [u8]) -> List<u8> { bytes + flash[min(bytes.size, flash.size)..] }
+
+fn expect_same_answers(bytes: [u8], edition: u32, packed: Table) {
+  image = Image.open(bytes, edition)
+  expect image.block == packed.block and image.report() == packed.report()
+  expect image.size() == packed.image_size()
+  for language in -1..=image.language_count() {
+    for number in -1..=image.prompt_count() {
+      expect image.get(language, number) == packed.get(language, number)
+      expect image.directory().get(bytes, language, number) == packed.get(language, number)?.bytes
+    }
+  }
+}
+
+fn expect_no_standard_prompt(directory: Directory, flash: [u8]) {
+  for language in 0..2 {
+    for number in 0..3 { expect directory.get(flash, language, number) is none }
+  }
+}
+
 test "the small table's image, worked by hand" {
   header = "5441494c5441424c45"
     + "01"
@@ -52,18 +94,6 @@ test "all 120 orders of adding give one image, and so does a constant" {
 test "a table with nothing added has a tiny image" {
   empty = Builder(each(0, 1_000_000)).build()
   expect empty.image(7).size == empty.image_size() <= 64
-}
-
-fn expect_same_answers(bytes: [u8], edition: u32, packed: Table) {
-  image = Image.open(bytes, edition)
-  expect image.block == packed.block and image.report() == packed.report()
-  expect image.size() == packed.image_size()
-  for language in -1..=image.language_count() {
-    for number in -1..=image.prompt_count() {
-      expect image.get(language, number) == packed.get(language, number)
-      expect image.directory().get(bytes, language, number) == packed.get(language, number)?.bytes
-    }
-  }
 }
 
 test "the small table's image opens at any address, whatever follows it, in any edition" {
@@ -128,12 +158,6 @@ test "an image with nothing added opens, and has nothing" {
 const version_at = 9
 const coffee_at = 58
 
-fn changed(bytes: [u8], at: Int, byte: u8) -> List<u8> {
-  var result = copy bytes
-  result[at] = byte
-  result
-}
-
 test "a refusal gives the first reason that applies" {
   (bytes, edition) = (small.image(7), each(u32(7), 8))
   next_version = changed(bytes, version_at, 2)
@@ -179,6 +203,25 @@ test "so is each byte changed to each other value, with or without padding" {
       expect Image.open(worn, 7) fails wanted
     }
   }
+}
+
+test "of two images end to end, each opens from its own start" {
+  flash = standard_image(7) + shorter_image(8)
+  expect flash.size == 208
+
+  first = Image.open(flash, 7)
+  expect first.size() == 110 and first.get(0, 1) == "pay by card"
+  expect Image.open(flash, 8) fails Unusable.another_edition(7)
+
+  second = Image.open(flash[110..], 8)
+  expect second.size() == 98 and second.get(0, 1) is none and second.get(1, 0) == "thé"
+}
+
+test "an update in a padded partition is damaged until its last byte is written" {
+  (flash, later) = (padded(standard_image(7)), shorter_image(7))
+  expect Image.open(updated(flash, later[..each(60, 97)]), 7) fails :damaged
+  expect "{Image.open(updated(flash, later), 7).report()}"
+    == "4 added, 2 missing; bytes: 30 of text, 30 in the block, 0 saved, 8 in the index"
 }
 
 // An image as another tool might write it, from README.md's layout and with a right checksum.
@@ -326,50 +369,40 @@ test "a directory finds nothing in fewer bytes, or in another image" {
   expect directory.get(tea_image + bytes, 0, 0) is none
 }
 
-fn menu() -> Builder {
-  var builder = Builder(3, 2)
-  for number, text in ["tea", "pay by card", "sold out"] { builder.add(0, number, text) }
-  for number, text in ["thé", "payez par carte"] { builder.add(1, number, text) }
-  builder
+test "a directory finds nothing once a shorter image is written over its own" {
+  edition = each(u32(7), 8)
+  (earlier, later) = (standard_image(7), shorter_image(edition))
+  expect earlier.size == 110 and later.size == 98
+
+  directory = Image.open(padded(earlier), 7).directory()
+  flash = updated(padded(earlier), later)
+  expect_no_standard_prompt(directory, flash)
+  image = Image.open(flash, edition)
+  expect image.get(1, 0) == "thé" and image.get(0, 1) is none
 }
 
-fn padded(bytes: [u8]) -> List<u8> { bytes + List.filled(64, u8(0xff)) }
-
-// Writes an image at the partition's start, and erases nothing else.
-fn updated(flash: [u8], bytes: [u8]) -> List<u8> { bytes + flash[min(bytes.size, flash.size)..] }
-
-fn expect_nothing_on_the_menu(directory: Directory, flash: [u8]) {
-  for language in 0..2 {
-    for number in 0..3 { expect directory.get(flash, language, number) is none }
-  }
-}
-
-// The standard set's image takes 110 bytes, and the one that lacks "pay by card" takes 98.
-fn standard_image(edition: u32) -> List<u8> { standard().build().image(edition) }
-
-fn shorter_image(edition: u32) -> List<u8> {
+test "or one that's as long, or longer" {
   var builder = standard()
-  builder.withdraw(0, 1)
-  builder.build().image(edition)
+  flash = padded(builder.build().image(7))
+  directory = Image.open(flash, 7).directory()
+
+  (number, text, size) = each((2, "all gone", 110), (0, "hot cocoa", 116))
+  builder.replace(0, number, text)
+  later = builder.build().image(7)
+  expect later.size == size
+  expect_no_standard_prompt(directory, updated(flash, later))
 }
 
-test "of two images end to end, each opens from its own start" {
-  flash = standard_image(7) + shorter_image(8)
-  expect flash.size == 208
+test "it still works once the same image is written again, whatever then follows it" {
+  directory = Image.open(padded(standard_image(7)), 7).directory()
+  flash = standard_image(7) + List.filled(64, u8(0))
+  for number, text in ["tea", "pay by card", "sold out"] {
+    expect directory.get(flash, 0, number) == text.bytes
+  }
 
-  first = Image.open(flash, 7)
-  expect first.size() == 110 and first.get(0, 1) == "pay by card"
-  expect Image.open(flash, 8) fails Unusable.another_edition(7)
-
-  second = Image.open(flash[110..], 8)
-  expect second.size() == 98 and second.get(0, 1) is none and second.get(1, 0) == "thé"
-}
-
-test "an update in a padded partition is damaged until its last byte is written" {
-  (flash, later) = (padded(standard_image(7)), shorter_image(7))
-  expect Image.open(updated(flash, later[..each(60, 97)]), 7) fails :damaged
-  expect "{Image.open(updated(flash, later), 7).report()}"
-    == "4 added, 2 missing; bytes: 30 of text, 30 in the block, 0 saved, 8 in the index"
+  expect directory.get(flash, 1, 0) == "thé".bytes
+  expect directory.get(flash, 1, 1) == "payez par carte".bytes
+  expect directory.get(flash, 1, 2) is none
 }
 
 test "a directory finds its prompts again once its own image is written back" {
@@ -381,50 +414,6 @@ test "a directory finds its prompts again once its own image is written back" {
   restored = updated(overwritten, standard_image(7))
   expect directory.get(restored, 1, 0) == "thé".bytes
   expect directory.get(restored, 0, 1) == "pay by card".bytes
-}
-
-test "a directory finds nothing once a shorter image is written over its own" {
-  var builder = menu()
-  earlier = builder.build().image(7)
-  directory = Image.open(padded(earlier), 7).directory()
-
-  builder.withdraw(0, 1)
-  edition = each(u32(7), 8)
-  later = builder.build().image(edition)
-  expect earlier.size == 110 and later.size == 98
-
-  flash = updated(padded(earlier), later)
-  expect_nothing_on_the_menu(directory, flash)
-  image = Image.open(flash, edition)
-  expect image.get(1, 0) == "thé" and image.get(0, 1) is none
-}
-
-test "or one that's as long, or longer" {
-  var builder = menu()
-  flash = padded(builder.build().image(7))
-  directory = Image.open(flash, 7).directory()
-
-  (number, text, size) = each((2, "all gone", 110), (0, "hot cocoa", 116))
-  builder.replace(0, number, text)
-  later = builder.build().image(7)
-  expect later.size == size
-  expect_nothing_on_the_menu(directory, updated(flash, later))
-}
-
-test "it still works once the same image is written again, whatever then follows it" {
-  directory = Image.open(padded(menu().build().image(7)), 7).directory()
-  flash = menu().build().image(7) + List.filled(64, u8(0))
-  for number, text in ["tea", "pay by card", "sold out"] {
-    expect directory.get(flash, 0, number) == text.bytes
-  }
-
-  expect directory.get(flash, 1, 0) == "thé".bytes
-  expect directory.get(flash, 1, 1) == "payez par carte".bytes
-  expect directory.get(flash, 1, 2) is none
-}
-
-fn image_of(samples: [Sample], edition: u32) -> List<u8> {
-  table_of(dealt(samples.map(sample => sample.text())), samples.size.ceil_div(12)).image(edition)
 }
 
 // The claims in proved.stet leave out checksums that match, so this would show one that did so by

@@ -1,3 +1,4 @@
+// image.tests uses the helpers at the top of this file too.
 import random
 import ./internal/samples { Sample, crowd, plainly_merged, room_needed }
 
@@ -14,6 +15,27 @@ fn dealt(texts: [Text]) -> List<Prompt> {
   List.filled_by(texts.size, i => Prompt { language: i % 12, number: i / 12, text: texts[i] })
 }
 
+// The set that each operator starts from. Language 1 has no third prompt.
+fn standard() -> Builder {
+  var builder = Builder(3, 2)
+  for number, text in ["tea", "pay by card", "sold out"] { builder.add(0, number, text) }
+  for number, text in ["thé", "payez par carte"] { builder.add(1, number, text) }
+  builder
+}
+
+const standard_report =
+  "5 added, 1 missing; bytes: 41 of text, 41 in the block, 0 saved, 9 in the index"
+
+// One language's three prompts, with a dash for one that's missing.
+fn listed(prompts: Table, language: Int) -> Text {
+  List<Text>.filled_by(3, number => prompts.get(language, number) else "-").join("|")
+}
+
+fn refusal_from(action: fn() fails Refused | ChangeRefused) -> Text {
+  action() catch refused { return "{refused}" }
+  "accepted"
+}
+
 test "a tail is stored inside the prompt that ends with it, even in another language" {
   var builder = Builder(2)
   builder.add(0, 0, "café")
@@ -27,6 +49,18 @@ test "an empty prompt isn't a missing one" {
   prompts = table_of([Prompt { language: 3, number: 1, text: "" }], 2)
   expect prompts.get(3, 1) == ""
   expect prompts.get(3, 0) is none and prompts.get(0, 1) is none
+}
+
+test "neither case nor the spelling of an accent is folded" {
+  var builder = Builder(4, 1)
+  texts = ["iced tea", "Tea", "caf\u{e9}", "cafe\u{301}"]
+  for number, text in texts { builder.add(0, number, text) }
+  prompts = builder.build()
+  for number, text in texts { expect prompts.get(0, number) == text }
+  expect "{prompts.report()}"
+    == "4 added, 0 missing; bytes: 22 of text, 22 in the block, 0 saved, 5 in the index"
+  expect refusal_from(() => builder.add(0, 2, texts[3]))
+    == "can't add prompt 2 in language 0: it already has a different text"
 }
 
 test "a table may have no prompts, or no languages" {
@@ -53,6 +87,17 @@ test "a refusal names the prompt and the reason" {
   expect builder.add(1, 2, "x") fails Refused { language: 1, number: 2, reason: :has_other_text }
   expect "{Refused { language: 1, number: 2, reason: :has_other_text }}"
     == "can't add prompt 2 in language 1: it already has a different text"
+}
+
+test "a prompt that isn't added is given the first reason, and changes nothing" {
+  var builder = standard()
+  expect refusal_from(() => builder.add(2, 3, "x"))
+    == "can't add prompt 3 in language 2: the table has no such language"
+  expect refusal_from(() => builder.add(1, -1, "x"))
+    == "can't add prompt -1 in language 1: the table has no such number"
+  expect refusal_from(() => builder.add(0, 0, ""))
+    == "can't add prompt 0 in language 0: it already has a different text"
+  expect "{builder.build().report()}" == standard_report
 }
 
 test "a table isn't changed by what's added after it was built" {
@@ -174,50 +219,6 @@ const large_early = table_of(numbered(600), 2000) catch _ { panic("all are in ra
 
 test "so can one with several buckets and pages" {
   expect large_early == table_of(numbered(600), 2000)
-}
-
-// The set that each operator starts from. Language 1 has no third prompt.
-fn standard() -> Builder {
-  var builder = Builder(3, 2)
-  for number, text in ["tea", "pay by card", "sold out"] { builder.add(0, number, text) }
-  for number, text in ["thé", "payez par carte"] { builder.add(1, number, text) }
-  builder
-}
-
-// One language's three prompts, with a dash for one that's missing.
-fn listed(prompts: Table, language: Int) -> Text {
-  List<Text>.filled_by(3, number => prompts.get(language, number) else "-").join("|")
-}
-
-fn refusal_from(action: fn() fails Refused | ChangeRefused) -> Text {
-  action() catch refused { return "{refused}" }
-  "accepted"
-}
-
-test "neither case nor the spelling of an accent is folded" {
-  var builder = Builder(4, 1)
-  texts = ["iced tea", "Tea", "caf\u{e9}", "cafe\u{301}"]
-  for number, text in texts { builder.add(0, number, text) }
-  prompts = builder.build()
-  for number, text in texts { expect prompts.get(0, number) == text }
-  expect "{prompts.report()}"
-    == "4 added, 0 missing; bytes: 22 of text, 22 in the block, 0 saved, 5 in the index"
-  expect refusal_from(() => builder.add(0, 2, texts[3]))
-    == "can't add prompt 2 in language 0: it already has a different text"
-}
-
-const standard_report =
-  "5 added, 1 missing; bytes: 41 of text, 41 in the block, 0 saved, 9 in the index"
-
-test "a prompt that isn't added is given the first reason, and changes nothing" {
-  var builder = standard()
-  expect refusal_from(() => builder.add(2, 3, "x"))
-    == "can't add prompt 3 in language 2: the table has no such language"
-  expect refusal_from(() => builder.add(1, -1, "x"))
-    == "can't add prompt -1 in language 1: the table has no such number"
-  expect refusal_from(() => builder.add(0, 0, ""))
-    == "can't add prompt 0 in language 0: it already has a different text"
-  expect "{builder.build().report()}" == standard_report
 }
 
 test "withdrawing every prompt from a copy leaves it as new, and the original as it was" {

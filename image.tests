@@ -140,7 +140,7 @@ test "an image answers as its table did" (samples: List<Sample?>, edition: u32, 
   expect_same_answers(packed.image(edition) + padding, edition, packed)
 }
 
-test "so does one whose index has several pages" {
+test "an image whose index has several pages answers as its table did" {
   packed = table_of(dealt(crowd(1, 20_000)), 3000)
   expect_same_answers(packed.image(7), 7, packed)
 }
@@ -185,7 +185,7 @@ test "every shorter beginning of an image is refused" {
   for size in version_at..bytes.size { expect Image.open(bytes[..size], 7) fails :cut_short }
 }
 
-test "so is each byte changed to each other value, with or without padding" {
+test "an image with any one byte changed is refused, with or without padding" {
   flash = small.image(7) + List.filled(each(0, 4096), u8(0xff))
   for at in 0..small.image_size() {
     for flipped in 1..=255 {
@@ -326,7 +326,7 @@ test "huge counts are opened or refused at once" {
 type Field = Int where 0 <= it < 8
 type Slack = u8 where it <= 54
 
-test "it opens just the images that hold together" (
+test "just the images that hold together are opened" (
   sample: Sample,
   entries: List<(Field, Field)>,
   start_slack: Slack,
@@ -381,7 +381,7 @@ test "a directory finds nothing once a shorter image is written over its own" {
   expect image.get(1, 0) == "thé" and image.get(0, 1) is none
 }
 
-test "or one that's as long, or longer" {
+test "a directory finds nothing once an image that's as long or longer is written over its own" {
   var builder = standard()
   flash = padded(builder.build().image(7))
   directory = Image.open(flash, 7).directory()
@@ -393,7 +393,7 @@ test "or one that's as long, or longer" {
   expect_no_standard_prompt(directory, updated(flash, later))
 }
 
-test "it still works once the same image is written again, whatever then follows it" {
+test "a directory still works once the same image is written again, whatever then follows it" {
   directory = Image.open(padded(standard_image(7)), 7).directory()
   flash = standard_image(7) + List.filled(64, u8(0))
   for number, text in ["tea", "pay by card", "sold out"] {

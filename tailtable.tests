@@ -121,7 +121,7 @@ test "the report counts duplicates and tails as saved, but not a prompt that was
 type Near = Int where -1 <= it <= 3
 data Step { language: Near, number: Near, sample: Sample }
 
-test "it behaves like a Map that keeps the first text for each prompt" (steps: List<Step>) {
+test "adding behaves like a Map that keeps each prompt's first text" (steps: List<Step>) {
   var builder = Builder(3, 2), model = Map<(Int, Int), Text>()
   for step in steps {
     key: (Int, Int) = (step.language, step.number)
@@ -195,7 +195,7 @@ test "missing prompts and the report are right on several buckets and pages" {
   expect_just(added, prompt_count)
 }
 
-test "so they are if nearly every bucket is empty" {
+test "missing prompts and the report are right if nearly every bucket is empty" {
   last = Prompt { language: 11, number: 2999, text: each("", "thé") }
   expect_just(each([], [last], [last, Prompt { language: 0, number: 0, text: "é" }]), 3000)
 }
@@ -217,7 +217,7 @@ fn numbered(count: Size) -> List<Prompt> { dealt(List.filled_by(count, i => "{i}
 
 const large_early = table_of(numbered(600), 2000) catch _ { panic("all are in range") }
 
-test "so can one with several buckets and pages" {
+test "a constant with several buckets and pages is the table that's packed at run time" {
   expect large_early == table_of(numbered(600), 2000)
 }
 

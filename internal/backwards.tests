@@ -33,12 +33,12 @@ test "a very long shared tail doesn't use up the stack" {
   expect positions(["b{tail}", tail, "a{tail}"]) == [1, 2, 0]
 }
 
-test "it agrees with the plain version" (samples: List<Sample>) {
+test "the sort agrees with the plain version" (samples: List<Sample>) {
   texts = samples.map(sample => sample.text())
   expect sorted_texts(texts) == plainly_sorted(texts)
 }
 
-test "it agrees with the plain version on long runs, and with keys of fewer bytes" {
+test "the sort agrees with the plain version on long runs, and with keys of fewer bytes" {
   texts = crowd(each(1, 2, 3), each(24, 25, 3000, 8192, 8193))
   expect sorted_texts(texts) == plainly_sorted(texts)
 }

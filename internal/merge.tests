@@ -42,7 +42,7 @@ test "every text is there, and no tail takes room" (samples: List<Sample>) {
   expect_every_text_in_the_least_room(samples.map(sample => sample.text()))
 }
 
-test "the same holds for a crowd of texts" {
+test "every text of a crowd is there, and no tail takes room" {
   expect_every_text_in_the_least_room(crowd(each(1, 2, 3), 600))
 }
 

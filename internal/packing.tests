@@ -29,14 +29,14 @@ test "a tail takes no room when the string that holds it is in another bucket" {
   expect_the_plain_answers(slots, each(0..=6))
 }
 
-test "it agrees with the plain version on any number of buckets" (
+test "packing agrees with the plain version on any number of buckets" (
   samples: List<Sample?>,
   levels: Levels,
 ) {
   expect_the_plain_answers(samples.map(sample => sample?.text()), levels)
 }
 
-test "it agrees with the plain version across pages, one of which is vacant" {
+test "packing agrees with the plain version across pages, one of which is vacant" {
   var slots = List<Text?>.filled(3 * slots_per_page + 5, none)
   for i, text in crowd(1, 1500) {
     slots[i * 7] = text

@@ -20,13 +20,13 @@ fn patterned(pattern: Pattern, size: Size, key_count: Size) -> List<u64> {
   }))
 }
 
-test "it agrees with std's sort, whichever bits are low" (words: List<u64>, mask: u64) {
+test "the quicksort agrees with std's, whichever bits are low" (words: List<u64>, mask: u64) {
   var sorted = copy words
   sort(edit sorted, mask)
   expect sorted == words.sorted()
 }
 
-test "so it does on patterns of few keys or many, even if ties aren't in order" {
+test "the quicksort agrees with std's on patterns of few keys or many, even with ties out of order" {
   size = each(0, 1, short_list, short_list + 1, 1000)
   var words = patterned(each(Pattern.all), size, each(1, 11, 65_536))
   if each(false, true) { words.reverse() }

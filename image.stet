@@ -3,7 +3,7 @@ part of tailtable
 
 // The exact size of the table's image, in any edition.
 pub fn Table.image_size(self) -> Size {
-  claim result <= @report().block_bytes + @report().index_bytes + 64
+  claim result == @report().block_bytes + @report().index_bytes + 60
 
   @layout().image_size()
 }

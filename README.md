@@ -1,7 +1,23 @@
 # tailtable
-Packs a vending machine's prompts, in twelve languages, into one read-only block. A string that repeats another, or is the tail of another, takes no room of its own: "coffee" is stored inside "iced coffee". Prompts are UTF-8, and the machine must have a 64-bit processor.
+This package packs a vending machine's prompts, in twelve languages, into one read-only block, for firmware that has very little memory. A string that repeats another, or is the tail of another, takes no room of its own, so "coffee" is stored inside "iced coffee". You ask for a prompt by language and number, and get a slice of the block in constant time. Prompts are UTF-8, and the machine must have a 64-bit processor.
 
-Add it to your project with `stet add PATH_TO_THIS_FOLDER vending/tailtable`, which takes about 7 seconds on four cores with an empty cache. It doesn't run the package's proofs, so it reports a `panic`, some guards and a loop that those rule out. `stet prove deps` runs them, in about a minute. Then write:
+There are two ways to get the prompts into a machine, and neither needs a heap there.
+- **Choose a built-in table** if the prompts only change when the firmware does. It's packed as the firmware is compiled, adds about 1 KB of code, and can hold half a million short prompts.
+- **Choose an image** if you want to correct a translation without new firmware, or if the table is too large to build in. You pack it at your desk and flash it to a partition of its own. The code that checks it and reads it takes about 15 KB.
+
+You can also use both, and fall back on the built-in table when the image is damaged.
+
+## Getting started
+Make a project and add this package to it:
+
+```sh
+stet new machine tool empty
+cd machine
+stet add PATH_TO_THIS_FOLDER vending/tailtable
+```
+`stet add` doesn't run the package's proofs, so it reports a `panic`, some guards and a loop that those rule out. `stet prove deps` runs them.
+
+Put this in src/main.stet, and `stet run` prints the three lines below it.
 
 ```stet
 import vending/tailtable { Builder, Table }
@@ -32,28 +48,33 @@ iced coffee
 3 added, 21 missing; bytes: 22 of text, 16 in the block, 6 saved, 24 in the index
 ```
 
-| Call | What it does |
-|-|-|
-| `Builder(prompt_count, language_count = 12)` | Makes a builder. Languages and prompts are numbered from zero. |
-| `builder.add(language, number, text)` | Adds a prompt. It fails with `Refused` if the language or number is out of range, or the prompt already has a different text. |
-| `builder.replace(language, number, text)` | Makes the text that prompt's, any number of times. It fails with `ChangeRefused` for an unknown language, then for an unknown number, and then for a prompt that has no text. An empty text counts as a text. |
-| `builder.withdraw(language, number)` | Makes the prompt missing, so that it can be added again with any text. Nothing is renumbered. It fails as `replace` does. |
-| `builder.build()` | Returns the `Table`. The same strings give the same block, in whatever order they were added. |
-| `table.get(language, number)` | Returns a slice of the block, in constant time. It's none if the prompt was never added or was withdrawn, so any fallback is your choice. An empty prompt is `""`. |
-| `table.block` | The block. It has no terminators. |
-| `table.report()` | Counts the prompts that have a text (`added`) and that are missing, and the bytes of text, of the block, saved, and of the index. |
+`get` returns none for a missing translation, so any fallback is your choice. The table's index has an entry for every language and number, filled or not, so number your prompts without large gaps.
 
-A `ChangeRefused` has the `change`, `language`, `number` and `reason`, and prints as in "can't replace prompt 2 in language 1: it has no text". Replacing and withdrawing work in a constant too, and don't change tables that were built earlier. An old text takes no room in the next table, and isn't counted in its report.
+For a machine in all twelve languages, run `stet run demo/main.stet` in this folder.
 
-The index has an entry for every language and number, filled or not, so number your prompts without large gaps. An entry takes just the bits that the largest start and size need, such as 14 in the demo. After the entries come 8 spare bytes, which the report doesn't count.
-
-demo/main.stet is a machine in twelve languages, which `stet run demo/main.stet` builds and runs.
-
-## Images
-A table's *image* is one run of bytes that you can flash to a partition of its own, and that the machine uses where it lies. So correcting a translation needs no new firmware. This example writes and reads prompts.bin, which your package.stet has to allow if it sets limits.
+## A built-in table in firmware
+Keep the table as a constant, and export a function that looks a prompt up:
 
 ```stet
-import io
+import vending/tailtable { Builder, Table }
+
+fn pack() -> Table {
+  var builder = Builder(2)
+  builder.add(0, 0, "coffee")
+  builder.add(0, 1, "iced coffee")
+  builder.build()
+}
+
+const prompts = pack() catch refused { panic("{refused}") }
+
+export fn prompt(language: Int, number: Int) -> Str? { prompts.get(language, number) }
+```
+Save that as src/machine.stet, and run `stet build src/machine.stet --lib c --freestanding -o out`. You get a C library that holds the block, the index and about 1 KB more, and a header that declares `machine_prompt`. test/firmware.sh has a C host for such a library. If your table is very large, see [the limits](#limits).
+
+## Images
+A table's *image* is one run of bytes, which the machine checks once and then uses where it lies. This program plays both the desk that makes one and the machine that opens it.
+
+```stet
 import vending/tailtable { Builder, Image, Table }
 
 const edition = 7  // Change this whenever you renumber the prompts.
@@ -77,11 +98,10 @@ fn run_machine(flash: [u8]) {
 }
 
 fn main() {
-  // At your desk.
-  io.save("prompts.bin", pack("café").image(edition))
+  // At your desk, you'd save these bytes with io.save, and flash the file.
+  flash = pack("café").image(edition)
 
   // In the machine, and then after an update that didn't finish.
-  flash = io.read("prompts.bin")
   run_machine(flash)
   run_machine(flash[..flash.size - 1])
 }
@@ -91,6 +111,83 @@ café
 cafe (built in, since the image is cut short)
 ```
 
+## Images in firmware
+A C host can't keep an `Image` between calls. So it keeps a `Directory` inside a type of yours, and hands over the image's bytes again for each prompt:
+
+```stet
+import vending/tailtable { Directory, Image, Unusable }
+
+// The host gets this as a handle, which it can store anywhere.
+pub type Prompts { directory: Directory }
+
+export fn open(flash: [u8], edition: u32) -> Prompts fails Unusable {
+  Prompts { directory: Image.open(flash, edition).directory() }
+}
+
+export fn prompt(prompts: Prompts, flash: [u8], language: Int, number: Int) -> [u8]? {
+  prompts.directory.get(flash, language, number)
+}
+```
+Build it in the same way as a built-in table. On x86-64 it takes about 15 KB, most of which is Stet's check of UTF-8. test/image_firmware.sh has a C host for it.
+
+Open the image again after each update, and keep its new directory. The reference says [what an old one finds](#directories).
+
+## What's proved, and what's tested
+**These are proved,** for tables of any size, on the tuned code itself:
+- A new builder is empty. `add` refuses a prompt exactly when it's out of range or already has a different text, and then changes nothing, names that prompt and gives a reason that's true of it. Otherwise the builder holds exactly its bytes, and every other prompt is as it was.
+- `replace` and `withdraw` refuse a prompt exactly when it's out of range or has no text, and then change nothing, name that prompt and give the first reason that applies. Otherwise the next table has the new text, or lacks that prompt, and every other prompt is as it was. A withdrawn prompt can be added again with any text.
+- After `build`, `get` returns each prompt byte for byte, under its own language and number. It returns none for every other language and number.
+- A string that repeats another, or is the tail of another, takes no room in the block. The block's size is exactly the total of the other strings.
+- The same strings give the same block, whatever order they were added in, and whichever prompts have them.
+- The report's counts are right: the prompts that have a text and that are missing, and the bytes of text, of the block and saved. Texts that were replaced or withdrawn count for nothing.
+- `add`, `replace`, `withdraw`, `build`, `get` and `report` never panic. `build` and `get` always end, and `get` never allocates.
+
+**These are proved of images:**
+- A built table's image opens, whatever follows it, and has the table's prompts, missing ones, block and report. Its directory finds the same prompts in the same bytes.
+- A directory finds nothing in bytes that begin with another image that opens, unless that has the same size and checksum as its own. While they begin with its own image, it finds the same prompts, whatever follows.
+- An image is just the size that its table told, which is 60 bytes more than the block and the index, as the report counts them.
+- Any image that opens is refused if `open` is given only part of it, or if any one byte is changed. An update that stopped early in a padded partition can leave many bytes wrong. Catching that isn't proved, and rests on the checksum, which misses about one such change in four billion.
+- `open` accepts exactly the bytes that keep the layout's rules and have the expected edition, and otherwise gives the first reason that applies.
+- Whoever wrote an image, its report counts just the prompts and the bytes of text that its lookups return.
+- Whatever the bytes, `open` and both lookups never panic or allocate, and always end.
+
+The proofs are about the source, so they trust the compiler, and the claims of Stet's own libraries, such as its sort of integers. They assume that memory doesn't run out, and that a parallel loop gives a plain loop's result. They say nothing about time.
+
+**These are only tested:**
+- A table and its image are the same in any order of adding, as a constant, and on 1 to 16 cores, as far as the test's machine has them.
+- Replacing and withdrawing work in a constant, and leave the same index and image as adding just the prompts that stand. Old texts don't pile up in a builder's memory.
+- Half a million strings are packed in seconds, in each of seven shapes, and millions of changes to them take seconds at most.
+- Half a million short prompts fit in a constant, whichever are missing or are tails. The tests try 27 shapes.
+- A lookup is quick at half a million prompts, and returns a pointer into the block or the image. Its constant time is by design, since it reads one entry of the index and has no loop.
+- The image of half a million prompts opens in under a second, in a program that has no runtime for threads, and one that claims huge counts is opened or refused at once. By design, `open` checks the sizes first, and then makes one pass each for the checksum, the block and any entries that take room.
+- The index takes only the bits that it needs. Firmware holds little more than the report counts for a built-in table, and at most 20 KB for opening images.
+- The header's fields are at the offsets below. The proofs, even the one of which bytes `open` accepts, only show that they're read as they were written.
+- A directory finds nothing in just part of its own image, and different images of one size get different checksums.
+- Refusals and reports are worded as shown, `add` blames an unknown language before an unknown number, and the examples above work.
+- `stet add` is quick with an empty cache, and a project with claims of its own and a large constant table can be released.
+
+The tests also compare whole tables with a plain version, from no prompts to half a million, which covers the compiled code.
+
+**One rule is checked at run time.** `Builder` panics if a count is negative, or the two multiply to more than 2^48. Every other check in the package is proved never to fail, though many still run.
+
+## Reference
+### Builders and tables
+| Call | What it does |
+|-|-|
+| `Builder(prompt_count, language_count = 12)` | Makes a builder. Languages and prompts are numbered from zero. |
+| `builder.add(language, number, text)` | Adds a prompt. It fails with `Refused` if the language or number is out of range, or the prompt already has a different text. |
+| `builder.replace(language, number, text)` | Makes the text that prompt's, any number of times. It fails with `ChangeRefused` for an unknown language, then for an unknown number, and then for a prompt that has no text. An empty text counts as a text. |
+| `builder.withdraw(language, number)` | Makes the prompt missing, so that it can be added again with any text. Nothing is renumbered. It fails as `replace` does. |
+| `builder.build()` | Returns the `Table`, which later changes to the builder don't affect. |
+| `table.get(language, number)` | Returns a slice of the block, in constant time. It's none if the prompt was never added or was withdrawn. An empty prompt is `""`. |
+| `table.block` | The block. It has no terminators. |
+| `table.report()` | Counts the prompts that have a text (`added`) and that are missing, and the bytes of text, of the block, saved, and of the index. |
+
+A `ChangeRefused` has the `change`, `language`, `number` and `reason`, and prints as in "can't replace prompt 2 in language 1: it has no text". Replacing and withdrawing work in a constant too.
+
+An entry of the index takes just the bits that the largest start and size need, such as 14 in the demo. After the entries come 8 spare bytes, which the report doesn't count.
+
+### Opening and reading images
 | Call | What it does |
 |-|-|
 | `table.image(edition)` | Returns the image, which is 60 bytes larger than the block and the index. The edition is a u32. The same counts, edition and prompts give the same bytes. |
@@ -111,30 +208,28 @@ cafe (built in, since the image is cut short)
 | `:damaged` | break any other rule of the layout, below. An update that stopped early in a padded partition usually gets this. |
 | `:another_edition(n)` | are a good image of edition n. |
 
-### Firmware that's called afresh for each prompt
-A C host can't keep an `Image`, so it keeps a `Directory` inside a type of yours, and hands over the bytes again:
-
-```stet
-import vending/tailtable { Directory, Image, Unusable }
-
-// The host gets this as a handle, which it can store anywhere.
-pub type Prompts { directory: Directory }
-
-export fn open(flash: [u8], edition: u32) -> Prompts fails Unusable {
-  Prompts { directory: Image.open(flash, edition).directory() }
-}
-
-export fn prompt(prompts: Prompts, flash: [u8], language: Int, number: Int) -> [u8]? {
-  prompts.directory.get(flash, language, number)
-}
-```
-Built with `--lib c --freestanding`, that's about 15 KB on x86-64, most of it Stet's check of UTF-8. test/image_firmware.sh has a host for it.
-
+### Directories
 `directory.get` reads nothing outside the bytes that it's given. It returns none if they're too few. Once a different image has been written whole at their start, it finds nothing until you open that one and keep its directory, whatever the new image's size and edition, and whether or not the rest was erased. The one exception is an image of the same size that happens to have the same checksum, as about one in four billion does. Writing the same image again does no harm, and nor does any change past its end.
 
 In constant time, a directory can't be sure to notice a byte that wears after opening, or an update that's only partly written. It may then return wrong text, which is why it returns bytes and not a Str. `open` checks for both.
 
-### The layout
+### Limits
+A builder's *entries* are its languages times its numbers, filled or not, so missing translations and gaps in the numbering count alike. It can have at most 2^48.
+
+Stet gives up on a constant after a billion steps, which limits a built-in table. These fit, whichever prompts are tails of others, if your own code spends few steps on making them:
+
+| Prompts | Longest prompt | Entries |
+|-:|-:|-:|
+| 500,000 | 40 bytes | 3 million |
+| 500,000 | 20 bytes | 6 million |
+
+A larger builder may not fit. Longer prompts take more steps, and so does each replacement or withdrawal. A table that doesn't fit has to be packed as a program runs, which can save it as an image.
+
+Your own code can say `must only panic explicitly`, but not `must not panic`, since Stet doesn't use a package's claims to meet that line. Nor can it say `must terminate` if it calls `build` as it runs.
+
+`build` uses several cores once a table has 4,096 entries, and more as it grows. A native program that calls `build` therefore links Stet's runtime for threads, about 0.9 MB, even if its table is a constant. One that only opens images doesn't, and nor does firmware that's built with `--lib c --freestanding`.
+
+### The image's layout
 Numbers are unsigned and little-endian, and nothing is aligned.
 
 | Offset | Bytes | Contents |
@@ -157,75 +252,25 @@ Bit k of the index is bit k mod 8 of its byte k ÷ 8, where bit 0 is the lowest.
 
 Every prompt, even an empty one, must start and end at the start of one of the block's characters, or at the block's end. The prompts' sizes must total at least B, and at most 2^56. The report isn't stored, and is counted from the entries.
 
-## A built-in table in firmware
-Make the table a constant, and build with `--lib c --freestanding`, as test/firmware.sh does. The firmware then holds the block, the index and about 1 KB more.
-- Half a million prompts of up to 40 bytes fit in a builder of up to three million entries, and those of up to 20 bytes in up to six million, whichever are tails of others. A builder's entries are its languages times its numbers, filled or not, so missing translations and gaps in the numbering count alike. A larger builder may not fit.
-- Stet gives up on a constant after a billion steps. In the four dozen shapes that we measured, adding and building half a million such prompts took 290 to 610 million with none missing, and up to 700 million at those limits on entries. The most is for a long common ending whose tails are prompts too. Making each text by one interpolation takes about 80 to 120 million more, which comes to at most 730 million with none missing. Phrases of five words (32 bytes on average) fit up to about a million prompts, and those of six (38 bytes) up to about 900,000. Longer prompts take more steps, and your own code's count too, as does each replacement or withdrawal. A table that doesn't fit has to be packed as the program runs.
-- Your own code can say `must only panic explicitly`, but not `must not panic`, since Stet doesn't use a package's claims to meet that line. Nor can it say `must terminate` if it calls `build` as it runs.
-- Your first release also proves some of this package's claims, which takes up to a minute.
+## Measurements
+### A constant's steps
+These figures are for half a million prompts within the limits above, over four dozen shapes. The dearest shape is a long common ending whose tails are prompts too.
 
-## Speed
-`stet build bench/load.stet -o tmp/load && tmp/load` adds half a million prompts in shuffled order (15 MB of text), builds the table and looks up a million prompts at random, thirty times over. On a server with four cores, it peaks at 95 MB, counting the caller's own copy of the prompts, and each table takes:
+| The work | Millions of steps, out of 1,000 |
+|-|-:|
+| Adding and building, with none missing | About 290 to 610 |
+| The same, at the limits on entries | Up to 700 |
+| Making each text by one interpolation | About 80 to 120 |
+| Making, adding and building, with none missing | Up to 730 |
 
-| Adding | Building | Building on one core | Looking up |
-|-:|-:|-:|-:|
-| 17 ms | 24 ms | 63 ms | 40 ms, or 11 ms if the caller doesn't read the text |
+Phrases of five words (32 bytes on average) fit up to about a million prompts, and those of six (38 bytes) up to about 900,000.
 
-`build` uses several cores once a table has 4,096 entries, and more as it grows. The table is the same on any number of them. A native program that calls `build` therefore links Stet's runtime for threads, about 0.9 MB, even if its table is a constant. One that only opens images doesn't, and nor does firmware that's built with `--lib c --freestanding`.
+### Speed
+On four cores, half a million made-up phrases take about 40 ms to add and build, in under 100 MB, and a million lookups take another 40 ms. Strings that share long endings take longer, in step with their total size. The worst that we've seen for half a million strings of 1,000 bytes is 9 s. bench/README.md has the benchmarks and all their figures.
 
-`stet build test/half_million.stet -o tmp/half_million && tmp/half_million` makes these tables of 500,000 strings each. The times include adding the strings. Strings that share their last eight bytes are sorted on one core, in a time that grows with their total size. Half a million nearly identical notices of 1,000 bytes take about 4 s (test/long_notices.stet), and twice that at 2,000 bytes. The worst that we've seen at 1,000 bytes is 9 s.
+The image of half a million prompts (21 MB) opens in about 0.1 s. With an empty cache on four cores, `stet add` takes about 7 seconds, and `stet prove deps` about a minute. Your first release also proves some of this package's claims, which takes up to a minute.
 
-| The strings | Text | Saved | Index | Time to build |
-|-|-:|-:|-:|-:|
-| Made-up phrases | 14.8 MB | 3.3 MB | 1.9 MB | 0.04 s |
-| Nothing in common | 16.0 MB | 0 | 1.9 MB | 0.02 s |
-| All the same | 27.0 MB | all but 54 bytes | 0.4 MB | 0.06 s |
-| All ending in the same 200 bytes | 103.4 MB | 20.6 MB | 2.2 MB | 0.22 s |
-| Each a tail of the next, up to 499 bytes | 124.8 MB | all but 499 bytes | 1.1 MB | 0.9 s |
-| The same 120 bytes, but for a few | 60.0 MB | all but 7,380 bytes | 1.3 MB | 0.45 s |
+## Working on the package
+`stet prove --thorough` checks every proof, and `stet test --thorough --scripts` runs the tests and the scripts in test/. Run slow/importer.sh too, which releases a project that uses the package. NOTES.md has the rules that must always hold, and internal/STEPS.md says what to know before you change `add` or `build`.
 
-## What's proved, and what's tested
-**Proved,** for tables of any size, on the tuned code itself:
-- A new builder is empty. `add` refuses a prompt exactly when it's out of range or already has a different text, and then changes nothing, names that prompt and gives a reason that's true of it. Otherwise the builder holds exactly its bytes, and every other prompt is as it was.
-- `replace` and `withdraw` refuse a prompt exactly when it's out of range or has no text, and then change nothing, name that prompt and give the first reason that applies. Otherwise the next table has the new text, or lacks that prompt, and every other prompt is as it was. A withdrawn prompt can be added again with any text.
-- After `build`, `get` returns each prompt byte for byte, under its own language and number. It returns none for every other language and number.
-- A string that repeats another, or is the tail of another, takes no room in the block. The block's size is exactly the total of the other strings.
-- The same strings give the same block, whatever order they were added in, and whichever prompts have them.
-- The report's counts are right: the prompts that have a text and that are missing, and the bytes of text, of the block and saved. Texts that were replaced or withdrawn count for nothing.
-- `add`, `replace`, `withdraw`, `build`, `get` and `report` never panic. `build` and `get` always end, and `get` never allocates.
-
-And of images:
-- A built table's image opens, whatever follows it, and has the table's prompts, missing ones, block and report. Its directory finds the same prompts in the same bytes.
-- A directory finds nothing in bytes that begin with another image that opens, unless that has the same size and checksum as its own. While they begin with its own image, it finds the same prompts, whatever follows.
-- An image is just the size that its table told, and at most 64 bytes larger than the block and the index, as the report counts them.
-- Any image that opens is refused if `open` is given only part of it, or if any one byte is changed. An update that stopped early in a padded partition can leave many bytes wrong. Catching that isn't proved, and rests on the checksum, which misses about one such change in four billion.
-- `open` accepts exactly the bytes that keep the layout's rules and have the expected edition, and otherwise gives the first reason that applies.
-- Whoever wrote an image, its report counts just the prompts and the bytes of text that its lookups return.
-- Whatever the bytes, `open` and both lookups never panic or allocate, and always end.
-
-Those claims are at the top of each function in tailtable.stet and image.stet. The ones about several calls are in proved.stet, and so is the line `must not panic`, which covers the whole package. `room_needed` in internal/room.stet says what "no room" means, and `refusal_of` in proofs/images.stet gives the layout's rules. The rest of the proof is there for the prover, and `stet prove --thorough` checks it all.
-
-**Where the proofs stop.** They're about the source, so they trust the compiler, and the claims of Stet's own libraries, such as its sort of integers. They assume that memory doesn't run out, and that a parallel loop gives a plain loop's result. They say nothing about time.
-
-**Only tested:**
-- That the table is the same on any number of cores. test/cores.sh builds three tables with 1 to 16 cores allowed, and compares their blocks, images, lookups and reports. It gets no more threads than the machine has CPUs.
-- That half a million strings are packed in seconds, for the six shapes above and the long notices.
-- That half a million short prompts fit in a constant, whichever are missing or are tails, and that it's the same table as one that's packed as the program runs. The tests try thirteen fixed shapes and fourteen drawn ones. They include missing translations and gaps at both limits on entries, and tails of a common ending. The drawn gaps and tails have to leave 380 million steps unused in a full builder, and 300 million at those limits.
-- That replacing and withdrawing work in a constant, and leave the same index and image as adding just the prompts that stand.
-- That millions of changes to half a million prompts take seconds at most (test/many_changes.stet), and that old texts don't pile up in a builder's memory.
-- That `stet add` is quick with an empty cache.
-- That a lookup is quick at half a million prompts, and returns a pointer into the block. Its constant time is by design: one read of the index, or two for a very wide entry, and no search.
-- That firmware holds little more than the report counts.
-- That a project with claims of its own and a large constant table can be released. The gate doesn't run that test, which is slow/importer.sh.
-- That the index takes only the bits that it needs, and the report's count of its bytes.
-- That an image is the same in any order of adding, and as a constant.
-- That the header's fields are at the offsets above. The proofs, even the one of which bytes `open` accepts, only show that they're read as they were written.
-- That the image of half a million prompts (21 MB) opens in under a second, in a program that has no runtime for threads. It takes about 0.1 s (test/large_image.sh).
-- That an image which claims huge counts is opened or refused at once. The time's bound is by design: `open` checks the sizes first, and then makes one pass each for the checksum, the block and any entries that take room. A lookup has no loop.
-- That firmware for images takes at most 20 KB, and that its prompts are pointers into the host's bytes.
-- That a directory finds nothing in just part of its own image, and that different images of one size get different checksums.
-- The wording of a refusal and of a report.
-
-The tests also compare whole tables with a plain version, from no prompts to half a million, which covers the compiled code.
-
-**Checked at run time:** `Builder` panics if a count is negative, or the two multiply to more than 2^48, which no list can hold. Every other check in the package is proved never to fail, though many still run. For example, each `build` checks that the block is UTF-8 and that every entry of the index names whole characters of it, which lets the compiler leave all such checks out of `get`.
+The claims are at the top of each function in tailtable.stet and image.stet, and proofs/ defines their words. The ones about several calls are in proved.stet, and so is the line `must not panic`, which covers the whole package. `room_needed` in internal/room.stet says what "no room" means, and `refusal_of` in proofs/images.stet gives the layout's rules. The rest of the proof is there for the prover.

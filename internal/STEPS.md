@@ -24,6 +24,6 @@ A new toolchain could move these figures.
 Code that would look like a slip without this page has a comment that points here.
 
 ## Checking a change
-The scripts test/constant_*.sh pack large constants. Those with drawn gaps and tails first spend all the steps that README.md leaves for a caller, and constant_with_drawn_tails.sh is the one that tries the sort's rounds hardest.
+The scripts test/constant_*.sh pack large constants. Those with drawn gaps and tails first spend the steps that README.md leaves for a caller, which is 380 million in a full builder and 300 million at the limits on entries. constant_with_drawn_tails.sh tries the sort's rounds hardest.
 
 Stet doesn't print a constant's steps, but it does print a note for one that takes over 50 million. To count a small table's, call `spend_steps` from test/helpers/constants.stet before packing it, and search for the amount at which that note appears.

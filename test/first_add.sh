@@ -1,5 +1,5 @@
 #!/bin/sh
-# Checks that README.md's first command is quick for a newcomer, whose cache is empty. It counts
+# Checks that README.md's `stet add` is quick for a newcomer, whose cache is empty. It counts
 # processor time, which depends less than the clock's on the cores and on what else is running.
 set -eu
 

@@ -9,12 +9,7 @@ if ! command -v cc > /dev/null || ! command -v size > /dev/null; then
 fi
 
 # It's a project of its own, since what an export may pass depends on whose type it is.
-package=$PWD
-work=$(mktemp -d)
-trap 'rm -rf "$work"' EXIT
-stet new "$work" tool empty
-cd "$work"
-stet add "$package" vending/tailtable
+. test/helpers/readme.sh
 
 cat > src/main.stet <<'END'
 import vending/tailtable { Builder }
@@ -28,9 +23,7 @@ fn main() {
 }
 END
 
-# The third example.
-awk '/^```/ { is_in = $0 == "```stet" && ++seen == 3; next } is_in' "$package/README.md" \
-  > src/machine.stet
+fenced 'Images in firmware' stet > src/machine.stet
 
 cat > host.c <<'END'
 #include "machine.h"

@@ -1,19 +1,15 @@
 #!/bin/sh
-# Checks that README.md's examples print what README.md says they do.
-# test/image_firmware.sh runs the third, which is firmware.
+# Checks that README.md's programs print what README.md says they do, and that its built-in table
+# builds as firmware. test/image_firmware.sh runs the firmware for images.
 set -eu
+. test/helpers/readme.sh
 
-mkdir -p tmp
-work=$(mktemp -d tmp/readme_XXXXXX)
-trap 'rm -rf "$work"' EXIT
-
-# Prints what's inside the nth fence for one language.
-fenced() {
-  awk -v start='```'"$1" -v n="$2" '/^```/ { is_in = $0 == start && ++seen == n; next } is_in' README.md
-}
-
-for n in 1 2; do
-  fenced stet $n | sed 's,vending/tailtable,tailtable,' > "$work/main.stet"
-  (cd "$work" && stet run main.stet > printed)
-  fenced text $n | diff - "$work/printed"
+for heading in 'Getting started' 'Images'; do
+  fenced "$heading" stet > src/main.stet
+  stet run > printed
+  fenced "$heading" text | diff - printed
 done
+
+fenced 'A built-in table in firmware' stet > src/machine.stet
+stet build src/machine.stet --lib c --freestanding -o out
+grep -q machine_prompt out/machine.h

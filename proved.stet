@@ -134,6 +134,8 @@ pub fn image_answers_alike(
   packed = builder.build()
   flash = packed.image(edition) + padding
   proof tailtable.built_table_is_sound(builder, packed)
+
+  // The padded bytes still begin with its image.
   proof tailtable.padding_is_ignored(packed, packed.image(edition), padding, edition)
 
   // So none of the reasons for refusing it applies.

@@ -80,7 +80,6 @@ internal fn merge(bytes: [u8], spans: [Span]) -> Merged {
       size += span.size
       prove picked(texts, kept) == parts + [text]
       proof blocks.stays_tight(parts, [text])
-      prove at + 1 == spans.size or parts.size > 0
       prove every i in at + 1..spans.size {
         holds_at(parts + [text], texts[order[i]], starts[order[i]])
       } by {

@@ -148,9 +148,6 @@ internal proof fn padding_is_ignored(packed: Table, bytes: [u8], padding: [u8], 
 internal proof fn directory_agrees(image: Image, bytes: [u8], language: Int, number: Int) {
   require image.lies_in(bytes), image.is_sound()
   claim image.directory().get(bytes, language, number) == image.bytes_of(language, number)
-
-  prove image.layout.checksum_at() == header_of(bytes).checksum_at()
-  prove image.layout.image_size() == Header.read(bytes).image_size
 }
 
 internal proof fn image_agrees(
